@@ -1,0 +1,37 @@
+import server/scenarios { anonymous, kill, start }
+import ./shop { clerk, manager, with_server }
+
+with scenarios
+
+const voltage = `{"key":"voltage","label":"Voltage","kind":{"type":"number","unit":"V"}}`
+
+test "an attribute survives a crash, and its key can't be used again" {
+  with_server(() => {
+    expect manager().post("/attributes", voltage).body == voltage
+    kill()
+    start([])
+    expect manager().post("/attributes", voltage).status() == 409
+  })
+}
+
+test "only a manager defines an attribute" {
+  with_server(() => {
+    expect anonymous().post("/attributes", voltage).status() == 401
+    expect clerk().post("/attributes", voltage).status() == 403
+    expect manager().post("/attributes", voltage).status() == 201
+  })
+}
+
+test "a bad definition is refused, by the field that's wrong" {
+  with_server(() => {
+    for (body, field) in [
+      (`{"key":"Volt age","label":"V","kind":{"type":"yes_no"}}`, "key"),
+      (`{"key":"a","label":" ","kind":{"type":"yes_no"}}`, "label"),
+      (`{"key":"a","label":"A","kind":{"type":"choice","options":[]}}`, "kind.options"),
+      (`{"key":"a","label":"A","kind":{"type":"choice","options":["Red","red"]}}`, "kind.options"),
+    ] {
+      reply = manager().post("/attributes", body)
+      expect reply.status() == 400 and reply.text_at("field") == field
+    }
+  })
+}
