@@ -1,23 +1,70 @@
 // The routes by which managers define attributes.
 import error
 import json { Json }
-import server/http { Created, Reply, Request, Response }
+import server/http { Anyone, Created, Reply, Request, Response }
 import server/verbs { Verbs }
 import ./attributes { Attribute, Kind, Label, Slug }
+import ./paging { PageWanted }
 import ./staff { Manager }
 import ./state { database }
 
-pub fn add_routes(edit router: http.Router<Text>) { router.write("POST /attributes", create) }
+pub fn add_routes(edit router: http.Router<Text>) {
+  router.read("GET /attributes", list)
+  router.read("GET /attributes/:key", show)
+  router.write("POST /attributes", create)
+  router.write("PUT /attributes/:key", redefine)
+  router.write("DELETE /attributes/:key", delete)
+}
 
-data KeyedAttribute is Json { key: Slug, label: Label, kind: Kind }
+data AttributeView is Json { key: Text, label: Label, kind: Kind }
 
-fn create(manager: Manager, request: Request, new: KeyedAttribute) -> Response {
+fn view(key: Str, attribute: Attribute) -> AttributeView {
+  AttributeView { key, label: attribute.label, kind: attribute.kind }
+}
+
+data AttributePage { attributes: List<AttributeView>, next: Text? }
+AttributePage is Json { writes_null = true }
+
+fn list(_: Anyone, request: Request, wanted: PageWanted) -> AttributePage {
+  database.read(request, state => {
+    page = state.attributes.all().page(wanted.from, wanted.limit, (key, row) => view(key, row))
+    AttributePage { attributes: page.items, next: page.next }
+  })
+}
+
+fn show(_: Anyone, key: Str) -> AttributeView {
+  view(key, error.found(database.state().attributes.get(key)))
+}
+
+data NewAttribute is Json { key: Slug, label: Label, kind: Kind }
+
+fn create(manager: Manager, request: Request, new: NewAttribute) -> Response {
   database.write(request, manager.caller, (state, _) => {
     if state.attributes.has(new.key) {
       fail error.conflict("another attribute has that key", code: "taken")
     }
 
-    state.attributes.insert(new.key, Attribute { label: new.label, kind: new.kind })
-    Created(new).respond()
+    attribute = Attribute { label: new.label, kind: new.kind }
+    state.attributes.insert(new.key, attribute)
+    Created(view(new.key, attribute)).respond()
+  })
+}
+
+data Definition is Json { label: Label, kind: Kind }
+
+fn redefine(manager: Manager, request: Request, key: Str, sent: Definition) -> Response {
+  database.write(request, manager.caller, (state, _) => {
+    if not state.attributes.has(key) { fail error.not_found() }
+    attribute = Attribute { label: sent.label, kind: sent.kind }
+    state.attributes.put(key, attribute)
+    http.json_of(200, view(key, attribute))
+  })
+}
+
+fn delete(manager: Manager, request: Request, key: Str) -> Response {
+  database.write(request, manager.caller, (state, _) => {
+    if not state.attributes.has(key) { fail error.not_found() }
+    state.attributes.remove(key)
+    http.empty(204)
   })
 }

@@ -35,3 +35,28 @@ test "a bad definition is refused, by the field that's wrong" {
     }
   })
 }
+
+test "an attribute is redefined and deleted" {
+  with_server(() => {
+    millivolts = `{"label":"Voltage","kind":{"type":"number","unit":"mV"}}`
+    expect manager().put("/attributes/voltage", millivolts).status() == 404
+    expect manager().post("/attributes", voltage).status() == 201
+    expect manager().put("/attributes/voltage", millivolts).status() == 200
+    expect anonymous().get("/attributes/voltage").text_at("kind.unit") == "mV"
+    expect manager().delete("/attributes/voltage").status() == 204
+    expect anonymous().get("/attributes/voltage").status() == 404
+  })
+}
+
+test "attributes are listed in pages" {
+  with_server(() => {
+    for key in ["c", "a", "b"] {
+      expect manager().post("/attributes", voltage.replace("voltage", key)).status() == 201
+    }
+
+    first = anonymous().get("/attributes?limit=2")
+    expect first.int_at("attributes.size") == 2 and first.text_at("attributes.0.key") == "a"
+    second = anonymous().get("/attributes?limit=2&from={first.text_at("next")}")
+    expect second.text_at("attributes.0.key") == "c" and second.json_at("next") == "null"
+  })
+}

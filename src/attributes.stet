@@ -34,4 +34,4 @@ pub Kind is Json { tag = :member("type") }
 pub data ChoiceKind { options: Options, multiple: Bool = false }
 pub data NumberKind { unit: Label? }
 
-pub data Attribute is Json { label: Label, kind: Kind }
+pub data Attribute { label: Label, kind: Kind }
