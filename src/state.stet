@@ -2,12 +2,37 @@
 import server/saved_state { Tx }
 import server/store
 import ./attributes { Attribute }
+import ./tree { Categories }
 
-pub type State { pub attributes: store.Table<Text, Attribute> = store.Table() }
+const max_attributes = 2_000
+const max_categories = 10_000
+
+pub type State {
+  pub attributes: store.Table<Text, Attribute> = store.Table(),
+  pub categories: Categories = store.Table(),
+}
+
 pub State is store.Tables
 
 pub const database = saved_state.Database<State>.new()
 
 pub State is saved_state.Stored {
-  fn rules(_before: State, _after: State, edit _tx: Tx) {}
+  // These run after every change, whichever route made it. If one is broken, nothing is saved.
+  fn rules(before: State, after: State, edit tx: Tx) {
+    // A new table won't compile until it's listed here.
+    State { attributes, categories } = after
+
+    is_tree = categories.all_changes(before.categories, (key, _, category) => match category {
+      some(_) => tree.is_rooted(categories, key)
+      none => tree.children(categories, key).is_empty()
+    })
+
+    tx.guard_rule("every category is under a root", is_tree)
+
+    tx.guard_rule(
+      "the catalog is within its quotas",
+      attributes.size() <= max_attributes and categories.size() <= max_categories,
+      message: "A catalog may have 2,000 attributes and 10,000 categories.",
+    )
+  }
 }

@@ -1,0 +1,105 @@
+// The routes by which managers build the category tree.
+import error
+import json { Json }
+import server/http { Anyone, Created, Reply, Request, Response }
+import server/verbs { Verbs }
+import ./attributes { Label, Slug }
+import ./paging { PageWanted }
+import ./staff { Manager }
+import ./state { database, State }
+import ./tree { Category }
+
+pub fn add_routes(edit router: http.Router<Text>) {
+  router.read("GET /categories", list)
+  router.read("GET /categories/:key", show)
+  router.write("POST /categories", create)
+  router.write("PATCH /categories/:key", change)
+  router.write("DELETE /categories/:key", delete)
+}
+
+data Summary { key: Text, name: Label, parent: Text? }
+Summary is Json { writes_null = true }
+
+data CategoryPage { categories: List<Summary>, next: Text? }
+CategoryPage is Json { writes_null = true }
+
+fn list(_: Anyone, request: Request, wanted: PageWanted) -> CategoryPage {
+  database.read(request, state => {
+    page = state.categories.all().page(wanted.from, wanted.limit, (key, category) => {
+      Summary { key, name: category.name, parent: category.parent }
+    })
+
+    CategoryPage { categories: page.items, next: page.next }
+  })
+}
+
+data CategoryView { key: Text, name: Label, parent: Text?, path: List<Text>, children: List<Text> }
+CategoryView is Json { writes_null = true }
+
+fn view(state: State, key: Str) -> CategoryView {
+  category = error.found(state.categories.get(key))
+  CategoryView {
+    key,
+    name: category.name,
+    parent: category.parent,
+    path: tree.path(state.categories, key),
+    children: tree.children(state.categories, key),
+  }
+}
+
+fn show(_: Anyone, request: Request, key: Str) -> CategoryView {
+  database.read(request, state => view(state, key))
+}
+
+// Saves a new or changed category, and fails if that would spoil the tree.
+fn save(edit state: State, key: Str, take category: Category) {
+  if category.parent is some(parent) and not state.categories.has(parent) {
+    fail error.with_field(error.bad_request("isn't a category"), "parent")
+  }
+
+  state.categories.put(key, category)
+  if not tree.is_rooted(state.categories, key) {
+    fail error.conflict(
+      "a category can't be inside itself, or more than {tree.max_depth} levels deep",
+      code: "bad_parent",
+    )
+  }
+}
+
+data NewCategory is Json { key: Slug, name: Label, parent: Slug? }
+
+fn create(manager: Manager, request: Request, new: NewCategory) -> Response {
+  database.write(request, manager.caller, (state, _) => {
+    if state.categories.has(new.key) {
+      fail error.conflict("another category has that key", code: "taken")
+    }
+
+    save(edit state, new.key, Category { name: new.name, parent: new.parent })
+    Created(view(state, new.key)).respond()
+  })
+}
+
+// A field that's left out stays as it is, and a null parent makes the category a root.
+data Changes is Json { name: Label?, parent: Slug?? }
+
+fn change(manager: Manager, request: Request, key: Str, changes: Changes) -> Response {
+  database.write(request, manager.caller, (state, _) => {
+    var category = error.found(state.categories.get(key))
+    if changes.name is some(name) { category.name = name }
+    if changes.parent is some(parent) { category.parent = parent }
+    save(edit state, key, category)
+    http.json_of(200, view(state, key))
+  })
+}
+
+fn delete(manager: Manager, request: Request, key: Str) -> Response {
+  database.write(request, manager.caller, (state, _) => {
+    if not state.categories.has(key) { fail error.not_found() }
+    if not tree.children(state.categories, key).is_empty() {
+      fail error.conflict("the category has subcategories", code: "in_use")
+    }
+
+    state.categories.remove(key)
+    http.empty(204)
+  })
+}

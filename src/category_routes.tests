@@ -1,0 +1,60 @@
+import tasks
+import server/scenarios { anonymous }
+import ./shop { add_category, manager, move_category, try_category, with_server }
+
+with scenarios
+
+test "a category is added, renamed, moved and deleted" {
+  with_server(() => {
+    add_category("tools", none)
+    add_category("drills", "tools")
+    expect try_category("drills", none).status() == 409
+    expect try_category("saws", "nowhere").text_at("field") == "parent"
+    expect anonymous().get("/categories/tools").json_at("children") == `["drills"]`
+    expect anonymous().get("/categories").text_at("categories.0.parent") == "tools"
+
+    renamed = manager().patch("/categories/drills", `{"name":"Power drills"}`)
+    expect renamed.text_at("name") == "Power drills"
+    expect renamed.json_at("path") == `["tools","drills"]`
+
+    expect manager().delete("/categories/tools").text_at("error") == "in_use"
+    expect move_category("drills", none).json_at("path") == `["drills"]`
+    expect manager().delete("/categories/tools").status() == 204
+    expect anonymous().get("/categories/tools").status() == 404
+  })
+}
+
+test "a category can't be moved inside itself" {
+  with_server(() => {
+    add_category("a", none)
+    add_category("b", "a")
+    add_category("c", "b")
+    for parent in ["a", "b", "c"] { expect move_category("a", parent).status() == 409 }
+    expect anonymous().get("/categories/c").json_at("path") == `["a","b","c"]`
+  })
+}
+
+test "two managers can't make a cycle between them" {
+  with_server(() => {
+    add_category("a", none)
+    add_category("b", none)
+    moves = [("a", "b"), ("b", "a")]
+    statuses = simulate(only: [], () => {
+      tasks.map_index(2, i => move_category(moves[i].0, moves[i].1).status())
+    })
+
+    expect statuses.has(200) and statuses.has(409)
+  })
+}
+
+test "neither a new category nor a move makes the tree too deep" {
+  with_server(() => {
+    add_category("level-1", none)
+    for level in 2..=20 { add_category("level-{level}", "level-{level - 1}") }
+    expect try_category("level-21", "level-20").status() == 409
+
+    add_category("top", none)
+    expect move_category("level-1", "top").status() == 409
+    expect move_category("level-2", "top").status() == 200
+  })
+}

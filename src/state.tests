@@ -1,0 +1,40 @@
+// Each test breaks a rule in `State.rules` on purpose, as a faulty route might.
+import ./tree { Category }
+
+fn small_catalog() -> State {
+  var state = State {}
+  state.categories.insert("tools", Category { name: "Tools", parent: none })
+  state.categories.insert("drills", Category { name: "Drills", parent: "tools" })
+  state
+}
+
+fn is_allowed(change: fn(edit State)) -> Bool {
+  before = small_catalog()
+  var after = copy before, tx = saved_state.fake_tx("", Moment.epoch())
+  change(edit after)
+  saved_state.run_rules(before, after, edit tx)
+  tx.broken_rule is none
+}
+
+fn State.move(edit self, key: Str, parent: Str?) {
+  expect @categories.update(key, category => { category.parent = parent })
+}
+
+test "every category is under a root" {
+  expect is_allowed(state => state.move("drills", none))
+  expect not is_allowed(state => state.move("tools", "drills"))
+  expect not is_allowed(state => state.move("tools", "nowhere"))
+  expect not is_allowed(state => state.categories.remove("tools"))
+}
+
+test "the catalog is within its quotas" {
+  for total in [2_000, 2_001] {
+    is_kept = is_allowed(state => {
+      for i in state.attributes.size()..total {
+        state.attributes.insert("a{i}", Attribute { label: "A", kind: :yes_no })
+      }
+    })
+
+    expect is_kept == (total == 2_000)
+  }
+}
