@@ -7,6 +7,7 @@ import ./attributes { Attribute, Kind, Label, Slug }
 import ./paging { PageWanted }
 import ./staff { Manager }
 import ./state { database }
+import ./tree
 
 pub fn add_routes(edit router: http.Router<Text>) {
   router.read("GET /attributes", list)
@@ -64,6 +65,10 @@ fn redefine(manager: Manager, request: Request, key: Str, sent: Definition) -> R
 fn delete(manager: Manager, request: Request, key: Str) -> Response {
   database.write(request, manager.caller, (state, _) => {
     if not state.attributes.has(key) { fail error.not_found() }
+    if not tree.attached_to(state.categories, key).is_empty() {
+      fail error.conflict("the attribute is attached to a category", code: "in_use")
+    }
+
     state.attributes.remove(key)
     http.empty(204)
   })

@@ -1,9 +1,9 @@
-// The routes by which managers build the category tree.
+// The routes by which managers build the category tree and attach attributes to it.
 import error
 import json { Json }
 import server/http { Anyone, Created, Reply, Request, Response }
 import server/verbs { Verbs }
-import ./attributes { Label, Slug }
+import ./attributes { Kind, Label, Slug }
 import ./paging { PageWanted }
 import ./staff { Manager }
 import ./state { database, State }
@@ -15,6 +15,8 @@ pub fn add_routes(edit router: http.Router<Text>) {
   router.write("POST /categories", create)
   router.write("PATCH /categories/:key", change)
   router.write("DELETE /categories/:key", delete)
+  router.write("PUT /categories/:key/attributes/:attribute", attach)
+  router.write("DELETE /categories/:key/attributes/:attribute", detach)
 }
 
 data Summary { key: Text, name: Label, parent: Text? }
@@ -33,17 +35,39 @@ fn list(_: Anyone, request: Request, wanted: PageWanted) -> CategoryPage {
   })
 }
 
-data CategoryView { key: Text, name: Label, parent: Text?, path: List<Text>, children: List<Text> }
+data AttributeView { key: Text, label: Label, kind: Kind, required: Bool, inherited: Bool }
+
+data CategoryView {
+  key: Text,
+  name: Label,
+  parent: Text?,
+  path: List<Text>,
+  children: List<Text>,
+  attributes: List<AttributeView>,
+}
+
 CategoryView is Json { writes_null = true }
 
 fn view(state: State, key: Str) -> CategoryView {
   category = error.found(state.categories.get(key))
+  attribute_views = tree.schema(state.categories, key).map((attribute_key, need) => {
+    attribute = state.attribute(attribute_key)
+    AttributeView {
+      key: attribute_key,
+      label: attribute.label,
+      kind: attribute.kind,
+      required: need is :required,
+      inherited: not category.attached.has(attribute_key),
+    }
+  })
+
   CategoryView {
     key,
     name: category.name,
     parent: category.parent,
     path: tree.path(state.categories, key),
     children: tree.children(state.categories, key),
+    attributes: attribute_views,
   }
 }
 
@@ -100,6 +124,34 @@ fn delete(manager: Manager, request: Request, key: Str) -> Response {
     }
 
     state.categories.remove(key)
+    http.empty(204)
+  })
+}
+
+data Attachment is Json { required: Bool = false }
+
+fn attach(
+  manager: Manager,
+  request: Request,
+  key: Str,
+  attribute: Str,
+  sent: Attachment,
+) -> Response {
+  database.write(request, manager.caller, (state, _) => {
+    var category = error.found(state.categories.get(key))
+    if not state.attributes.has(attribute) { fail error.not_found() }
+    category.attached[attribute] = if sent.required { :required } else { :optional }
+    save(edit state, key, category)
+    http.empty(204)
+  })
+}
+
+fn detach(manager: Manager, request: Request, key: Str, attribute: Str) -> Response {
+  database.write(request, manager.caller, (state, _) => {
+    var category = error.found(state.categories.get(key))
+    if not category.attached.has(attribute) { fail error.not_found() }
+    category.attached.retain((each_key, _) => each_key != attribute)
+    save(edit state, key, category)
     http.empty(204)
   })
 }

@@ -1,6 +1,9 @@
 import tasks
 import server/scenarios { anonymous }
-import ./shop { add_category, manager, move_category, try_category, with_server }
+import ./shop {
+  add_category, try_attach, build_store, try_detach, manager, move_category, try_category,
+  with_server,
+}
 
 with scenarios
 
@@ -56,5 +59,53 @@ test "neither a new category nor a move makes the tree too deep" {
     add_category("top", none)
     expect move_category("level-1", "top").status() == 409
     expect move_category("level-2", "top").status() == 200
+  })
+}
+
+// Lists a category's attributes, with ! after one that's required and ^ after one that's inherited.
+fn attributes_of(category: Str) -> Text {
+  reply = anonymous().get("/categories/{category}")
+  List
+    .filled_by(reply.int_at("attributes.size"), i => {
+      var word = reply.text_at("attributes.{i}.key")
+      if reply.json_at("attributes.{i}.required") == "true" { word.add("!") }
+      if reply.json_at("attributes.{i}.inherited") == "true" { word.add("^") }
+      word
+    })
+    .join(" ")
+}
+
+test "attributes pass down the tree, and not up or across" {
+  with_server(() => {
+    build_store()
+    expect attributes_of("all") == "price! color"
+    expect attributes_of("drills") == "price!^ color^ voltage cordless"
+    expect attributes_of("curtains") == "price!^ color^ fabric"
+
+    expect move_category("drills", "curtains").status() == 200
+    expect attributes_of("drills") == "price!^ color^ fabric^ voltage cordless"
+    expect try_detach("all", "color").status() == 204
+    expect attributes_of("drills") == "price!^ fabric^ voltage cordless"
+  })
+}
+
+test "a subcategory can require an inherited attribute, but can't relax or drop one" {
+  with_server(() => {
+    build_store()
+    expect try_detach("tools", "price").status() == 404
+    expect try_attach("tools", "price", required: false).status() == 204
+    expect try_attach("tools", "color", required: true).status() == 204
+    expect attributes_of("drills") == "price!^ color!^ voltage cordless"
+    expect attributes_of("all") == "price! color"
+  })
+}
+
+test "an attribute has to exist while it's attached" {
+  with_server(() => {
+    build_store()
+    expect try_attach("drills", "torque").status() == 404
+    expect manager().delete("/attributes/fabric").text_at("error") == "in_use"
+    expect try_detach("curtains", "fabric").status() == 204
+    expect manager().delete("/attributes/fabric").status() == 204
   })
 }

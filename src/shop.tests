@@ -26,3 +26,43 @@ pub fn add_category(key: Str, parent: Str?) { expect try_category(key, parent).s
 pub fn move_category(key: Str, parent: Str?) -> Reply {
   manager().patch("/categories/{key}", json.object().put("parent", parent).finish())
 }
+
+pub fn add_attribute(key: Str, kind: Str) {
+  body = `{"key":"KEY","label":"LABEL","kind":KIND}`
+    .replace("KEY", key)
+    .replace("LABEL", key.upper_ascii())
+    .replace("KIND", kind)
+
+  expect manager().post("/attributes", body).status() == 201
+}
+
+pub fn try_attach(category: Str, attribute: Str, required: Bool = false) -> Reply {
+  body = json.object().put("required", required).finish()
+  manager().put("/categories/{category}/attributes/{attribute}", body)
+}
+
+pub fn try_detach(category: Str, attribute: Str) -> Reply {
+  manager().delete("/categories/{category}/attributes/{attribute}")
+}
+
+// A store with these categories and attributes, and no products:
+//   all: price (required), color
+//     tools
+//       drills: voltage, cordless
+//     curtains: fabric (several)
+pub fn build_store() {
+  add_attribute("price", `{"type":"number","unit":"USD"}`)
+  add_attribute("color", `{"type":"choice","options":["red","blue","green"]}`)
+  add_attribute("voltage", `{"type":"number","unit":"V"}`)
+  add_attribute("cordless", `{"type":"yes_no"}`)
+  add_attribute("fabric", `{"type":"choice","options":["cotton","linen","silk"],"multiple":true}`)
+  add_category("all", none)
+  add_category("tools", "all")
+  add_category("drills", "tools")
+  add_category("curtains", "all")
+  expect try_attach("all", "price", required: true).status() == 204
+  expect try_attach("all", "color").status() == 204
+  expect try_attach("drills", "voltage").status() == 204
+  expect try_attach("drills", "cordless").status() == 204
+  expect try_attach("curtains", "fabric").status() == 204
+}

@@ -5,6 +5,7 @@ import ./attributes { Attribute }
 import ./tree { Categories }
 
 const max_attributes = 2_000
+const max_attached = 100
 const max_categories = 10_000
 
 pub type State {
@@ -15,6 +16,11 @@ pub type State {
 pub State is store.Tables
 
 pub const database = saved_state.Database<State>.new()
+
+// Returns an attribute that a category or a product refers to.
+pub fn State.attribute(self, key: Str) -> Attribute {
+  @attributes.get(key) else panic("the rules keep every attribute that's in use")
+}
 
 pub State is saved_state.Stored {
   // These run after every change, whichever route made it. If one is broken, nothing is saved.
@@ -28,6 +34,30 @@ pub State is saved_state.Stored {
     })
 
     tx.guard_rule("every category is under a root", is_tree)
+
+    are_defined = categories.all_new_values(
+      before.categories,
+      category => category.attached.keys(),
+      keys => keys.all(key => attributes.has(key)),
+    )
+
+    none_lost = attributes.all_changes(before.attributes, (key, _, attribute) => {
+      attribute is not none or tree.attached_to(categories, key).is_empty()
+    })
+
+    tx.guard_rule("every attached attribute is defined", are_defined and none_lost)
+
+    has_room = categories.all_new_values(
+      before.categories,
+      category => category.attached.size,
+      size => size <= max_attached,
+    )
+
+    tx.guard_rule(
+      "a category is within its quota",
+      has_room,
+      message: "A category may have 100 attributes of its own.",
+    )
 
     tx.guard_rule(
       "the catalog is within its quotas",

@@ -1,11 +1,22 @@
 // Each test breaks a rule in `State.rules` on purpose, as a faulty route might.
-import ./tree { Category }
+import ./attributes { NumberKind }
+import ./tree { Category, Need }
 
 fn small_catalog() -> State {
   var state = State {}
   state.categories.insert("tools", Category { name: "Tools", parent: none })
   state.categories.insert("drills", Category { name: "Drills", parent: "tools" })
+  state.attributes.insert("voltage", Attribute {
+    label: "Voltage",
+    kind: :number(NumberKind { unit: "V" }),
+  })
+
+  state.attach("tools", "voltage", :optional)
   state
+}
+
+fn State.attach(edit self, key: Str, attribute: Str, need: Need) {
+  expect @categories.update(key, category => { category.attached[attribute] = need })
 }
 
 fn is_allowed(change: fn(edit State)) -> Bool {
@@ -37,4 +48,23 @@ test "the catalog is within its quotas" {
 
     expect is_kept == (total == 2_000)
   }
+}
+
+test "a category is within its quota" {
+  for total in [100, 101] {
+    is_kept = is_allowed(state => {
+      for i in 0..total {
+        state.attributes.insert("a{i}", Attribute { label: "A", kind: :yes_no })
+        state.attach("drills", "a{i}", :optional)
+      }
+    })
+
+    expect is_kept == (total == 100)
+  }
+}
+
+test "every attached attribute is defined" {
+  expect is_allowed(state => state.attach("drills", "voltage", :optional))
+  expect not is_allowed(state => state.attach("drills", "torque", :optional))
+  expect not is_allowed(state => state.attributes.remove("voltage"))
 }

@@ -1,18 +1,26 @@
-// The tree of categories. It may have several roots.
+// The tree of categories, and the attributes that they pass down. It may have several roots.
 import server/store
 import ./attributes { Label }
 
 pub const max_depth = 20
 
-pub data Category { name: Label, parent: Text? }
+pub type Need = optional | required
+
+// The attributes that a category's products may have, by key.
+pub type Schema = Map<Text, Need>
+
+// `attached` leaves out what's inherited.
+pub data Category { name: Label, parent: Text?, attached: Schema = Map() }
 
 pub type Categories = store.Table<Text, Category, store.InMemory, CategoryIndexes>
 
-pub data CategoryIndexes { parent: store.Index<Text> }
+pub data CategoryIndexes { parent: store.Index<Text>, attribute: store.Index<Text> }
 
 pub CategoryIndexes is store.Indexes<Text, Category> {
-  // No category has the key "", so the roots are kept under it.
-  fn add_keys(edit self, _key: Text, category: Category) { @parent.add(category.parent else "") }
+  fn add_keys(edit self, _key: Text, category: Category) {
+    @parent.add(category.parent else "")  // No category has the key "", so it stands for none.
+    for attribute, _ in category.attached { @attribute.add(attribute) }
+  }
 }
 
 // Returns the keys of a category's children, or of the roots.
@@ -53,4 +61,35 @@ pub fn is_rooted(categories: Categories, key: Str) -> Bool {
   // The category goes first, since a cycle has no end of descendants.
   find_path(categories, key) is not none
     and subtree(categories, key).all(below => find_path(categories, below) is not none)
+}
+
+// Returns the keys of the categories that an attribute is attached to.
+pub fn attached_to(categories: Categories, attribute: Str) -> List<Text> {
+  categories.all_with_key(it => it.attribute, attribute).keys()
+}
+
+// Returns a category's own attributes, together with those that it inherits.
+pub fn schema(categories: Categories, key: Str) -> Schema {
+  inherit(categories.get_all(path(categories, key)).map(((_, category)) => category))
+}
+
+// A subcategory can add an attribute or require one, but can't drop one or make it optional.
+fn inherit(lineage: [Category]) -> Schema {
+  claim every key: Text {
+    result.has(key) == lineage.any(category => category.attached.has(key))
+  }
+
+  claim every key: Text {
+    (result.get(key) == :required)
+      == lineage.any(category => category.attached.get(key) == :required)
+  }
+
+  var schema = Schema()
+  for category in lineage {
+    for key, need in category.attached {
+      if need is :required or not schema.has(key) { schema[key] = need }
+    }
+  }
+
+  schema
 }
