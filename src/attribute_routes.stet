@@ -46,7 +46,7 @@ fn create(manager: Manager, request: Request, new: NewAttribute) -> Response {
     }
 
     attribute = Attribute { label: new.label, kind: new.kind }
-    state.attributes.insert(new.key, attribute)
+    state.attributes.insert(new.key, Frozen.of(attribute))
     Created(view(new.key, attribute)).respond()
   })
 }
@@ -57,7 +57,7 @@ fn redefine(manager: Manager, request: Request, key: Str, sent: Definition) -> R
   database.write(request, manager.caller, (state, _) => {
     if not state.attributes.has(key) { fail error.not_found() }
     attribute = Attribute { label: sent.label, kind: sent.kind }
-    state.attributes.put(key, attribute)
+    state.attributes.put(key, Frozen.of(attribute))
     http.json_of(200, view(key, attribute))
   })
 }

@@ -9,12 +9,14 @@ import server/http
 import server/saved_state
 import ./attribute_routes
 import ./category_routes
+import ./product_routes
 import ./staff
 import ./state { database }
 
 fn add_routes(edit router: http.Router<Text>) {
   attribute_routes.add_routes(edit router)
   category_routes.add_routes(edit router)
+  product_routes.add_routes(edit router)
   router.health("/healthz", () => true)
 }
 

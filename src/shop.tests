@@ -66,3 +66,20 @@ pub fn build_store() {
   expect try_attach("drills", "cordless").status() == 204
   expect try_attach("curtains", "fabric").status() == 204
 }
+
+pub fn product_json(sku: Str, name: Str, category: Str, attributes: Str) -> Text {
+  json.object()
+    .put("sku", sku)
+    .put("name", name)
+    .put("category", category)
+    .put("attributes", json.Tree.read_json(attributes) else panic("the test's JSON is bad"))
+    .finish()
+}
+
+pub fn try_product(sku: Str, name: Str, category: Str, attributes: Str) -> Reply {
+  clerk().post("/products", product_json(sku, name, category, attributes))
+}
+
+pub fn add_product(sku: Str, name: Str, category: Str, attributes: Str) {
+  expect try_product(sku, name, category, attributes).status() == 201
+}

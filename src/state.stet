@@ -2,15 +2,18 @@
 import server/saved_state { Tx }
 import server/store
 import ./attributes { Attribute }
+import ./products { Field, Form, Product }
 import ./tree { Categories }
 
 const max_attributes = 2_000
 const max_attached = 100
 const max_categories = 10_000
 
+// Attributes and products are Frozen, so that a search can read many without copying them.
 pub type State {
-  pub attributes: store.Table<Text, Attribute> = store.Table(),
+  pub attributes: store.Table<Text, Frozen<Attribute>> = store.Table(),
   pub categories: Categories = store.Table(),
+  pub products: store.Table<Text, Frozen<Product>> = store.Table(),  // by SKU
 }
 
 pub State is store.Tables
@@ -18,15 +21,25 @@ pub State is store.Tables
 pub const database = saved_state.Database<State>.new()
 
 // Returns an attribute that a category or a product refers to.
-pub fn State.attribute(self, key: Str) -> Attribute {
+pub fn State.attribute(self, key: Str) -> Frozen<Attribute> {
   @attributes.get(key) else panic("the rules keep every attribute that's in use")
+}
+
+// Returns what a category asks of its products.
+pub fn State.form(self, category: Str) -> Form {
+  var form = Form()
+  for key, need in tree.schema(@categories, category) {
+    form[key] = Field { attribute: @attribute(key), need }
+  }
+
+  form
 }
 
 pub State is saved_state.Stored {
   // These run after every change, whichever route made it. If one is broken, nothing is saved.
   fn rules(before: State, after: State, edit tx: Tx) {
     // A new table won't compile until it's listed here.
-    State { attributes, categories } = after
+    State { attributes, categories, products: _ } = after
 
     is_tree = categories.all_changes(before.categories, (key, _, category) => match category {
       some(_) => tree.is_rooted(categories, key)

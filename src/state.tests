@@ -1,18 +1,18 @@
 // Each test breaks a rule in `State.rules` on purpose, as a faulty route might.
-import ./attributes { NumberKind }
+import ./attributes { Kind, NumberKind }
 import ./tree { Category, Need }
 
 fn small_catalog() -> State {
   var state = State {}
   state.categories.insert("tools", Category { name: "Tools", parent: none })
   state.categories.insert("drills", Category { name: "Drills", parent: "tools" })
-  state.attributes.insert("voltage", Attribute {
-    label: "Voltage",
-    kind: :number(NumberKind { unit: "V" }),
-  })
-
+  state.define("voltage", :number(NumberKind { unit: "V" }))
   state.attach("tools", "voltage", :optional)
   state
+}
+
+fn State.define(edit self, key: Str, kind: Kind) {
+  @attributes.put(key, Frozen.of(Attribute { label: "Label", kind }))
 }
 
 fn State.attach(edit self, key: Str, attribute: Str, need: Need) {
@@ -41,9 +41,7 @@ test "every category is under a root" {
 test "the catalog is within its quotas" {
   for total in [2_000, 2_001] {
     is_kept = is_allowed(state => {
-      for i in state.attributes.size()..total {
-        state.attributes.insert("a{i}", Attribute { label: "A", kind: :yes_no })
-      }
+      for i in state.attributes.size()..total { state.define("a{i}", :yes_no) }
     })
 
     expect is_kept == (total == 2_000)
@@ -54,7 +52,7 @@ test "a category is within its quota" {
   for total in [100, 101] {
     is_kept = is_allowed(state => {
       for i in 0..total {
-        state.attributes.insert("a{i}", Attribute { label: "A", kind: :yes_no })
+        state.define("a{i}", :yes_no)
         state.attach("drills", "a{i}", :optional)
       }
     })

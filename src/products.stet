@@ -1,0 +1,50 @@
+// A product, and what it takes to fit its category.
+import ./attributes { Attribute, Label }
+import ./tree { Need }
+import ./values { Value }
+
+const sku_bytes = ascii_set_where(byte => byte is 'A'..='Z' | '0'..='9' | '-' | '_')
+
+pub type Sku = Text
+  where 1 <= it.size <= 64 and it.bytes.all(byte => sku_bytes.has(byte)),
+    "must be 1 to 64 capital letters, digits, - or _"
+
+pub const max_values = 100
+
+// `values` is by the attribute's key.
+pub data Product { name: Label, category: Text, values: Map<Text, Value> }
+
+// What a category asks of its products, by the attribute's key.
+pub type Form = Map<Text, Field>
+pub data Field { attribute: Frozen<Attribute>, need: Need }
+
+pub data Misfit { attribute: Text, fault: Fault }
+
+pub table Fault | words: Literal {
+  missing       | "is required"
+  not_attached  | "isn't an attribute of the product's category"
+  not_allowed   | "has a value that the attribute doesn't allow"
+}
+
+// Returns one way in which the product doesn't fit the form, if there is any.
+pub fn Product.misfit(self, form: Form) -> Misfit? {
+  claim (result is none)
+    == ((every key, value in @values {
+      form.get(key) is some(field) and value.suits(field.attribute.kind)
+    }) and every key, field in form { field.need is :optional or @values.has(key) })
+
+  for key, value in @values {
+    field = form.get(key) else return Misfit { attribute: key, fault: :not_attached }
+    if not value.suits(field.attribute.kind) {
+      return Misfit { attribute: key, fault: :not_allowed }
+    }
+  }
+
+  for key, field in form {
+    if field.need is :required and not @values.has(key) {
+      return Misfit { attribute: key, fault: :missing }
+    }
+  }
+
+  none
+}
