@@ -4,6 +4,7 @@ import json { Json }
 import server/http { Anyone, Created, Reply, Request, Response }
 import server/verbs { Verbs }
 import ./attributes { Attribute, Kind, Label, Slug }
+import ./fitting
 import ./paging { PageWanted }
 import ./staff { Manager }
 import ./state { database }
@@ -58,6 +59,7 @@ fn redefine(manager: Manager, request: Request, key: Str, sent: Definition) -> R
     if not state.attributes.has(key) { fail error.not_found() }
     attribute = Attribute { label: sent.label, kind: sent.kind }
     state.attributes.put(key, Frozen.of(attribute))
+    fitting.refuse_if_unfit(state, tree.attached_to(state.categories, key))
     http.json_of(200, view(key, attribute))
   })
 }

@@ -4,6 +4,7 @@ import json { Json }
 import server/http { Anyone, Created, Reply, Request, Response }
 import server/verbs { Verbs }
 import ./attributes { Kind, Label, Slug }
+import ./fitting
 import ./paging { PageWanted }
 import ./staff { Manager }
 import ./state { database, State }
@@ -75,7 +76,7 @@ fn show(_: Anyone, request: Request, key: Str) -> CategoryView {
   database.read(request, state => view(state, key))
 }
 
-// Saves a new or changed category, and fails if that would spoil the tree.
+// Saves a new or changed category, and fails if that would spoil the tree or a product.
 fn save(edit state: State, key: Str, take category: Category) {
   if category.parent is some(parent) and not state.categories.has(parent) {
     fail error.with_field(error.bad_request("isn't a category"), "parent")
@@ -88,6 +89,8 @@ fn save(edit state: State, key: Str, take category: Category) {
       code: "bad_parent",
     )
   }
+
+  fitting.refuse_if_unfit(state, [key])
 }
 
 data NewCategory is Json { key: Slug, name: Label, parent: Slug? }
@@ -119,8 +122,8 @@ fn change(manager: Manager, request: Request, key: Str, changes: Changes) -> Res
 fn delete(manager: Manager, request: Request, key: Str) -> Response {
   database.write(request, manager.caller, (state, _) => {
     if not state.categories.has(key) { fail error.not_found() }
-    if not tree.children(state.categories, key).is_empty() {
-      fail error.conflict("the category has subcategories", code: "in_use")
+    if not tree.children(state.categories, key).is_empty() or state.product_count(key) > 0 {
+      fail error.conflict("the category has subcategories or products", code: "in_use")
     }
 
     state.categories.remove(key)

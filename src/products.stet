@@ -1,4 +1,5 @@
 // A product, and what it takes to fit its category.
+import server/store
 import ./attributes { Attribute, Label }
 import ./tree { Need }
 import ./values { Value }
@@ -13,6 +14,14 @@ pub const max_values = 100
 
 // `values` is by the attribute's key.
 pub data Product { name: Label, category: Text, values: Map<Text, Value> }
+
+pub type Products = store.Table<Text, Frozen<Product>, store.InMemory, ProductIndexes>  // by SKU
+
+pub data ProductIndexes { category: store.Index<Text> }
+
+pub ProductIndexes is store.Indexes<Text, Frozen<Product>> {
+  fn add_keys(edit self, _sku: Text, product: Frozen<Product>) { @category.add(product.category) }
+}
 
 // What a category asks of its products, by the attribute's key.
 pub type Form = Map<Text, Field>

@@ -2,7 +2,8 @@
 import server/saved_state { Tx }
 import server/store
 import ./attributes { Attribute }
-import ./products { Field, Form, Product }
+import ./fitting
+import ./products { Field, Form, Products }
 import ./tree { Categories }
 
 const max_attributes = 2_000
@@ -13,7 +14,7 @@ const max_categories = 10_000
 pub type State {
   pub attributes: store.Table<Text, Frozen<Attribute>> = store.Table(),
   pub categories: Categories = store.Table(),
-  pub products: store.Table<Text, Frozen<Product>> = store.Table(),  // by SKU
+  pub products: Products = store.Table(),
 }
 
 pub State is store.Tables
@@ -33,6 +34,11 @@ pub fn State.form(self, category: Str) -> Form {
   }
 
   form
+}
+
+// Counts a category's own products, and not those of its subcategories.
+pub fn State.product_count(self, category: Str) -> Int {
+  @products.count_by(it => it.category, category)
 }
 
 pub State is saved_state.Stored {
@@ -59,6 +65,11 @@ pub State is saved_state.Stored {
     })
 
     tx.guard_rule("every attached attribute is defined", are_defined and none_lost)
+
+    // What a category asks of a product can only be worked out if the rules above hold.
+    if is_tree and are_defined and none_lost {
+      tx.guard_rule("every product fits its category", fitting.all_still_fit(before, after))
+    }
 
     has_room = categories.all_new_values(
       before.categories,

@@ -1,5 +1,6 @@
 // Each test breaks a rule in `State.rules` on purpose, as a faulty route might.
 import ./attributes { Kind, NumberKind }
+import ./products { Product }
 import ./tree { Category, Need }
 
 fn small_catalog() -> State {
@@ -8,7 +9,14 @@ fn small_catalog() -> State {
   state.categories.insert("drills", Category { name: "Drills", parent: "tools" })
   state.define("voltage", :number(NumberKind { unit: "V" }))
   state.attach("tools", "voltage", :optional)
+  state.put_drill("drills", "voltage")
   state
+}
+
+fn State.put_drill(edit self, category: Str, attribute: Str) {
+  var drill = Product { name: "Drill", category, values: Map() }
+  drill.values[attribute] = :number(18)
+  @products.put("D1", Frozen.of(drill))
 }
 
 fn State.define(edit self, key: Str, kind: Kind) {
@@ -32,7 +40,11 @@ fn State.move(edit self, key: Str, parent: Str?) {
 }
 
 test "every category is under a root" {
-  expect is_allowed(state => state.move("drills", none))
+  expect is_allowed(state => state.categories.put("saws", Category {
+    name: "Saws",
+    parent: "tools",
+  }))
+
   expect not is_allowed(state => state.move("tools", "drills"))
   expect not is_allowed(state => state.move("tools", "nowhere"))
   expect not is_allowed(state => state.categories.remove("tools"))
@@ -65,4 +77,17 @@ test "every attached attribute is defined" {
   expect is_allowed(state => state.attach("drills", "voltage", :optional))
   expect not is_allowed(state => state.attach("drills", "torque", :optional))
   expect not is_allowed(state => state.attributes.remove("voltage"))
+}
+
+test "every product fits its category" {
+  expect is_allowed(state => state.put_drill("tools", "voltage"))
+  expect not is_allowed(state => state.put_drill("saws", "voltage"))
+  expect not is_allowed(state => state.put_drill("drills", "torque"))
+  expect not is_allowed(state => state.move("drills", none))
+  expect not is_allowed(state => state.categories.remove("drills"))
+  expect not is_allowed(state => state.define("voltage", :yes_no))
+  expect not is_allowed(state => {
+    state.define("cordless", :yes_no)
+    state.attach("tools", "cordless", :required)
+  })
 }
