@@ -10,6 +10,7 @@ import server/saved_state
 import ./attribute_routes
 import ./category_routes
 import ./product_routes
+import ./search_routes
 import ./staff
 import ./state { database }
 
@@ -17,6 +18,7 @@ fn add_routes(edit router: http.Router<Text>) {
   attribute_routes.add_routes(edit router)
   category_routes.add_routes(edit router)
   product_routes.add_routes(edit router)
+  search_routes.add_routes(edit router)
   router.health("/healthz", () => true)
 }
 

@@ -1,0 +1,92 @@
+// What a shopper has chosen, and which products pass it.
+import ./attributes { Kind }
+import ./numbers { Number }
+import ./products { Product }
+import ./values { Value }
+
+// The end of a range. The two limits lie beyond every number, so they stand for an open end.
+pub type Edge = Int where -numbers.limit <= it <= numbers.limit
+
+// It includes `from` and not `below`, so neighbors share an edge and no number.
+pub data Range { from: Edge, below: Edge }
+
+pub type Choice = term(Text) | range(Range)
+
+// The choices in each facet, by the attribute's key.
+pub type Filters = Map<Text, List<Choice>>
+
+pub spec fn satisfies(value: Value, choice: Choice) -> Bool {
+  match choice {
+    :term(term) => value is :terms(terms) and terms.has(term)
+    :range(range) => value is :number(number) and range.from <= number < range.below
+  }
+}
+
+pub spec fn has_choice(product: Product, key: Text, choice: Choice) -> Bool {
+  product.values.get(key) is some(value) and satisfies(value, choice)
+}
+
+// One choice is enough within a facet.
+pub spec fn passes_facet(product: Product, key: Text, choices: [Choice]) -> Bool {
+  any choice in choices { has_choice(product, key, choice) }
+}
+
+// Every facet has to be passed.
+pub spec fn passes_all(product: Product, filters: Filters) -> Bool {
+  every key, choices in filters { passes_facet(product, key, choices) }
+}
+
+pub fn Choice.accepts(self, value: Value) -> Bool {
+  claim result == satisfies(value, self)
+
+  match value {
+    :terms(terms) => self is :term(term) and terms.has(term)
+    :number(number) => self is :range(range) and range.from <= number and number < range.below
+  }
+}
+
+fn passes_one(product: Product, key: Text, choices: [Choice]) -> Bool {
+  claim result == passes_facet(product, key, choices)
+
+  value = product.values.get(key) else return false
+  choices.any(choice => choice.accepts(value))
+}
+
+pub fn passes(product: Product, filters: Filters) -> Bool {
+  claim result == passes_all(product, filters)
+
+  filters.all((key, choices) => passes_one(product, key, choices))
+}
+
+pub fn choose(edit filters: Filters, key: Text, choice: Choice) {
+  // Another choice in the same facet never loses a product, and a new facet never adds one.
+  claim every product: Product {
+    if (old filters).has(key) {
+      not passes_all(product, old filters) or passes_all(product, filters)
+    } else {
+      passes_all(product, filters)
+        == (passes_all(product, old filters) and has_choice(product, key, choice))
+    }
+  }
+
+  claim filters.get(key) is some(choices) and choices.has(choice)
+
+  filters.get_or_insert(key, []).push_unique(choice)
+}
+
+// The range that holds just this number.
+pub fn exactly(number: Number) -> Range { Range { from: number, below: number + 1 } }
+
+// Reads an option, true or false, or for a number "18", "10..20", "..20" or "10..".
+pub fn read_choice(text: Str, kind: Kind) -> Choice? {
+  if kind is :number(_) { return :range(try read_range(text)) }
+  if values.is_term_of(kind, text) { :term(text) } else { none }
+}
+
+fn read_range(text: Str) -> Range? {
+  (low, rest) = text.cut_text("..")
+  high = rest else return exactly(try numbers.read(low))
+  from = if low.is_empty() { -numbers.limit } else { try numbers.read(low) }
+  below = if high.is_empty() { numbers.limit } else { try numbers.read(high) }
+  if from < below { Range { from, below } } else { none }
+}

@@ -1,0 +1,68 @@
+// The route by which shoppers search.
+import error
+import json { Json }
+import unicode
+import server/http { Anyone, Request }
+import server/verbs { Verbs }
+import ./filters { Filters }
+import ./paging { PageSize }
+import ./product_routes { ProductView }
+import ./scope { Item, Scope }
+import ./state { database, State }
+
+pub fn add_routes(edit router: http.Router<Text>) { router.read("GET /search", search) }
+
+type FilterTexts = List<Text> where it.size <= 100, "may be given at most 100 times"
+
+// This reads ?category=drills&filter=color:red&filter=color:blue&filter=price:50..100.
+data Wanted is http.Query {
+  category: Text?,
+  filter: FilterTexts = [],
+  offset: Size = 0,
+  limit: PageSize = 20,
+}
+
+data Results is Json { total: Int, products: List<ProductView> }
+
+fn search(_: Anyone, request: Request, wanted: Wanted) -> Results {
+  database.read(request, state => {
+    searched = read_scope(state, wanted)
+    chosen = read_filters(state, wanted.filter)
+    items = searched.items(state)
+    matches = items.filter(item => filters.passes(item.product, chosen))
+    Results { total: matches.size, products: page_of(state, matches, wanted) }
+  })
+}
+
+fn read_scope(state: State, wanted: Wanted) -> Scope {
+  if wanted.category is some(key) and not state.categories.has(key) {
+    fail error.with_field(error.bad_request("isn't a category"), "category")
+  }
+
+  Scope { category: wanted.category }
+}
+
+fn read_filters(state: State, texts: [Text]) -> Filters {
+  var chosen = Filters()
+  for at, text in texts {
+    (key, rest) = text.cut(':')
+    value = rest else fail bad_filter(at, "must be ATTRIBUTE:VALUE")
+    attribute = state.attributes.get(key) else fail bad_filter(at, "doesn't name an attribute")
+    choice = filters.read_choice(value, attribute.kind)
+      else fail bad_filter(at, "isn't a value or a range that the attribute can have")
+    filters.choose(edit chosen, key, choice)
+  }
+
+  chosen
+}
+
+fn bad_filter(at: Int, reason: Literal) -> error.Error {
+  error.with_field(error.bad_request("{reason}"), "filter[{at}]")
+}
+
+fn page_of(state: State, take matches: List<Item>, wanted: Wanted) -> List<ProductView> {
+  if wanted.offset >= matches.size { return [] }
+  matches.sort_by(item => (unicode.lower(item.product.name), item.sku[..]))
+  page = matches[wanted.offset..].first_items(wanted.limit)
+  page.map(item => product_routes.view(state, item.sku, item.product))
+}
