@@ -3,6 +3,7 @@ import server/store
 import ./attributes { Attribute, Label }
 import ./tree { Need }
 import ./values { Value }
+import ./words
 
 const sku_bytes = ascii_set_where(byte => byte is 'A'..='Z' | '0'..='9' | '-' | '_')
 
@@ -17,10 +18,13 @@ pub data Product { name: Label, category: Text, values: Map<Text, Value> }
 
 pub type Products = store.Table<Text, Frozen<Product>, store.InMemory, ProductIndexes>  // by SKU
 
-pub data ProductIndexes { category: store.Index<Text> }
+pub data ProductIndexes { category: store.Index<Text>, word: store.Index<Text> }
 
 pub ProductIndexes is store.Indexes<Text, Frozen<Product>> {
-  fn add_keys(edit self, _sku: Text, product: Frozen<Product>) { @category.add(product.category) }
+  fn add_keys(edit self, sku: Text, product: Frozen<Product>) {
+    @category.add(product.category)
+    for word in words.of("{product.name} {sku}") { @word.add(word) }
+  }
 }
 
 // What a category asks of its products, by the attribute's key.

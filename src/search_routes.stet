@@ -9,13 +9,16 @@ import ./paging { PageSize }
 import ./product_routes { ProductView }
 import ./scope { Item, Scope }
 import ./state { database, State }
+import ./words
 
 pub fn add_routes(edit router: http.Router<Text>) { router.read("GET /search", search) }
 
+type Phrase = Text where it.size <= 200, "must be at most 200 bytes"
 type FilterTexts = List<Text> where it.size <= 100, "may be given at most 100 times"
 
-// This reads ?category=drills&filter=color:red&filter=color:blue&filter=price:50..100.
+// This reads ?q=hammer&category=drills&filter=color:red&filter=color:blue&filter=price:50..100.
 data Wanted is http.Query {
+  q: Phrase = "",
   category: Text?,
   filter: FilterTexts = [],
   offset: Size = 0,
@@ -39,7 +42,7 @@ fn read_scope(state: State, wanted: Wanted) -> Scope {
     fail error.with_field(error.bad_request("isn't a category"), "category")
   }
 
-  Scope { category: wanted.category }
+  Scope { category: wanted.category, words: words.of(wanted.q).keys() }
 }
 
 fn read_filters(state: State, texts: [Text]) -> Filters {

@@ -57,6 +57,18 @@ test "a category includes those below it, and results are in pages by name" {
   })
 }
 
+test "each word has to begin a word of the name or the SKU" {
+  with_stock(() => {
+    expect skus("q=hammer") == "T1 D2" and skus("q=ammer") == ""
+    expect skus("q=DRI+ham") == "D2"
+    expect skus("q=cafe") == "C1" and skus("q=c2") == "C2"
+    expect skus("q=c") == "C2 C1 T1 D1"
+    expect skus("q=hammer&category=drills") == "D2"
+    expect skus("q=drill&filter=color:red") == "D1 D3"
+    expect skus("q=") == skus("")
+  })
+}
+
 test "choices within a facet widen the results, and choices across facets narrow them" {
   with_stock(() => {
     expect skus("filter=color:red") == "C1 D1 D3"
