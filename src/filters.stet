@@ -36,12 +36,18 @@ pub spec fn passes_all(product: Product, filters: Filters) -> Bool {
   every key, choices in filters { passes_facet(product, key, choices) }
 }
 
+pub spec fn passes_others(product: Product, filters: Filters, own_key: Text) -> Bool {
+  every key, choices in filters { key == own_key or passes_facet(product, key, choices) }
+}
+
+pub fn Range.holds(self, number: Int) -> Bool { @from <= number < @below }
+
 pub fn Choice.accepts(self, value: Value) -> Bool {
   claim result == satisfies(value, self)
 
   match value {
     :terms(terms) => self is :term(term) and terms.has(term)
-    :number(number) => self is :range(range) and range.from <= number and number < range.below
+    :number(number) => self is :range(range) and range.holds(number)
   }
 }
 
@@ -56,6 +62,23 @@ pub fn passes(product: Product, filters: Filters) -> Bool {
   claim result == passes_all(product, filters)
 
   filters.all((key, choices) => passes_one(product, key, choices))
+}
+
+pub type Standing = passes | misses_only(Text) | misses_several
+
+pub fn standing(product: Product, filters: Filters) -> Standing {
+  claim every key: Text {
+    passes_others(product, filters, key) == (result is :passes or result == :misses_only(key))
+  }
+
+  var found = Standing.passes
+  for key, choices in filters {
+    if passes_one(product, key, choices) { continue }
+    if found is not :passes { return :misses_several }
+    found = :misses_only(key)
+  }
+
+  found
 }
 
 pub fn choose(edit filters: Filters, key: Text, choice: Choice) {
@@ -89,4 +112,15 @@ fn read_range(text: Str) -> Range? {
   from = if low.is_empty() { -numbers.limit } else { try numbers.read(low) }
   below = if high.is_empty() { numbers.limit } else { try numbers.read(high) }
   if from < below { Range { from, below } } else { none }
+}
+
+// Writes a choice as read_choice reads it.
+pub fn Choice.text(self) -> Text {
+  match self {
+    :term(term) => term
+    :range(range) => match (Number.of(range.from), Number.of(range.below)) {
+      (some(from), _) if range == exactly(from) => numbers.text(from)
+      (from, below) => "{from.map(numbers.text) else ""}..{below.map(numbers.text) else ""}"
+    }
+  }
 }

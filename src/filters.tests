@@ -10,3 +10,10 @@ test "a range that's empty or badly written is refused" {
 }
 
 expect read_choice("true", :yes_no) == :term("true") and read_choice("yes", :yes_no) is none
+
+test "a range reads back as it's written" (from: Edge, below: Edge) {
+  if from >= below { return }
+  for range in [Range { from, below }, Range { from, below: from + 1 }] {
+    expect read_range(Choice.range(range).text()) == range
+  }
+}

@@ -4,11 +4,14 @@ import json { Json }
 import unicode
 import server/http { Anyone, Request }
 import server/verbs { Verbs }
+import ./attributes { Label }
+import ./facets { Facet }
 import ./filters { Filters }
 import ./paging { PageSize }
 import ./product_routes { ProductView }
 import ./scope { Item, Scope }
 import ./state { database, State }
+import ./tree
 import ./words
 
 pub fn add_routes(edit router: http.Router<Text>) { router.read("GET /search", search) }
@@ -25,7 +28,17 @@ data Wanted is http.Query {
   limit: PageSize = 20,
 }
 
-data Results is Json { total: Int, products: List<ProductView> }
+// To choose a value, a client adds `filter=ATTRIBUTE:VALUE` to its query.
+data EntryView { value: Text, count: Int, selected: Bool }
+data FacetView { attribute: Text, label: Label, values: List<EntryView> }
+data SubcategoryView { key: Text, name: Label, count: Int }
+
+data Results is Json {
+  total: Int,
+  products: List<ProductView>,
+  subcategories: List<SubcategoryView>,
+  facets: List<FacetView>,
+}
 
 fn search(_: Anyone, request: Request, wanted: Wanted) -> Results {
   database.read(request, state => {
@@ -33,7 +46,12 @@ fn search(_: Anyone, request: Request, wanted: Wanted) -> Results {
     chosen = read_filters(state, wanted.filter)
     items = searched.items(state)
     matches = items.filter(item => filters.passes(item.product, chosen))
-    Results { total: matches.size, products: page_of(state, matches, wanted) }
+    Results {
+      total: matches.size,
+      subcategories: subcategories_of(state, searched.category, matches),
+      facets: facets.all_of(items, chosen).map(facet => facet_view(state, facet)),
+      products: page_of(state, matches, wanted),
+    }
   })
 }
 
@@ -68,4 +86,26 @@ fn page_of(state: State, take matches: List<Item>, wanted: Wanted) -> List<Produ
   matches.sort_by(item => (unicode.lower(item.product.name), item.sku[..]))
   page = matches[wanted.offset..].first_items(wanted.limit)
   page.map(item => product_routes.view(state, item.sku, item.product))
+}
+
+// Counts the matches in each child of the category, and leaves out a child that has none.
+fn subcategories_of(state: State, parent: Str?, matches: [Item]) -> List<SubcategoryView> {
+  var counts = Map<Text, Int>()
+  for item in matches { counts.increment(item.product.category) }
+
+  children = state.categories.get_all(tree.children(state.categories, parent))
+  children.filter_map(((key, child)) => {
+    count = tree.subtree(state.categories, key).sum(below => counts.get(below) else 0)
+    if count > 0 { SubcategoryView { key, name: child.name, count } } else { none }
+  })
+}
+
+fn facet_view(state: State, facet: Facet) -> FacetView {
+  FacetView {
+    attribute: facet.key,
+    label: state.attribute(facet.key).label,
+    values: facet.entries.map(entry => {
+      EntryView { value: entry.choice.text(), count: entry.count, selected: entry.is_selected }
+    }),
+  }
 }

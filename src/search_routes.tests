@@ -1,3 +1,4 @@
+import json
 import server/scenarios { Reply, anonymous }
 import ./shop { add_product, build_store, with_server }
 
@@ -96,5 +97,47 @@ test "a search that makes no sense is refused" {
 
     expect ask("filter=price:1&".repeat(100)).status() == 200
     expect ask("filter=price:1&".repeat(101)).status() == 400
+  })
+}
+
+// Lists a facet's values as VALUE=COUNT, with * after one that's selected.
+fn facet(query: Str, attribute: Str) -> Text? {
+  reply = json.parse(ask(query).body)
+  found =
+    try reply.at("facets").items().first_where(it => it.at("attribute").as_text() == attribute)
+  var listed = List<Text>()
+  for entry in found.at("values").items() {
+    star = if entry.at("selected").bool() { "*" } else { "" }
+    listed.push("{entry.at("value").text()}={entry.at("count").int()}{star}")
+  }
+
+  listed.join(" ")
+}
+
+test "a count heeds the other facets' filters, and not its own facet's" {
+  with_stock(() => {
+    expect facet("", "color") == "red=3 blue=1 green=1"
+    expect facet("filter=color:blue", "color") == "red=3 blue=1* green=1"
+
+    both = "filter=color:red&filter=cordless:true"
+    expect facet(both, "color") == "blue=1 red=1*"
+    expect facet(both, "cordless") == "false=1 true=1*"
+    expect facet("category=curtains", "fabric") == "linen=2 cotton=1"
+  })
+}
+
+test "a selected value is listed even if nothing has it" {
+  with_stock(() => {
+    expect facet("filter=fabric:silk", "fabric") == "linen=2 cotton=1 silk=0*"
+    expect facet("category=drills&filter=fabric:silk", "fabric") == "silk=0*"
+  })
+}
+
+test "each subcategory that has matches says how many" {
+  with_stock(() => {
+    expect ask("").json_at("subcategories") == `[{"key":"all","name":"ALL","count":6}]`
+    red = ask("category=all&filter=color:red")
+    expect red.int_at("subcategories.0.count") == 1 and red.int_at("subcategories.1.count") == 2
+    expect ask("category=all&q=drill").int_at("subcategories.size") == 1
   })
 }

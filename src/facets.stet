@@ -1,0 +1,44 @@
+// The facets of a search, which are the lists of values with a count beside each.
+import ./filters { Choice, Filters }
+import ./scope { Item }
+import ./tally { Column, true_count }
+
+pub data Entry { choice: Choice, count: Int, is_selected: Bool }
+pub data Facet { key: Text, entries: List<Entry> }
+
+// Returns a facet for each attribute that has anything to list.
+pub fn all_of(items: [Item], chosen: Filters) -> List<Facet> {
+  claim every facet in result {
+    every entry in facet.entries {
+      entry.count == true_count(items, chosen, facet.key, entry.choice)
+    }
+  }
+
+  var columns = tally.columns_of(items, chosen)
+
+  // A facet that's in use is listed even if it's empty, so that the shopper can undo the choice.
+  for key, _ in chosen {
+    if not columns.has(key) { columns[key] = Column {} }
+  }
+
+  columns.map((key, column) => Facet { key, entries: entries_of(column, chosen.get(key) else []) })
+}
+
+fn entries_of(column: Column, selected: [Choice]) -> List<Entry> {
+  claim every entry in result { entry.count == column.count(entry.choice) }
+
+  choices_of(column, selected).map(choice => {
+    Entry { choice, count: column.count(choice), is_selected: selected.has(choice) }
+  })
+}
+
+// Terms are listed with the commonest first.
+fn choices_of(column: Column, selected: [Choice]) -> List<Choice> {
+  var terms = column.terms.keys()
+  for choice in selected {
+    if choice is :term(term) { terms.push_unique(term) }
+  }
+
+  terms.sort_by(term => (-column.count(:term(term)), term[..]))
+  terms.map(term => Choice.term(term))
+}

@@ -1,0 +1,78 @@
+// Counts the values of every attribute, in one pass over the products.
+import ./filters { Choice, Filters, has_choice, passes_others, satisfies }
+import ./numbers { Number }
+import ./products { Product }
+import ./scope { Item }
+import ./values { Value }
+
+// What the count beside a choice has to be.
+pub spec fn true_count(items: [Item], chosen: Filters, key: Text, choice: Choice) -> Int {
+  items.count(
+    item => has_choice(item.product, key, choice) and passes_others(item.product, chosen, key)
+  )
+}
+
+// One attribute's values. Numbers are kept one by one, since the bands aren't known yet.
+pub data Column { terms: Map<Text, Int> = Map(), numbers: List<Number> = [] }
+
+pub fn Column.count(self, choice: Choice) -> Int {
+  match choice {
+    :term(term) => @terms.get(term) else 0
+    :range(range) => @numbers.count(number => range.holds(number))
+  }
+}
+
+fn Column.add(edit self, value: Value) {
+  claim every choice: Choice {
+    @count(choice) == (old self).count(choice) + Int(satisfies(value, choice))
+  }
+
+  match value {
+    :number(number) => @numbers.push(number)
+    :terms(terms) => for term in terms { @terms.get_or_insert(term, 0) += 1 }
+  }
+}
+
+// By the attribute's key.
+pub type Columns = Map<Text, Column>
+
+pub spec fn count_in(columns: Columns, key: Text, choice: Choice) -> Int {
+  if columns.get(key) is some(column) { column.count(choice) } else { 0 }
+}
+
+fn add_value(edit columns: Columns, key: Text, value: Value) {
+  claim every each_key: Text, choice: Choice {
+    count_in(columns, each_key, choice)
+      == count_in(old columns, each_key, choice) + Int(each_key == key and satisfies(value, choice))
+  }
+
+  columns.get_or_insert_by(key, () => Column {}).add(value)
+}
+
+// A product that passes every filter counts in all of its columns, and one that misses a single
+// facet counts just in that facet's.
+fn add_product(edit columns: Columns, product: Product, chosen: Filters) {
+  claim every key: Text, choice: Choice {
+    count_in(columns, key, choice)
+      == count_in(old columns, key, choice)
+        + Int(has_choice(product, key, choice) and passes_others(product, chosen, key))
+  }
+
+  match filters.standing(product, chosen) {
+    :passes => for key, value in product.values { add_value(edit columns, key, value) }
+    :misses_only(key) => if product.values.get(key) is some(value) {
+      add_value(edit columns, key, value)
+    }
+    :misses_several => {}
+  }
+}
+
+pub fn columns_of(items: [Item], chosen: Filters) -> Columns {
+  claim every key: Text, choice: Choice {
+    count_in(result, key, choice) == true_count(items, chosen, key, choice)
+  }
+
+  var columns = Columns()
+  for item in items { add_product(edit columns, item.product, chosen) }
+  columns
+}
