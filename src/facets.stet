@@ -1,5 +1,6 @@
 // The facets of a search, which are the lists of values with a count beside each.
-import ./filters { Choice, Filters }
+import ./bands
+import ./filters { Choice, Filters, Range }
 import ./scope { Item }
 import ./tally { Column, true_count }
 
@@ -28,17 +29,25 @@ fn entries_of(column: Column, selected: [Choice]) -> List<Entry> {
   claim every entry in result { entry.count == column.count(entry.choice) }
 
   choices_of(column, selected).map(choice => {
-    Entry { choice, count: column.count(choice), is_selected: selected.has(choice) }
+    Entry {
+      choice,
+      count: column.count(choice),
+      is_selected: selected.any(it => it.includes(choice)),
+    }
   })
 }
 
-// Terms are listed with the commonest first.
+// Terms are listed with the commonest first, and bands with the lowest first.
 fn choices_of(column: Column, selected: [Choice]) -> List<Choice> {
-  var terms = column.terms.keys()
+  var terms = column.terms.keys(), ranges = List<Range>()
   for choice in selected {
-    if choice is :term(term) { terms.push_unique(term) }
+    match choice {
+      :term(term) => terms.push_unique(term)
+      :range(range) => ranges.push(range)
+    }
   }
 
   terms.sort_by(term => (-column.count(:term(term)), term[..]))
   terms.map(term => Choice.term(term))
+    + bands.of(column.numbers, ranges).map(band => Choice.range(band))
 }

@@ -42,6 +42,16 @@ pub spec fn passes_others(product: Product, filters: Filters, own_key: Text) -> 
 
 pub fn Range.holds(self, number: Int) -> Bool { @from <= number < @below }
 
+pub fn Range.includes(self, other: Range) -> Bool { @from <= other.from and other.below <= @below }
+
+pub fn Choice.includes(self, other: Choice) -> Bool {
+  if self is :range(outer) and other is :range(inner) {
+    outer.includes(inner)
+  } else {
+    self == other
+  }
+}
+
 pub fn Choice.accepts(self, value: Value) -> Bool {
   claim result == satisfies(value, self)
 

@@ -30,7 +30,7 @@ data Wanted is http.Query {
 
 // To choose a value, a client adds `filter=ATTRIBUTE:VALUE` to its query.
 data EntryView { value: Text, count: Int, selected: Bool }
-data FacetView { attribute: Text, label: Label, values: List<EntryView> }
+data FacetView { attribute: Text, label: Label, unit: Label?, values: List<EntryView> }
 data SubcategoryView { key: Text, name: Label, count: Int }
 
 data Results is Json {
@@ -101,9 +101,11 @@ fn subcategories_of(state: State, parent: Str?, matches: [Item]) -> List<Subcate
 }
 
 fn facet_view(state: State, facet: Facet) -> FacetView {
+  attribute = state.attribute(facet.key)
   FacetView {
     attribute: facet.key,
-    label: state.attribute(facet.key).label,
+    label: attribute.label,
+    unit: if attribute.kind is :number(number) { number.unit } else { none },
     values: facet.entries.map(entry => {
       EntryView { value: entry.choice.text(), count: entry.count, selected: entry.is_selected }
     }),

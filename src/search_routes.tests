@@ -141,3 +141,24 @@ test "each subcategory that has matches says how many" {
     expect ask("category=all&q=drill").int_at("subcategories.size") == 1
   })
 }
+
+test "a few numbers get a band each, and many are grouped" {
+  with_stock(() => {
+    expect facet("", "voltage") == "12=1 18=1 230=1"
+    for i in 1..=9 {
+      add_product("S{i}", "Saw", "tools", `{"price":N.99}`.replace("N", "{i * 7}"))
+    }
+
+    expect facet("", "price") == "..20=3 20..30=3 30..50=4 50..100=3 100..=2"
+    expect facet("filter=price:20..30", "price") == "..20=3 20..30=3* 30..50=4 50..100=3 100..=2"
+  })
+}
+
+test "a shopper's own ranges stay as bands, and are split if they overlap" {
+  with_stock(() => {
+    expect facet("filter=voltage:10..20", "voltage") == "10..20=2* 230=1"
+    expect facet("filter=voltage:500..", "voltage") == "12=1 18=1 230=1 500..=0*"
+    expect facet("filter=voltage:..20&filter=voltage:15..", "voltage")
+      == "..15=1* 15..20=1* 20..=1*"
+  })
+}
