@@ -9,6 +9,7 @@ import ./facets { Facet }
 import ./filters { Filters }
 import ./paging { PageSize }
 import ./product_routes { ProductView }
+import ./ranking
 import ./scope { Item, Scope }
 import ./state { database, State }
 import ./tree
@@ -26,6 +27,7 @@ data Wanted is http.Query {
   filter: FilterTexts = [],
   offset: Size = 0,
   limit: PageSize = 20,
+  facets: Size = 6,  // besides those in use
 }
 
 // To choose a value, a client adds `filter=ATTRIBUTE:VALUE` to its query.
@@ -46,10 +48,11 @@ fn search(_: Anyone, request: Request, wanted: Wanted) -> Results {
     chosen = read_filters(state, wanted.filter)
     items = searched.items(state)
     matches = items.filter(item => filters.passes(item.product, chosen))
+    shown = ranking.best(facets.all_of(items, chosen), chosen, matches.size, wanted.facets)
     Results {
       total: matches.size,
       subcategories: subcategories_of(state, searched.category, matches),
-      facets: facets.all_of(items, chosen).map(facet => facet_view(state, facet)),
+      facets: shown.map(facet => facet_view(state, facet)),
       products: page_of(state, matches, wanted),
     }
   })

@@ -162,3 +162,17 @@ test "a shopper's own ranges stay as bands, and are split if they overlap" {
       == "..15=1* 15..20=1* 20..=1*"
   })
 }
+
+fn facet_keys(query: Str) -> Text {
+  reply = ask(query)
+  List.filled_by(reply.int_at("facets.size"), i => reply.text_at("facets.{i}.attribute")).join(" ")
+}
+
+test "the facets that are shown follow the results" {
+  with_stock(() => {
+    expect facet_keys("facets=2") == "price color"
+    expect facet_keys("q=drill") == "price voltage color cordless"
+    expect facet_keys("category=drills&filter=cordless:true") == "cordless color price voltage"
+    expect facet_keys("filter=color:green") == "color"
+  })
+}
