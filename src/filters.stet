@@ -40,6 +40,10 @@ pub spec fn passes_others(product: Product, filters: Filters, own_key: Text) -> 
   every key, choices in filters { key == own_key or passes_facet(product, key, choices) }
 }
 
+pub spec fn passes_without(product: Product, filters: Filters, dropped: [Text]) -> Bool {
+  every key, choices in filters { dropped.has(key) or passes_facet(product, key, choices) }
+}
+
 pub fn Range.holds(self, number: Int) -> Bool { @from <= number < @below }
 
 pub fn Range.includes(self, other: Range) -> Bool { @from <= other.from and other.below <= @below }
@@ -72,6 +76,19 @@ pub fn passes(product: Product, filters: Filters) -> Bool {
   claim result == passes_all(product, filters)
 
   filters.all((key, choices) => passes_one(product, key, choices))
+}
+
+pub fn passes_but(product: Product, filters: Filters, dropped: [Text]) -> Bool {
+  claim result == passes_without(product, filters, dropped)
+
+  filters.all((key, choices) => passes_one(product, key, choices) or dropped.has(key))
+}
+
+// Returns the keys of the facets that the product doesn't pass.
+pub fn missed(product: Product, filters: Filters) -> List<Text> {
+  claim passes_without(product, filters, result)
+
+  filters.filter_map((key, choices) => if passes_one(product, key, choices) { none } else { key })
 }
 
 pub type Standing = passes | misses_only(Text) | misses_several

@@ -12,6 +12,7 @@ import ./product_routes { ProductView }
 import ./ranking
 import ./scope { Item, Scope }
 import ./state { database, State }
+import ./suggestions { Suggestion }
 import ./tree
 import ./words
 
@@ -40,6 +41,7 @@ data Results is Json {
   products: List<ProductView>,
   subcategories: List<SubcategoryView>,
   facets: List<FacetView>,
+  suggestions: List<Suggestion>,
 }
 
 fn search(_: Anyone, request: Request, wanted: Wanted) -> Results {
@@ -53,6 +55,11 @@ fn search(_: Anyone, request: Request, wanted: Wanted) -> Results {
       total: matches.size,
       subcategories: subcategories_of(state, searched.category, matches),
       facets: shown.map(facet => facet_view(state, facet)),
+      suggestions: if matches.is_empty() {
+        suggestions.for_search(state, searched, chosen)
+      } else {
+        []
+      },
       products: page_of(state, matches, wanted),
     }
   })

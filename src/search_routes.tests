@@ -1,6 +1,6 @@
 import json
 import server/scenarios { Reply, anonymous }
-import ./shop { add_product, build_store, with_server }
+import ./shop { add_category, add_product, build_store, with_server }
 
 with scenarios
 
@@ -174,5 +174,51 @@ test "the facets that are shown follow the results" {
     expect facet_keys("q=drill") == "price voltage color cordless"
     expect facet_keys("category=drills&filter=cordless:true") == "cordless color price voltage"
     expect facet_keys("filter=color:green") == "color"
+  })
+}
+
+// Lists each suggestion as what to drop, and then how many results that gives.
+fn advice(query: Str) -> Text {
+  reply = json.parse(ask(query).body)
+  reply.at("suggestions").decode<List<Suggestion>>()
+    .map(suggestion => {
+      var dropped = copy suggestion.drop_filters
+      if suggestion.drop_category { dropped.push("category") }
+      if suggestion.drop_q { dropped.push("q") }
+      "{dropped.join("+")}={suggestion.total}"
+    })
+    .join(" ")
+}
+
+test "when nothing matches, the filter whose loss gives the most results is suggested first" {
+  with_stock(() => {
+    expect advice("filter=color:green") == ""
+    expect advice("filter=color:green&filter=cordless:true") == "color=2 cordless=1"
+    expect advice("category=drills&filter=fabric:linen&filter=color:red") == "fabric=2"
+  })
+}
+
+test "if no one filter is enough to drop, the fewest that are enough are suggested" {
+  with_stock(() => {
+    expect advice("filter=fabric:silk&filter=voltage:9&filter=color:red") == "fabric+voltage=3"
+  })
+}
+
+test "the category and the words are dropped only if no filter is to blame" {
+  with_stock(() => {
+    expect advice("q=curtain&filter=cordless:true") == "cordless=2"
+    expect advice("q=curtain&category=drills") == "category=2"
+    expect advice("q=zzz&category=drills&filter=color:green") == "color+q=3"
+
+    add_category("saws", "tools")
+    expect advice("category=saws") == "category=6"
+    expect advice("q=zzz&category=saws") == "category+q=6"
+  })
+}
+
+test "an empty catalog has nothing to suggest" {
+  with_server(() => {
+    expect ask("q=a").body
+      == `{"total":0,"products":[],"subcategories":[],"facets":[],"suggestions":[]}`
   })
 }

@@ -1,0 +1,59 @@
+// What to drop from a search that matches nothing.
+import json { Json }
+import ./filters { Filters, passes_without }
+import ./scope { Item, Scope }
+import ./state { State }
+
+const max_suggestions = 3
+
+// Dropping the filters on these attributes leaves `total` results.
+pub data Relaxed { dropped: List<Text>, total: Int }
+
+// Returns the ways to get results by dropping as few facets as possible, with the most results
+// first.
+pub fn relax(items: [Item], chosen: Filters) -> List<Relaxed> {
+  claim result.is_empty() == items.is_empty()
+  claim every relaxed in result {
+    relaxed.total > 0
+      and relaxed.total
+        == items.count(item => passes_without(item.product, chosen, relaxed.dropped))
+  }
+
+  // Each product shows one way, which is to drop just the facets that it misses.
+  var ways = Map<List<Text>, Int>()
+  for item in items { ways.increment(filters.missed(item.product, chosen)) }
+
+  var ranked = ways.keys()
+  ranked.sort_by(dropped => (dropped.size, -ways[dropped], dropped[..]))
+  ranked.truncate(max_suggestions)
+  fewest = ranked.first()?.size else return []
+  ranked.filter(dropped => dropped.size == fewest).map(dropped => {
+    Relaxed {
+      dropped,
+      total: items.count(item => filters.passes_but(item.product, chosen, dropped)),
+    }
+  })
+}
+
+pub data Suggestion { drop_filters: List<Text>, drop_category: Bool, drop_q: Bool, total: Int }
+pub Suggestion is Json
+
+// The category and the words say what the shopper came for, so they're only dropped if they find
+// nothing even with no filters. The words are the last to go.
+pub fn for_search(state: State, searched: Scope, chosen: Filters) -> List<Suggestion> {
+  for (drop_category, drop_q) in [(false, false), (true, false), (false, true), (true, true)] {
+    wider = Scope {
+      category: if drop_category { none } else { searched.category },
+      words: if drop_q { [] } else { copy searched.words },
+    }
+
+    ways = relax(wider.items(state), chosen)
+    if not ways.is_empty() {
+      return ways.map(way => {
+        Suggestion { drop_filters: way.dropped, drop_category, drop_q, total: way.total }
+      })
+    }
+  }
+
+  []
+}
