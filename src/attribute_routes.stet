@@ -59,7 +59,7 @@ fn redefine(manager: Manager, request: Request, key: Str, sent: Definition) -> R
     if not state.attributes.has(key) { fail error.not_found() }
     attribute = Attribute { label: sent.label, kind: sent.kind }
     state.attributes.put(key, Frozen.of(attribute))
-    fitting.refuse_if_unfit(state, tree.attached_to(state.categories, key))
+    if fitting.after_redefining(state, key) is some(unfit) { fail unfit.refusal() }
     http.json_of(200, view(key, attribute))
   })
 }

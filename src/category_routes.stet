@@ -14,10 +14,14 @@ pub fn add_routes(edit router: http.Router<Text>) {
   router.read("GET /categories", list)
   router.read("GET /categories/:key", show)
   router.write("POST /categories", create)
-  router.write("PATCH /categories/:key", change)
   router.write("DELETE /categories/:key", delete)
-  router.write("PUT /categories/:key/attributes/:attribute", attach)
-  router.write("DELETE /categories/:key/attributes/:attribute", detach)
+
+  // These look at every category below the one that changes.
+  router.with(http.Options { cpu: 2s }, group => {
+    group.write("PATCH /categories/:key", change)
+    group.write("PUT /categories/:key/attributes/:attribute", attach)
+    group.write("DELETE /categories/:key/attributes/:attribute", detach)
+  })
 }
 
 data Summary { key: Text, name: Label, parent: Text? }
@@ -90,7 +94,7 @@ fn save(edit state: State, key: Str, take category: Category) {
     )
   }
 
-  fitting.refuse_if_unfit(state, [key])
+  if fitting.after_changing(state, key) is some(unfit) { fail unfit.refusal() }
 }
 
 data NewCategory is Json { key: Slug, name: Label, parent: Slug? }

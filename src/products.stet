@@ -18,12 +18,27 @@ pub data Product { name: Label, category: Text, values: Map<Text, Value> }
 
 pub type Products = store.Table<Text, Frozen<Product>, store.InMemory, ProductIndexes>  // by SKU
 
-pub data ProductIndexes { category: store.Index<Text>, word: store.Index<Text> }
+pub data ProductIndexes {
+  category: store.Index<Text>,
+  word: store.Index<Text>,
+  held: store.Index<(Text, Text)>,  // a product's category, with each attribute that it has
+
+  // All that `Value.suits` goes by: the attribute, whether there are several terms, and each term.
+  // A number has the term "", which is never an option.
+  value_shape: store.Index<(Text, Bool, Text)>,
+}
 
 pub ProductIndexes is store.Indexes<Text, Frozen<Product>> {
   fn add_keys(edit self, sku: Text, product: Frozen<Product>) {
     @category.add(product.category)
     for word in words.of("{product.name} {sku}") { @word.add(word) }
+    for key, value in product.values {
+      @held.add((product.category, key))
+      match value {
+        :number(_) => @value_shape.add((key, false, ""))
+        :terms(terms) => for term in terms { @value_shape.add((key, terms.size > 1, term)) }
+      }
+    }
   }
 }
 

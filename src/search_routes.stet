@@ -16,7 +16,10 @@ import ./suggestions { Suggestion }
 import ./tree
 import ./words
 
-pub fn add_routes(edit router: http.Router<Text>) { router.read("GET /search", search) }
+pub fn add_routes(edit router: http.Router<Text>) {
+  // Counting a large catalog may outlast the usual CPU limit, and then goes on behind other work.
+  router.with(http.Options { slow: :cut }, group => group.read("GET /search", search))
+}
 
 type Phrase = Text where it.size <= 200, "must be at most 200 bytes"
 type FilterTexts = List<Text> where it.size <= 100, "may be given at most 100 times"
