@@ -1,0 +1,150 @@
+#!/usr/bin/env python3
+"""Fills the built server with a large catalog, checks its counts, and kills and restarts it.
+
+PRODUCTS sets the catalog's size. It prints how long each kind of request takes.
+"""
+import http.client
+import json
+import os
+import random
+import subprocess
+import time
+from concurrent.futures import ThreadPoolExecutor
+from urllib.parse import urlencode
+
+PRODUCTS = int(os.environ.get("PRODUCTS", 20_000))
+CATEGORIES = min(PRODUCTS // 10, 9_999)  # With the root, that's the most there may be.
+TOKEN = "token-of-the-manager"
+ENV = dict(os.environ, MANAGER_TOKENS=f"mia:{TOKEN}", DATA="data")
+BRANDS = [f"Brand {i}" for i in range(1000)]
+COLORS = ["red", "green", "blue", "black", "white"]
+SPECS = [f"spec-{i}" for i in range(6)]
+NOUNS = ["drill", "saw", "curtain", "lamp", "hinge", "ladder"]
+
+
+def connect():
+    return http.client.HTTPConnection("127.0.0.1", int(os.environ["PORT"]), timeout=60)
+
+
+def call(method, path, body=None, status=200, connection=None):
+    connection = connection or connect()
+    headers = {"authorization": f"Bearer {TOKEN}", "content-type": "application/json"}
+    payload = None if body is None else json.dumps(body)
+    connection.request(method, path, payload, {} if method == "GET" else headers)
+    reply = connection.getresponse()
+    text = reply.read()
+    assert reply.status == status, (method, path[:100], reply.status, text[:300])
+    return json.loads(text) if text.startswith(b"{") else None
+
+
+def timed(name, action):
+    began = time.monotonic()
+    result = action()
+    print(f"{name}: {time.monotonic() - began:.3f} s", flush=True)
+    return result
+
+
+def start():
+    server = subprocess.Popen([os.environ["PROGRAM"]], env=ENV, stderr=open("log", "a"))
+    for _ in range(1200):
+        assert server.poll() is None, open("log").read()[-2000:]
+        try:
+            call("GET", "/healthz")
+            return server
+        except OSError:
+            time.sleep(0.05)
+    server.kill()
+    raise AssertionError("the server didn't start")
+
+
+def build_tree():
+    call("POST", "/categories", {"key": "all", "name": "All"}, 201)
+    for i in range(CATEGORIES):
+        # A chain of 15, and then ten children each, which at most makes 20 levels.
+        parent = "all" if i == 0 else f"c{i - 1}" if i < 15 else f"c{14 + (i - 15) // 10}"
+        call("POST", "/categories", {"key": f"c{i}", "name": f"C{i}", "parent": parent}, 201)
+    kinds = {key: {"type": "number"} for key in ["price", *SPECS]}
+    kinds["brand"] = {"type": "choice", "options": BRANDS}
+    kinds["color"] = {"type": "choice", "options": COLORS, "multiple": True}
+    kinds["cordless"] = {"type": "yes_no"}
+    for key, kind in kinds.items():
+        call("POST", "/attributes", {"key": key, "label": key, "kind": kind}, 201)
+        call("PUT", f"/categories/all/attributes/{key}", {}, 204)
+
+
+def make_product(i, rng):
+    attributes = {key: rng.randrange(10 ** (at + 1)) for at, key in enumerate(SPECS)}
+    attributes["price"] = round(rng.lognormvariate(4, 1), 2)
+    attributes["brand"] = rng.choice(BRANDS)
+    attributes["color"] = rng.sample(COLORS, rng.randint(1, 2))
+    attributes["cordless"] = rng.random() < 0.3
+    name = f"{attributes['brand']} heavy duty {rng.choice(NOUNS)}"
+    return {"sku": f"P{i}", "name": name, "category": f"c{i % CATEGORIES}", "attributes": attributes}
+
+
+def enter(products):
+    connection = connect()
+    for product in products:
+        call("POST", "/products", product, 201, connection)
+
+
+def search(*params):
+    return call("GET", "/search?" + urlencode(params))
+
+
+def check_counts(products):
+    found = search(("filter", "color:red"), ("filter", "price:50..100"))
+    red = [p["attributes"] for p in products if "red" in p["attributes"]["color"]]
+    assert found["total"] == sum(50 <= a["price"] < 100 for a in red)
+    [bands] = [f["values"] for f in found["facets"] if f["attribute"] == "price"]
+    assert sum(band["count"] for band in bands) == len(red)
+    for band in bands:
+        low, high = band["value"].split("..")
+        low, high = float(low or "-inf"), float(high or "inf")
+        assert band["count"] == sum(low <= a["price"] < high for a in red), band
+
+
+def exercise(products):
+    everything = timed("search everything", lambda: search(("facets", 99), ("limit", 200)))
+    assert everything["total"] == len(products)
+    timed("search one category", lambda: search(("category", "c42")))
+    timed("search by words", lambda: search(("q", "heavy drill")))
+    prefixes = " ".join(w[:n] for w in ["heavy", "duty", "brand", "p"] for n in range(1, 6))
+    timed("search by many words", lambda: search(("q", prefixes)))
+    ranges = [("filter", f"price:{i * 3}..{i * 3 + 2}") for i in range(100)]
+    timed("search with 100 ranges", lambda: search(*ranges))
+    misses = [("filter", f"{key}:{-i - 1}") for key in ["price", *SPECS] for i in range(14)]
+    [advice] = timed("search with 98 misses", lambda: search(*misses))["suggestions"]
+    assert len(advice["drop_filters"]) == 7 and advice["total"] == len(products)
+
+    more = {"label": "Brand", "kind": {"type": "choice", "options": BRANDS[::-1]}}
+    timed("redefine an attribute", lambda: call("PUT", "/attributes/brand", more))
+    required = {"required": True}
+    timed("require one", lambda: call("PUT", "/categories/all/attributes/price", required, 204))
+    call("DELETE", "/categories/all/attributes/price", status=409)
+
+
+def main():
+    shared = dict(ENV, CLERK_TOKENS=f"cal:{TOKEN}")
+    refused = subprocess.run([os.environ["PROGRAM"]], env=shared, capture_output=True, timeout=30)
+    assert refused.returncode == 2 and b"CLERK_TOKENS" in refused.stderr
+
+    rng = random.Random(1)
+    products = [make_product(i, rng) for i in range(PRODUCTS)]
+    server = start()
+    try:
+        build_tree()
+        with ThreadPoolExecutor(16) as clerks:
+            timed("enter", lambda: list(clerks.map(enter, [products[i::16] for i in range(16)])))
+        check_counts(products)
+        exercise(products)
+        server.kill()
+        server.wait()
+        server = timed("restart", start)
+        check_counts(products)
+    finally:
+        server.kill()
+        server.wait()
+
+
+main()
