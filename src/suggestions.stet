@@ -20,18 +20,21 @@ pub fn relax(items: [Item], chosen: Filters) -> List<Relaxed> {
   }
 
   // Each product shows one way, which is to drop just the facets that it misses.
-  var ways = Map<List<Text>, Int>()
-  for item in items { ways.increment(filters.missed(item.product, chosen)) }
-
-  var ranked = ways.keys()
-  ranked.sort_by(dropped => (dropped.size, -ways[dropped], dropped[..]))
-  ranked.truncate(max_suggestions)
-  fewest = ranked.first()?.size else return []
-  ranked.filter(dropped => dropped.size == fewest).map(dropped => {
-    Relaxed {
-      dropped,
-      total: items.count(item => filters.passes_but(item.product, chosen, dropped)),
+  var ways = Map<List<Text>, Int>(), fewest = Int.max_value()
+  for item in items {
+    dropped = filters.missed(item.product, chosen)
+    if dropped.size < fewest {
+      ways.clear()
+      fewest = dropped.size
     }
+
+    if dropped.size == fewest { ways.increment(dropped) }
+  }
+
+  ranked = ways.keys().sorted_by(dropped => (-ways[dropped], dropped[..]))
+  ranked.first_items(max_suggestions).map(dropped => Relaxed {
+    dropped,
+    total: items.count(item => filters.passes_but(item.product, chosen, dropped)),
   })
 }
 
