@@ -100,6 +100,17 @@ pub fn standing(product: Product, filters: Filters) -> Standing {
 
   var found = Standing.passes
   for key, choices in filters {
+    invariant found is not :misses_several
+    invariant if found is :misses_only(first) {
+      not _rest.has(first)
+        and filters.get(first) is some(own)
+        and not passes_facet(product, first, own)
+    }
+
+    invariant every done, own in filters {
+      _rest.has(done) or passes_facet(product, done, own) or found == :misses_only(done)
+    }
+
     if passes_one(product, key, choices) { continue }
     if found is not :passes { return :misses_several }
     found = :misses_only(key)

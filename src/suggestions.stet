@@ -21,7 +21,10 @@ pub fn relax(items: [Item], chosen: Filters) -> List<Relaxed> {
 
   // Each product shows one way, which is to drop just the facets that it misses.
   var ways = Map<List<Text>, Int>(), fewest = Int.max_value()
-  for item in items {
+  for at, item in items {
+    invariant ways.is_empty() == (at == 0) and (at > 0 or fewest == Int.max_value())
+    invariant every way, _ in ways { items.any(it => passes_without(it.product, chosen, way)) }
+
     dropped = filters.missed(item.product, chosen)
     if dropped.size < fewest {
       ways.clear()

@@ -59,7 +59,15 @@ fn add_product(edit columns: Columns, product: Product, chosen: Filters) {
   }
 
   match filters.standing(product, chosen) {
-    :passes => for key, value in product.values { add_value(edit columns, key, value) }
+    :passes => for key, value in product.values {
+      invariant every each_key: Text, choice: Choice {
+        count_in(columns, each_key, choice)
+          == count_in(old columns, each_key, choice)
+            + Int(not _rest.has(each_key) and has_choice(product, each_key, choice))
+      }
+
+      add_value(edit columns, key, value)
+    }
     :misses_only(key) => if product.values.get(key) is some(value) {
       add_value(edit columns, key, value)
     }
