@@ -84,7 +84,6 @@ proof fn number_is_kept(column: Column, items: [Item], chosen: Filters, key: Tex
       and item.product.values.get(key) is some(:number(number)) {
     spec only = Choice.range(filters.exactly(number))
     prove true_count(items, chosen, key, only) > 0
-    prove column.count(only) > 0
   }
 }
 

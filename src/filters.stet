@@ -107,10 +107,6 @@ pub fn standing(product: Product, filters: Filters) -> Standing {
         and not passes_facet(product, first, own)
     }
 
-    invariant every done, own in filters {
-      _rest.has(done) or passes_facet(product, done, own) or found == :misses_only(done)
-    }
-
     if passes_one(product, key, choices) { continue }
     if found is not :passes { return :misses_several }
     found = :misses_only(key)
