@@ -1,7 +1,6 @@
 // The route by which shoppers search.
 import error
 import json { Json }
-import unicode
 import server/http { Anyone, Request }
 import server/verbs { Verbs }
 import ./attributes { Label }
@@ -96,7 +95,7 @@ fn bad_filter(at: Int, reason: Literal) -> error.Error {
 
 fn page_of(state: State, take matches: List<Item>, wanted: Wanted) -> List<ProductView> {
   if wanted.offset >= matches.size { return [] }
-  matches.sort_by(item => (unicode.lower(item.product.name), item.sku[..]))
+  matches.sort_by(item => (words.without_case_or_accents(item.product.name), item.sku[..]))
   page = matches[wanted.offset..].first_items(wanted.limit)
   page.map(item => product_routes.view(state, item.sku, item.product))
 }

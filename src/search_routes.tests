@@ -55,6 +55,9 @@ test "a category includes those below it, and results are in pages by name" {
     expect skus("category=tools") == "T1 D1 D3 D2"
     expect skus("category=tools&offset=1&limit=2") == "D1 D3"
     expect skus("offset=99") == "" and ask("offset=99").int_at("total") == 6
+
+    add_product("T2", "Étau", "tools", `{"price":30}`)
+    expect skus("category=tools") == "T1 D1 D3 T2 D2"
   })
 }
 

@@ -1,12 +1,18 @@
 // Splits text into the words that a search goes by, without their case or accents.
 import unicode
 
-pub fn of(text: Str) -> Set<Text> {
+pub fn without_case_or_accents(text: Str) -> Text {
+  if text.is_ascii() { return text.lower_ascii() }
   var plain = ""
   for char in unicode.nfkd(unicode.name_key(text)).chars {
     if char is not '\u{300}'..='\u{36f}' { plain.push_char(char) }
   }
 
+  plain
+}
+
+pub fn of(text: Str) -> Set<Text> {
+  plain = without_case_or_accents(text)
   parts =
     unicode.split_where(plain, char => char.is_space() or unicode.is_punctuation_or_symbol(char))
   var found = Set<Text>()
