@@ -13,7 +13,7 @@ from concurrent.futures import ThreadPoolExecutor
 from urllib.parse import urlencode
 
 PRODUCTS = int(os.environ.get("PRODUCTS", 20_000))
-CATEGORIES = min(PRODUCTS // 10, 9_999)  # With the root, that's the most there may be.
+CATEGORIES = min(PRODUCTS // 10, 9_998)  # With two roots, that's the most there may be.
 TOKEN = "token-of-the-manager"
 ENV = dict(os.environ, MANAGER_TOKENS=f"mia:{TOKEN}", DATA="data")
 BRANDS = [f"Brand {i}" for i in range(1000)]
@@ -124,6 +124,20 @@ def exercise(products):
     call("DELETE", "/categories/all/attributes/price", status=409)
 
 
+def enter_largest_product():
+    """It has 100 attributes, each with 50 of its 1,000 options."""
+    options = [f"{i:040}" for i in range(1000)]
+    kind = {"type": "choice", "options": options, "multiple": True}
+    call("POST", "/categories", {"key": "wide", "name": "Wide"}, 201)
+    for i in range(100):
+        call("POST", "/attributes", {"key": f"w{i}", "label": "W", "kind": kind}, 201)
+        call("PUT", f"/categories/wide/attributes/w{i}", {"required": True}, 204)
+    attributes = {f"w{i}": options[-50:] for i in range(100)}
+    product = {"sku": "W", "name": "w" * 200, "category": "wide", "attributes": attributes}
+    assert timed("enter the largest", lambda: call("POST", "/products", product, 201)) == product
+    assert search(("filter", f"w0:{options[-1]}"))["products"] == [product]
+
+
 def main():
     shared = dict(ENV, CLERK_TOKENS=f"cal:{TOKEN}")
     refused = subprocess.run([os.environ["PROGRAM"]], env=shared, capture_output=True, timeout=30)
@@ -142,6 +156,7 @@ def main():
         server.wait()
         server = timed("restart", start)
         check_counts(products)
+        enter_largest_product()
     finally:
         server.kill()
         server.wait()
