@@ -21,3 +21,33 @@
    an attribute doesn't allow. No change to the tree or an attribute breaks that.
 7. Only managers change the tree and the attributes, only staff change products, and a change that
    was acknowledged survives a crash.
+
+## Other rules
+- Price isn't built in. A store attaches it to its top category as a number, like any other.
+- Keys and SKUs never change. Keys have lower-case letters and SKUs have capitals, so that no two
+  differ only in case. Nor may an attribute's options, and a clerk has to spell one exactly.
+- A number has at most 9 digits before the point and 6 after. One with more is refused, not rounded.
+- Changing an attribute's unit doesn't convert its numbers.
+- An attribute may be attached again below where it's inherited, to require it there, but that can't
+  make a required one optional.
+- A category can be deleted once it's empty, and an attribute once it's attached nowhere.
+- A product is in one category, which needn't be a leaf. A PUT replaces all of it, and of two PUTs
+  the later wins.
+- A product that lacks an attribute fails any filter on it, and is in none of its bands.
+- A search offers any attribute that its results have, even one that's attached further down.
+- Facets that are in use come first. The rest are ranked by how many results one choice is likely to
+  rule out, and one that can't narrow the results is left out.
+- A value with a count of 0 is listed only if it's selected. Options are listed by count.
+- Up to 8 different numbers get a band each. More are cut at round numbers into up to 5 bands of
+  similar counts, and the first and last are open-ended.
+- A range that the shopper chose stays as a band, and chosen ranges that overlap are split where
+  either ends.
+- A filter on an attribute or an option that doesn't exist gets 400. One that no product in the
+  category has just matches nothing.
+- Up to 3 suggestions are given, each of which drops the fewest whole facets that it can, with the
+  most results first. The category, and then the words, are dropped only if they find nothing even
+  with no filters.
+- Words match without regard to case, accents or punctuation.
+- Quotas: 2,000 attributes with 1,000 options each; 10,000 categories, 20 levels deep, with 100
+  attributes of their own; 100 attributes on a product, with 50 options each; 200 bytes for a name.
+  Products are limited only by memory.
