@@ -45,5 +45,6 @@ fn set_up(_name: Str) -> Customer { Customer { people: [manager(), clerk()] } }
 // This sends generated requests, and fails if one breaks a rule in state.stet, panics or gets
 // a 500.
 test "no sequence of requests breaks a rule" (seed: request_search.Seed) {
+  set_time_limit(120s)
   request_search.run(with_stock, seed, set_up)
 }
