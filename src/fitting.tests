@@ -1,9 +1,10 @@
 import tasks
+import server/saved_state
 import server/scenarios { Reply, anonymous }
-import ./attributes { Attribute, ChoiceKind, Kind, NumberKind }
+import ./attributes { Attribute, ChoiceKind, Kind, Label, NumberKind }
+import ./plain { Catalog, Change, Place, Shape, Shelf, Stocked }
 import ./products { Product }
-import ./tree { Category, Need }
-import ./values { Value }
+import ./tree { Category }
 import ./shop {
   add_product, build_store, manager, move_category, try_attach, try_detach, try_product,
   with_server,
@@ -69,69 +70,89 @@ test "if a clerk uses an attribute as a manager detaches it, just one of them su
   })
 }
 
-type Small = Int where 0 <= it <= 2
-
-type Step =
-  | define(attribute: Small, kind: Shape)
-  | attach(category: Small, attribute: Small, need: Need?)
-  | enter(sku: Small, category: Small, values: [Shape?; 3])
-
-// As a kind, this is what an attribute allows, and as a value, it's what a product has.
-type Shape = number | a | b | a_and_b | one_of_a_and_b
-
 table kind_of(shape: Shape) -> Kind {
-  :number         => :number(NumberKind { unit: none })
-  :a              => :choice(ChoiceKind { options: ["a"], multiple: true })
-  :b              => :choice(ChoiceKind { options: ["b"] })
-  :a_and_b        => :choice(ChoiceKind { options: ["a", "b"], multiple: true })
-  :one_of_a_and_b => :choice(ChoiceKind { options: ["a", "b"] })
+  :number     => :number(NumberKind { unit: none })
+  :yes_no     => :yes_no
+  :one_of(_)  => :choice(ChoiceKind { options: options_of(shape) })
+  :some_of(_) => :choice(ChoiceKind { options: options_of(shape), multiple: true })
 }
 
-table value_of(shape: Shape) -> Value {
-  :number               => :number(1)
-  :a or :one_of_a_and_b => :terms(["a"])
-  :b                    => :terms(["b"])
-  :a_and_b              => :terms(["a", "b"])
-}
+fn options_of(shape: Shape) -> List<Label> { shape.terms().map<Label>(term => term) }
 
-fn State.take_step(edit self, step: Step) {
-  match step {
-    :define(attribute, shape) =>
-      @attributes.put("a{attribute}", Frozen.of(Attribute { label: "A", kind: kind_of(shape) }))
-    :attach(category, attribute, need) => expect @categories.update("c{category}", row => {
-      _ = row.attached.swap_remove("a{attribute}")
-      if need is some(it) { row.attached["a{attribute}"] = it }
-    })
-    :enter(sku, category, shapes) => {
-      var product = Product { name: "P", category: "c{category}", values: Map() }
-      for attribute, shape in shapes {
-        if shape is some(it) { product.values["a{attribute}"] = value_of(it) }
-      }
-
-      @products.put("P{sku}", Frozen.of(product))
+fn product_of(stocked: Stocked) -> Product {
+  var product = Product { name: "P", category: stocked.place.name, values: Map() }
+  for key, held in stocked.values {
+    product.values[key] = match held {
+      :number(_) => :number(1)
+      :terms(terms) => :terms(terms)
     }
   }
+
+  product
 }
 
-test "asking the indexes gives the same answer as reading every product" (steps: List<Step>) {
-  var state = State {}
-  for i in 0..3 {
-    state.categories.put("c{i}", Category {
-      name: "C",
-      parent: if i > 0 { "c{i - 1}" } else { none },
-    })
-
-    state.take_step(:define(i, :a_and_b))
-    state.take_step(:attach(0, i, :optional))
+fn category_of(shelf: Shelf) -> Category {
+  var category = Category { name: "C", parent: shelf.parent?.name }
+  for key, required in shelf.attached {
+    category.attached[key] = if required { :required } else { :optional }
   }
 
-  state.take_step(:enter(0, 1, [:a, :b, none]))
-  state.take_step(:enter(1, 1, [:a_and_b, :b, none]))
-  for step in steps {
-    var after = copy state
-    after.take_step(step)
-    all_fit = after.products.all().values().all(it => it.misfit(after.form(it.category)) is none)
-    expect all_still_fit(state, after) == all_fit
-    if all_fit { state = after }
+  category
+}
+
+// Makes a change in the model, and copies its row to the tables with no check, as a faulty route
+// might.
+fn force(edit state: State, edit catalog: Catalog, change: Change) {
+  if not catalog.apply(change) { return }
+  match change {
+    :define(feature, shape) =>
+      state.attributes.put(feature.name, Frozen.of(Attribute { label: "A", kind: kind_of(shape) }))
+    :delete_attribute(feature) => state.attributes.remove(feature.name)
+    :place(place, _) | :attach(place, _, _) | :detach(place, _) =>
+      state.categories.put(place.name, category_of(catalog.shelves[place.name]))
+    :delete_category(place) => state.categories.remove(place.name)
+    :enter(serial, _) =>
+      state.products.put("P{serial}", Frozen.of(product_of(catalog.stock["P{serial}"])))
+    :delete_product(serial) => state.products.remove("P{serial}")
+  }
+}
+
+// Each batch is saved as one change, if the rules let it be.
+fn check_batches(batches: [Batch]) {
+  var state = State {}, catalog = Catalog {}
+  for change in plain.opening { force(edit state, edit catalog, change) }
+  force(edit state, edit catalog, :enter(0, plain.full_draft(:hammer, :drills)))
+  force(edit state, edit catalog, :enter(1, plain.full_draft(:drape, :curtains)))
+  for batch in batches {
+    var after = copy state, changed = copy catalog, tx = saved_state.fake_tx("", Moment.epoch())
+    for change in batch { force(edit after, edit changed, change) }
+    saved_state.run_rules(state, after, edit tx)
+    expect (tx.broken_rule is none) == changed.is_sound()
+    if changed.is_sound() { (state, catalog) = (after, changed) }
+  }
+}
+
+type Batch = List<Change> where 1 <= it.size <= 3
+
+test "asking the indexes gives the same answer as reading every product" (changes: List<Change>) {
+  check_batches(changes.map<Batch>(change => [change]))
+}
+
+test "the rules judge several edits at once as reading everything does" (batches: List<Batch>) {
+  check_batches(batches)
+}
+
+test "the rules judge every two moves or deletions as reading everything does" {
+  var changes = List<Change>()
+  for place in Place.all {
+    changes.extend([:delete_category(place), :place(place, none)])
+    for parent in Place.all { changes.push(:place(place, parent)) }
+  }
+
+  for first in changes {
+    for second in changes {
+      check_batches([[first, second]])
+      check_batches([[first], [second]])
+    }
   }
 }
