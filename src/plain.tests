@@ -68,6 +68,11 @@ pub fn Catalog.lineage(self, key: Str) -> List<Text>? {
   }
 }
 
+// Returns the keys of a category's children, or of the roots.
+pub fn Catalog.children(self, parent: Str?) -> List<Text> {
+  @shelves.keys().filter(key => @shelves[key].parent?.name == parent).sorted()
+}
+
 // Returns whether a category requires an attribute, or none if it doesn't have it.
 pub fn Catalog.need(self, key: Str, attribute: Str) -> Bool? {
   needs = (try @lineage(key)).filter_map(above => @shelves[above].attached.get(attribute))
