@@ -27,3 +27,77 @@ test "a write is accepted exactly when it leaves the catalog sound" (changes: Ch
     expect server_has(catalog)
   })
 }
+
+// The store has a drill, an empty category of saws, and a fabric that's attached nowhere.
+fn store_with_room() -> Catalog {
+  var catalog = open_store()
+  make(edit catalog, :enter(0, full_draft(:hammer, :drills)))
+  make(edit catalog, :place(:saws, :tools))
+  make(edit catalog, :detach(:curtains, :fabric))
+  catalog
+}
+
+// Whatever fails during a write, all of it is saved or none, and all if it was acknowledged. A
+// retry then succeeds, and outlasts a power cut. `first` is a change that makes way for the write.
+fn check_under_faults(change: Change, first: Change? = none) {
+  with_server(() => {
+    var before = store_with_room()
+    if first is some(it) { make(edit before, it) }
+    after = outcome(before, change) else panic("the test's change is a fair one")
+    expect after != before
+
+    reply = simulate(() => send(before, change, key: "once"))
+    is_acknowledged = reply.end is :status(200 | 201 | 204)
+    expect server_has(after) or (not is_acknowledged and server_has(before))
+
+    expect send(before, change, key: "once").status() is 200 | 201 | 204
+    power_loss()
+    start([])
+    expect server_has(after)
+  })
+}
+
+test "faults: creating an attribute" {
+  check_under_faults(:define(:fabric, :yes_no), first: :delete_attribute(:fabric))
+}
+
+test "faults: redefining an attribute" { check_under_faults(:define(:color, :some_of(:odd))) }
+test "faults: deleting an attribute" { check_under_faults(:delete_attribute(:fabric)) }
+
+test "faults: creating a category" {
+  check_under_faults(:place(:saws, :shop), first: :delete_category(:saws))
+}
+
+test "faults: moving a category" { check_under_faults(:place(:tools, :curtains)) }
+test "faults: deleting a category" { check_under_faults(:delete_category(:saws)) }
+test "faults: attaching an attribute" { check_under_faults(:attach(:shop, :price, true)) }
+
+test "faults: detaching an attribute" {
+  check_under_faults(:detach(:tools, :fabric), first: :attach(:tools, :fabric, false))
+}
+
+test "faults: creating a product" { check_under_faults(:enter(1, full_draft(:vise, :tools))) }
+test "faults: revising a product" { check_under_faults(:enter(0, full_draft(:vise, :saws))) }
+test "faults: deleting a product" { check_under_faults(:delete_product(0)) }
+
+// Each pair's changes are fair alone, but not together.
+const rivals: List<(Change, Change)> = [
+  (:enter(1, full_draft(:vise, :saws)), :delete_category(:saws)),
+  (:enter(1, full_draft(:vise, :saws)), :place(:saws, none)),
+  (:enter(1, full_draft(:vise, :saws)), :attach(:saws, :fabric, true)),
+  (:attach(:saws, :fabric, false), :delete_attribute(:fabric)),
+  (:place(:curtains, :saws), :delete_category(:saws)),
+]
+
+test "of two writes at once that would clash, just one is saved" {
+  set_time_limit(120s)
+  (one, other) = rivals[each(0..rivals.size)]
+  changes = [one, other]
+  with_server(() => {
+    before = store_with_room()
+    statuses = simulate(only: [], () => tasks.map_index(2, i => send(before, changes[i]).status()))
+    winner = statuses.find_where(status => status < 300) else panic("both were refused")
+    expect statuses[1 - winner] is 400 | 404 | 409
+    expect outcome(before, changes[winner]) is some(after) and server_has(after)
+  })
+}
