@@ -1,7 +1,7 @@
 // Keeps a running server in step with the plain catalog.
 import json { Json }
 import server/scenarios { Reply, TestClient, anonymous }
-import ./plain { Catalog, Change, Feature, Held, Place, Shape, Stocked }
+import ./plain { Catalog, Change, Draft, Feature, Held, Place, Shape, Stocked }
 import ./shop { clerk, manager }
 
 fn list_json(terms: [Text]) -> Text { "[{terms.map(term => json.quote(term)).join(",")}]" }
@@ -10,10 +10,9 @@ fn kind_json(shape: Shape) -> Text {
   match shape {
     :number => `{"type":"number"}`
     :yes_no => `{"type":"yes_no"}`
-    :one_of(_) | :some_of(_) =>
-      `{"type":"choice","options":OPTIONS,"multiple":MULTIPLE}`
-        .replace("MULTIPLE", "{shape is :some_of(_)}")
-        .replace("OPTIONS", list_json(shape.terms()))
+    :one_of(_) | :some_of(_) => `{"type":"choice","options":OPTIONS,"multiple":MULTIPLE}`
+      .replace("MULTIPLE", "{shape is :some_of(_)}")
+      .replace("OPTIONS", list_json(shape.terms()))
   }
 }
 
@@ -28,7 +27,8 @@ fn value_json(held: Held, shape: Shape?) -> Text {
 
 // The members of a product's JSON, other than its SKU.
 fn members_of(catalog: Catalog, product: Stocked) -> Text {
-  values = product.values.map((key, held) => "\"{key}\":{value_json(held, catalog.shapes.get(key))}")
+  values =
+    product.values.map((key, held) => "\"{key}\":{value_json(held, catalog.shapes.get(key))}")
   `"name":"NAME","category":"PLACE","attributes":{VALUES}`
     .replace("NAME", product.name.text)
     .replace("PLACE", product.place.name)
@@ -41,7 +41,12 @@ pub fn product_json(catalog: Catalog, sku: Str) -> Text {
 
 // Asks a server that holds `catalog` to make a change. Sending the same `key` again is a retry.
 pub fn send(catalog: Catalog, change: Change, key: Str? = none) -> Reply {
-  var client: TestClient = if change is :enter(_, _) | :delete_product(_) { clerk() } else { manager() }
+  var client: TestClient = if change is :enter(_, _) | :delete_product(_) {
+    clerk()
+  } else {
+    manager()
+  }
+
   if key is some(it) { client = client.with_header("idempotency-key", it) }
   match change {
     :define(feature, shape) => {
@@ -98,8 +103,22 @@ pub fn open_store() -> Catalog {
   catalog
 }
 
+// Enters products that drawn changes leave alone.
+pub fn stock_up(edit catalog: Catalog, drafts: [Draft]) {
+  for draft in drafts {
+    sku = "S{catalog.stock.size}"
+    catalog.stock[sku] = catalog.product_from(Draft { ..draft, is_careless: false })
+    expect clerk().post("/products", product_json(catalog, sku)).status() == 201
+  }
+}
+
 data ShownAttribute { key: Text, required: Bool, inherited: Bool }
-data ShownCategory is Json { path: List<Text>, children: List<Text>, attributes: List<ShownAttribute> }
+
+data ShownCategory is Json {
+  path: List<Text>,
+  children: List<Text>,
+  attributes: List<ShownAttribute>,
+}
 
 fn shows_category(catalog: Catalog, key: Str) -> Bool {
   reply = anonymous().get("/categories/{key}")
@@ -124,7 +143,11 @@ fn shows_attribute(catalog: Catalog, key: Str) -> Bool {
 
 fn shows_product(catalog: Catalog, sku: Str) -> Bool {
   reply = anonymous().get("/products/{sku}")
-  if catalog.stock.has(sku) { reply.body == product_json(catalog, sku) } else { reply.status() == 404 }
+  if catalog.stock.has(sku) {
+    reply.body == product_json(catalog, sku)
+  } else {
+    reply.status() == 404
+  }
 }
 
 // Whether the server has just these categories, attributes and products.

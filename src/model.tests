@@ -1,142 +1,323 @@
-// Compares the server's replies with a plain model of the spec, which uses none of its code.
+// Compares the server's searches with a plain model of the spec, which uses none of its code, while
+// the catalog changes and the server restarts.
 import json { Json }
-import server/scenarios { anonymous }
-import ./shop { add_product, build_store, try_attach, with_server }
+import server/scenarios { anonymous, kill, start }
+import ./mirror { make, open_store, stock_up }
+import ./plain { Amount, Catalog, Change, Draft, Feature, Guess, Name, Place, Stocked, Term }
+import ./shop { with_server }
 
-type Place = all | tools | drills | curtains
-type Color = red | blue | green
-type Fabric = cotton | linen | silk
-type Price = Int where -5 <= it <= 30
+with scenarios
 
-data Stocked { place: Place, price: Price, color: Color?, fabrics: List<Fabric>, cordless: Bool? }
+data Filter { attribute: Text, value: Text }
 
-type Pick = color(Color) | fabric(Fabric) | cordless(Bool) | price(from: Price, width: Width)
-type Width = Int where 1 <= it <= 12
-
-fn Pick.attribute(self) -> Str {
-  match self {
-    :color(_) => "color"
-    :fabric(_) => "fabric"
-    :cordless(_) => "cordless"
-    :price(_, _) => "price"
-  }
+table Word | text: Str | plain: Str {
+  start    | "dr"      | "dr"
+  capitals | "DRILL"   | "drill"
+  accented | "café"    | "cafe"
+  bare     | "etau"    | "etau"
+  sku      | "p1"      | "p1"
+  middle   | "ammer"   | "ammer"
 }
 
-fn Pick.value(self) -> Text {
-  match self {
-    :color(color) => color.name
-    :fabric(fabric) => fabric.name
-    :cordless(is_cordless) => "{is_cordless}"
-    :price(from, width) => "{from}..{from + width}"
-  }
+data Search {
+  place: Place?,
+  words: List<Word>,
+  filters: List<Filter>,
+  offset: Int = 0,
+  limit: Int = 20,
 }
 
-fn Stocked.has(self, attribute: Str, value: Str) -> Bool {
-  match attribute {
-    "color" => @color?.name == value
-    "fabric" => @fabrics.any(fabric => fabric.name == value)
-    "cordless" => @cordless is some(is_cordless) and "{is_cordless}" == value
-    else => match value.cut_text("..") {
-      (only, none) => only.to_float() == F64(@price)
-      (from, some(below)) =>
-        (from.to_float() else -1e9) <= F64(@price) < (below.to_float() else 1e9)
+fn Stocked.has(self, filter: Filter) -> Bool {
+  match @values.get(filter.attribute) else return false {
+    :terms(terms) => terms.has(filter.value)
+    :number(text) => {
+      number = text.to_float() else panic("the model's numbers are well written")
+      match filter.value.cut_text("..") {
+        (only, none) => only.to_float() == number
+        (from, some(below)) => (from.to_float() else -1e9) <= number < (below.to_float() else 1e9)
+      }
     }
   }
 }
 
-fn Stocked.is_in(self, place: Place) -> Bool {
-  place is :all or @place == place or (place is :tools and @place is :drills)
+fn Search.without(self, attributes: [Text]) -> Search {
+  Search { ..self, filters: @filters.filter(it => not attributes.has(it.attribute)) }
 }
 
-fn Stocked.passes(self, picks: [Pick], ignored: [Text]) -> Bool {
-  picks.all(pick => {
-    ignored.has(pick.attribute())
-      or picks.any(it => it.attribute() == pick.attribute() and @has(it.attribute(), it.value()))
-  })
+fn Search.finds(self, catalog: Catalog, sku: Str) -> Bool {
+  product = catalog.stock[sku]
+  text = "{product.name.plain} {sku.lower_ascii()}".replace("-", " ").replace("(", " ")
+  (@place is none or (catalog.lineage(product.place.name) else []).any(it => @place?.name == it))
+    and @words.all(word => text.words().any(it => it.starts_with(word.plain)))
+    and @filters.all(one => @filters.any(it => it.attribute == one.attribute and product.has(it)))
 }
 
-fn Stocked.attributes_json(self) -> Text {
-  var members: List<Text> = ["\"price\":{@price}"]
-  if @color is some(color) { members.push("\"color\":\"{color.name}\"") }
-  if @cordless is some(is_cordless) { members.push("\"cordless\":{is_cordless}") }
-  fabrics = Fabric.all.filter(fabric => @fabrics.has(fabric)).map(fabric => json.quote(fabric.name))
-  if not fabrics.is_empty() { members.push("\"fabric\":[{fabrics.join(",")}]") }
-  "\{{members.join(",")}}"
+// Returns the SKUs of the results, in order.
+fn Search.results(self, catalog: Catalog) -> List<Text> {
+  found = catalog.stock.keys().filter(sku => @finds(catalog, sku))
+  found.sorted_by(sku => (catalog.stock[sku].name.plain, sku[..]))
 }
 
 data Listed { value: Text, count: Int, selected: Bool }
 data Facet { attribute: Text, values: List<Listed> }
-data Advice { drop_filters: List<Text>, drop_category: Bool, total: Int }
-data Child { key: Place, count: Int }
+data Advice { drop_filters: List<Text>, drop_category: Bool, drop_q: Bool, total: Int }
+data Child { key: Text, count: Int }
 
 data Answer is Json {
   total: Int,
+  products: List<json.RawJson>,
   subcategories: List<Child>,
   facets: List<Facet>,
   suggestions: List<Advice>,
 }
 
-fn ask(place: Place, picks: [Pick]) -> Answer {
-  filters = picks.map(pick => "&filter={pick.attribute()}:{pick.value()}").join("")
-  json.decode<Answer>(anonymous().get("/search?category={place.name}{filters}").body)
+fn Search.ask(self) -> Answer {
+  var parts: List<Text> = ["offset={@offset}", "limit={@limit}"]
+  if @place is some(place) { parts.push("category={place.name}") }
+  parts.push("q={@words.map(word => word.text.percent_encode()).join("+")}")
+  for filter in @filters {
+    parts.push("filter={filter.attribute}:{filter.value.percent_encode()}")
+  }
+
+  json.decode<Answer>(anonymous().get("/search?{parts.join("&")}").body)
 }
 
-fn check_facet(facet: Facet, in_place: [Stocked], picks: [Pick]) {
-  counted = in_place.filter(product => product.passes(picks, [facet.attribute]))
-  for listed in facet.values {
-    expect listed.count == counted.count(product => product.has(facet.attribute, listed.value))
-    expect listed.count > 0 or listed.selected
+fn check_facet(catalog: Catalog, search: Search, facet: Facet, clicked: Size) {
+  others = search.without([facet.attribute])
+  counted = others.results(catalog).map(sku => catalog.stock[sku])
+  own = search.filters.filter(it => it.attribute == facet.attribute)
+  listed = facet.values.map(it => Filter { attribute: facet.attribute, value: it.value })
+  expect Set.of(listed.map(it => copy it.value)).size == listed.size
+  for at, entry in facet.values {
+    having = counted.filter(product => product.has(listed[at]))
+    expect entry.count == having.size and (entry.count > 0 or entry.selected)
+    if catalog.shapes[facet.attribute] is :number {
+      expect having.all(product => own.any(it => product.has(it)) == entry.selected)
+    } else {
+      expect own.has(listed[at]) == entry.selected
+    }
   }
 
   // Each product is in exactly one band, and each of its other values is listed once.
   for product in counted {
-    expected = match facet.attribute {
-      "color" => Int(product.color is not none)
-      "fabric" => Fabric.all.count(fabric => product.fabrics.has(fabric))
-      "cordless" => Int(product.cordless is not none)
-      else => 1
+    expected = match product.values.get(facet.attribute) {
+      some(:terms(terms)) => terms.size
+      some(:number(_)) => 1
+      none => 0
     }
 
-    expect facet.values.count(listed => product.has(facet.attribute, listed.value)) == expected
+    expect listed.count(it => product.has(it)) == expected
+  }
+
+  // A value that's sent back finds as many products as it said, and is then selected.
+  at = clicked % listed.size
+  next = Search { ..others, filters: others.filters + [listed[at]] }.ask()
+  expect next.total == facet.values[at].count
+  again = next.facets.first_where(it => it.attribute == facet.attribute) else panic("it's in use")
+  expect again.values.filter(it => it.selected) == [Listed { ..facet.values[at], selected: true }]
+}
+
+// A facet is shown if it's in use or if some choice in it would narrow the results. There are too
+// few attributes for the limit on facets to matter.
+fn check_facets(catalog: Catalog, search: Search, facets: [Facet], clicked: Size) {
+  matches = search.results(catalog).map(sku => catalog.stock[sku])
+  for feature in Feature.all {
+    is_in_use = search.filters.any(it => it.attribute == feature.name)
+    held = matches.map(product => match product.values.get(feature.name) {
+      some(:terms(terms)) => terms.sorted()
+      some(:number(text)) => [text]
+      none => []
+    })
+
+    is_shown = is_in_use or held.any(values => values != held[0])
+    expect facets.count(facet => facet.attribute == feature.name) == Int(is_shown)
+  }
+
+  for facet in facets { check_facet(catalog, search, facet, clicked) }
+}
+
+fn Search.following(self, advice: Advice) -> Search {
+  Search {
+    ..@without(advice.drop_filters),
+    place: if advice.drop_category { none } else { @place },
+    words: if advice.drop_q { [] } else { copy @words },
   }
 }
 
-fn check_search(stock: [Stocked], place: Place, picks: [Pick]) {
-  answer = ask(place, picks)
-  in_place = stock.filter(product => product.is_in(place))
-  matches = in_place.filter(product => product.passes(picks, []))
-  expect answer.total == matches.size
-  expect picks.all(pick => answer.facets.any(facet => facet.attribute == pick.attribute()))
-  for facet in answer.facets { check_facet(facet, in_place, picks) }
-  for child in answer.subcategories {
-    expect child.count == matches.count(product => product.is_in(child.key))
+// Tries every set of filters that could be dropped, and returns the best three of the smallest.
+fn best_advice(catalog: Catalog, search: Search) -> List<Advice> {
+  var subsets: List<List<Text>> = [[]]
+  for attribute in Set.of(search.filters.map(it => copy it.attribute)) {
+    subsets += subsets.map(subset => subset + [attribute])
   }
 
-  expect answer.suggestions.is_empty() == (not matches.is_empty() or stock.is_empty())
+  for (drop_category, drop_q) in [(false, false), (true, false), (false, true), (true, true)] {
+    helpful = subsets.filter_map(drop_filters => {
+      advice = Advice { drop_filters, drop_category, drop_q, total: 0 }
+      total = search.following(advice).results(catalog).size
+      if total > 0 { Advice { ..advice, total } } else { none }
+    })
+
+    fewest = helpful.map(advice => advice.drop_filters.size).min() else continue
+    var best = helpful.filter(advice => advice.drop_filters.size == fewest)
+    best.sort_by(advice => (-advice.total, advice.drop_filters[..]))
+    best.truncate(3)
+    return best
+  }
+
+  []
+}
+
+fn check_search(catalog: Catalog, search: Search, clicked: Size) {
+  answer = search.ask()
+  skus = search.results(catalog)
+  expect answer.total == skus.size
+
+  page = skus[min(search.offset, skus.size)..].first_items(search.limit)
+  expect answer.products.map(it => copy it.text())
+    == page.map(sku => mirror.product_json(catalog, sku))
+
+  children = catalog.children(search.place?.name).map(key => Child {
+    key,
+    count: Search { ..search, place: Place.from_name(key) }.results(catalog).size,
+  })
+
+  expect answer.subcategories == children.filter(child => child.count > 0)
+  check_facets(catalog, search, answer.facets, clicked)
+
+  expect answer.suggestions == if skus.is_empty() { best_advice(catalog, search) } else { [] }
   for advice in answer.suggestions {
-    kept = picks.filter(pick => not advice.drop_filters.has(pick.attribute()))
-    expect ask(if advice.drop_category { :all } else { place }, kept).total == advice.total > 0
+    expect search.following(advice).ask().total == advice.total > 0
+  }
+}
+
+// This can become a filter on an attribute of any shape.
+data Pick { feature: Feature, term: Term, from: Amount?, below: Amount?, is_exact: Bool }
+
+fn Pick.filter(self, catalog: Catalog) -> Filter? {
+  attribute = @feature.name
+  terms = (try catalog.shapes.get(attribute)).terms()
+  if not terms.is_empty() {
+    return Filter { attribute, value: terms[Int(@term) % terms.size] }
   }
 
-  // If dropping one facet is enough, the first suggestion drops the one that gives the most.
-  most = picks.map(pick => in_place.count(it => it.passes(picks, [pick.attribute()]))).max() else 0
-  if matches.is_empty() and most > 0 {
-    expect answer.suggestions[0].total == most and answer.suggestions[0].drop_filters.size == 1
-  }
+  from = @from?.text() else ""
+  below = @below?.text() else ""
+  is_empty_range = (from.to_float() else -1e9) >= (below.to_float() else 1e9)
+  is_single = from != "" and (@is_exact or is_empty_range)
+  Filter { attribute, value: if is_single { from } else { "{from}..{below}" } }
 }
 
 type Picks = List<Pick> where it.size <= 6
-type Searches = List<(Place, Picks)> where 1 <= it.size <= 8
+type Words = List<Word> where it.size <= 2
+type Small = Int where 0 <= it <= 7
 
-test "searches agree with a plain model" (stock: List<Stocked>, searches: Searches) with scenarios {
-  set_time_limit(120s)
-  with_server(() => {
-    build_store()
-    for attribute in ["fabric", "cordless"] { expect try_attach("all", attribute).status() == 204 }
-    for i, product in stock {
-      add_product("P{i}", "Thing", product.place.name, product.attributes_json())
+data Visit {
+  place: Place?,
+  words: Words,
+  picks: Picks,
+  offset: Small,
+  limit: Small,
+  clicked: Small,
+}
+
+// A shopper narrows a search step by step, since most whole ones find little.
+fn check_visit(catalog: Catalog, visit: Visit) {
+  var search = Search {
+    place: if visit.place is some(it) and catalog.shelves.has(it.name) { it } else { none },
+    words: [],
+    filters: [],
+    offset: visit.offset,
+    limit: visit.limit + 1,
+  }
+
+  check_search(catalog, search, visit.clicked)
+  filters = visit.picks.filter_map(pick => pick.filter(catalog))
+  if filters.size > 1 {
+    check_search(catalog, Search { ..search, filters: copy filters[..1] }, visit.clicked)
+  }
+
+  search.filters = filters
+  if not filters.is_empty() { check_search(catalog, search, visit.clicked) }
+  search.words = copy visit.words
+  if not search.words.is_empty() { check_search(catalog, search, visit.clicked) }
+}
+
+// Twelve different prices, which are enough to be grouped into bands.
+fn crowd() -> List<Draft> {
+  List.filled_by(12, i => {
+    guess = Guess {
+      is_given: true,
+      amount: :quarters(i * i - 9),
+      term: Term.all[i % 3],
+      other: :red,
     }
 
-    for (place, picks) in searches { check_search(stock, place, picks) }
+    Draft {
+      name: Name.all[i % 4],
+      place: Place.all[i % 5],
+      guesses: [guess; 5],
+      is_careless: false,
+    }
   })
+}
+
+type Changes = List<Change> where it.size <= 4
+data Round { changes: Changes, restarts: Bool, visit: Visit }
+type Rounds = List<Round> where 1 <= it.size <= 8
+
+test "searches agree with a plain model" (stock: List<Draft>, is_crowded: Bool, rounds: Rounds) {
+  set_time_limit(120s)
+  with_server(() => {
+    var catalog = open_store()
+    make(edit catalog, :place(:saws, :tools))
+    for i, draft in stock.first_items(4) { make(edit catalog, :enter(i, draft)) }
+    stock_up(edit catalog, stock[min(4, stock.size)..])
+    if is_crowded { stock_up(edit catalog, crowd()) }
+    for round in rounds {
+      for change in round.changes { make(edit catalog, change) }
+      if round.restarts {
+        kill()
+        start([])
+      }
+
+      check_visit(catalog, round.visit)
+    }
+  })
+}
+
+// Each of these changes is sure to be accepted, which a drawn one isn't.
+test "a search follows a revision, a move, a deletion and a restart" {
+  with_server(() => {
+    var catalog = open_store()
+    changes: List<Change> = [
+      :enter(0, plain.full_draft(:hammer, :drills)),
+      :enter(1, plain.full_draft(:curtain, :curtains)),
+      :enter(2, plain.full_draft(:drape, :curtains)),
+      :enter(1, plain.full_draft(:vise, :tools)),
+      :place(:tools, :curtains),
+      :delete_product(0),
+      :delete_category(:drills),
+    ]
+
+    for change in changes {
+      expect mirror.outcome(catalog, change) is not none
+      make(edit catalog, change)
+      check_everywhere(catalog)
+    }
+
+    kill()
+    start([])
+    check_everywhere(catalog)
+  })
+}
+
+fn check_everywhere(catalog: Catalog) {
+  for place in Place.all.filter(it => catalog.shelves.has(it.name)) {
+    check_search(catalog, Search { place, words: [], filters: [] }, 0)
+  }
+
+  for word in Word.all {
+    check_search(catalog, Search { place: :tools, words: [word], filters: [] }, 0)
+  }
 }
