@@ -7,6 +7,10 @@ pub spec fn ascend_apart(bands: [Range]) -> Bool {
   every i in 0..bands.size, j in 0..i { bands[j].below <= bands[i].from }
 }
 
+pub spec fn is_inside_or_outside(band: Range, range: Range) -> Bool {
+  range.includes(band) or band.below <= range.from or range.below <= band.from
+}
+
 // The shopper's own ranges stay as bands, however the other filters change the numbers. If two of
 // them overlap, they're split where either ends.
 pub fn of(found: [Number], selected: [Range]) -> List<Range> {
@@ -15,12 +19,29 @@ pub fn of(found: [Number], selected: [Range]) -> List<Range> {
     any band in result { band.from <= number < band.below }
   }
 
-  var edges = cuts.propose(found).filter(cut => not selected.any(range => range.holds(cut)))
-  for range in selected { edges.extend([range.from, range.below]) }
+  claim every range in selected, number: Number {
+    if range.holds(number) { result.any(band => band.holds(number)) }
+  }
 
-  between(edges.sorted()).filter(band => {
+  // A band lies wholly inside a chosen range or wholly outside it, and then it has a number.
+  claim every band in result, range in selected { is_inside_or_outside(band, range) }
+  claim every band in result {
+    band.from < band.below
+      and (selected.any(range => range.includes(band)) or found.any(number => band.holds(number)))
+  }
+
+  between(edges_for(found, selected)).filter(band => {
     selected.any(range => range.includes(band)) or found.any(number => band.holds(number))
   })
+}
+
+fn edges_for(found: [Number], selected: [Range]) -> List<Edge> {
+  claim result.is_sorted()
+  claim every range in selected { result.has(range.from) and result.has(range.below) }
+
+  var edges = cuts.propose(found).filter(cut => not selected.any(range => range.holds(cut)))
+  for range in selected { edges.extend([range.from, range.below]) }
+  edges.sorted()
 }
 
 // Splits the whole number line at these edges. The first and last bands are open-ended.
@@ -30,8 +51,20 @@ fn between(edges: [Edge]) -> List<Range> {
     any band in result { band.from <= number < band.below }
   }
 
+  claim every band in result { band.from < band.below }
+  claim if edges.is_sorted() {
+    every band in result, edge in edges { edge <= band.from or band.below <= edge }
+  }
+
   var bands = List<Range>(), from: Edge = -numbers.limit
-  for edge in edges {
+  for at, edge in edges {
+    invariant from == -numbers.limit or edges[..at].has(from)
+    invariant every band in bands { band.below <= from }
+    invariant every passed in edges[..at] { passed <= from or passed == numbers.limit }
+    invariant if edges.is_sorted() {
+      every band in bands, other in edges { other <= band.from or band.below <= other }
+    }
+
     if from < edge < numbers.limit {
       bands.push(Range { from, below: edge })
       from = edge

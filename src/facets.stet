@@ -1,8 +1,11 @@
 // The facets of a search, which are the lists of values with a count beside each.
+part proofs/facets
+
 import ./bands
 import ./filters { Choice, Filters, Range, passes_others }
+import ./numbers { Number }
 import ./scope { Item }
-import ./tally { Column, count_in, true_count }
+import ./tally { Column, Columns, count_in, true_count }
 
 pub data Entry { choice: Choice, count: Int, is_selected: Bool }
 pub data Facet { key: Text, entries: List<Entry> }
@@ -21,24 +24,77 @@ pub spec fn has_band_for(entries: [Entry], number: Int) -> Bool {
   }
 }
 
-// Returns a facet for each attribute that has anything to list.
-pub fn all_of(items: [Item], chosen: Filters) -> List<Facet> {
-  claim every facet in result, entry in facet.entries {
-    entry.count == true_count(items, chosen, facet.key, entry.choice)
-  }
+spec fn lists_term(entries: [Entry], term: Text) -> Bool {
+  entries.any(entry => entry.choice == :term(term))
+}
 
-  claim every facet in result {
-    every term: Text {
-      true_count(items, chosen, facet.key, :term(term)) == 0
-        or facet.entries.any(entry => entry.choice == :term(term))
+spec fn is_in_a_range(number: Int, selected: [Choice]) -> Bool {
+  any choice in selected {
+    choice is :range(range) and range.from <= number < range.below
+  }
+}
+
+// An option is selected if it was chosen, and a band if its numbers pass the facet's own filters.
+// No band has some that do and some that don't.
+spec fn is_marked_rightly(entry: Entry, selected: [Choice]) -> Bool {
+  match entry.choice {
+    :term(_) => entry.is_selected == selected.has(entry.choice)
+    :range(band) => band.from < band.below and every number: Number {
+      if band.from <= number < band.below { entry.is_selected == is_in_a_range(number, selected) }
     }
   }
+}
 
-  claim every facet in result { bands_are_apart(facet.entries) }
-  claim every facet in result, item in items {
-    if passes_others(item.product, chosen, facet.key)
-        and item.product.values.get(facet.key) is some(:number(number)) {
-      has_band_for(facet.entries, number)
+spec fn lists_each_once(entries: [Entry]) -> Bool {
+  every i in 0..entries.size, j in 0..i { entries[j].choice != entries[i].choice }
+}
+
+// The shopper sees each choice that they made, and no other value that would find nothing.
+spec fn shows_selection(entries: [Entry], selected: [Choice]) -> Bool {
+  opaque
+  (every entry in entries { is_marked_rightly(entry, selected) })
+    and (every entry in entries { entry.count > 0 or entry.is_selected })
+    and (every term: Text { not selected.has(:term(term)) or lists_term(entries, term) })
+    and every number: Number {
+      not is_in_a_range(number, selected) or has_band_for(entries, number)
+    }
+}
+
+// All that has to be true of one facet.
+pub spec fn is_accurate(facet: Facet, items: [Item], chosen: Filters) -> Bool {
+  (every entry in facet.entries {
+    entry.count == true_count(items, chosen, facet.key, entry.choice)
+  })
+    and (every term: Text {
+      true_count(items, chosen, facet.key, :term(term)) == 0 or lists_term(facet.entries, term)
+    })
+    and (every item in items {
+      if passes_others(item.product, chosen, facet.key)
+          and item.product.values.get(facet.key) is some(:number(number)) {
+        has_band_for(facet.entries, number)
+      }
+    })
+    and bands_are_apart(facet.entries)
+    and lists_each_once(facet.entries)
+    and shows_selection(facet.entries, chosen.get(facet.key) else [])
+}
+
+pub spec fn has_facet(facets: [Facet], key: Text) -> Bool { facets.any(facet => facet.key == key) }
+
+pub spec fn keys_differ(facets: [Facet]) -> Bool {
+  every i in 0..facets.size, j in 0..i { facets[j].key != facets[i].key }
+}
+
+// Returns a facet for each attribute that has anything to list.
+pub fn all_of(items: [Item], chosen: Filters) -> List<Facet> {
+  claim every facet in result { is_accurate(facet, items, chosen) }
+  claim keys_differ(result)
+
+  // There's one for each filter in use, and for each attribute of a product that it would count.
+  claim every key, _ in chosen { has_facet(result, key) }
+  claim every item in items {
+    every key, _ in item.product.values {
+      if passes_others(item.product, chosen, key) { has_facet(result, key) }
     }
   }
 
@@ -50,72 +106,112 @@ pub fn all_of(items: [Item], chosen: Filters) -> List<Facet> {
       count_in(columns, each_key, choice) == true_count(items, chosen, each_key, choice)
     }
 
-    if not columns.has(key) { columns[key] = Column {} }
+    if not columns.has(key) { columns[key] = Column() }
   }
 
-  prove every key, column in columns {
-    every item in items {
-      if passes_others(item.product, chosen, key)
-          and item.product.values.get(key) is some(:number(number)) {
-        column.numbers.has(number)
-      }
+  prove every item in items {
+    every key, _ in item.product.values {
+      if passes_others(item.product, chosen, key) { columns.has(key) }
+    }
+  } by {
+    columns_are_there(columns, items, chosen, item)
+  }
+
+  columns.map((key, column) => facet_of(key, column, chosen, items))
+}
+
+fn facet_of(key: Text, column: Column, chosen: Filters, items: [Item]) -> Facet {
+  proved require every choice: Choice {
+    column.count(choice) == true_count(items, chosen, key, choice)
+  }
+
+  claim result.key == key and is_accurate(result, items, chosen)
+
+  prove every item in items {
+    if passes_others(item.product, chosen, key)
+        and item.product.values.get(key) is some(:number(number)) {
+      column.numbers.has(number)
     }
   } by {
     number_is_kept(column, items, chosen, key, item)
   }
 
-  columns.map((key, column) => Facet { key, entries: entries_of(column, chosen.get(key) else []) })
-}
-
-// A product is counted in the range that holds just its number, so the column must have that
-// number.
-proof fn number_is_kept(column: Column, items: [Item], chosen: Filters, key: Text, item: Item) {
-  require items.has(item)
-  require every choice: Choice {
-    column.count(choice) == true_count(items, chosen, key, choice)
-  }
-
-  claim if passes_others(item.product, chosen, key)
-      and item.product.values.get(key) is some(:number(number)) {
-    column.numbers.has(number)
-  }
-
-  if passes_others(item.product, chosen, key)
-      and item.product.values.get(key) is some(:number(number)) {
-    spec only = Choice.range(filters.exactly(number))
-    prove true_count(items, chosen, key, only) > 0
-  }
+  Facet { key, entries: entries_of(column, chosen.get(key) else []) }
 }
 
 fn entries_of(column: Column, selected: [Choice]) -> List<Entry> {
   claim every entry in result { entry.count == column.count(entry.choice) }
-  claim bands_are_apart(result)
-  claim every term: Text {
-    column.count(:term(term)) == 0 or result.any(entry => entry.choice == :term(term))
-  }
+  claim bands_are_apart(result) and lists_each_once(result)
+  claim shows_selection(result, selected)
+  claim every term: Text { column.count(:term(term)) == 0 or lists_term(result, term) }
 
   claim every number in column.numbers { has_band_for(result, number) }
 
-  choices_of(column, selected).map(choice => {
-    Entry {
-      choice,
-      count: column.count(choice),
-      is_selected: selected.any(it => it.includes(choice)),
-    }
-  })
+  term_entries(column, selected) + band_entries(column, selected)
 }
 
-// Terms are listed with the commonest first, and bands with the lowest first.
-fn choices_of(column: Column, selected: [Choice]) -> List<Choice> {
-  var terms = column.terms.keys(), ranges = List<Range>()
-  for choice in selected {
-    match choice {
-      :term(term) => terms.push_unique(term)
-      :range(range) => ranges.push(range)
+// Terms are listed with the commonest first.
+fn term_entries(column: Column, selected: [Choice]) -> List<Entry> {
+  claim every entry in result {
+    entry.choice is :term(_)
+      and entry.count == column.count(entry.choice)
+      and entry.is_selected == selected.has(entry.choice)
+  }
+
+  claim lists_each_once(result)
+  claim every term: Text {
+    lists_term(result, term) == (column.count(:term(term)) > 0 or selected.has(:term(term)))
+  }
+
+  terms_of(column, selected).map(term => entry_for(:term(term), column, selected))
+}
+
+// Bands are listed with the lowest first.
+fn band_entries(column: Column, selected: [Choice]) -> List<Entry> {
+  claim every entry in result {
+    entry.choice is :range(_)
+      and entry.count == column.count(entry.choice)
+      and (entry.count > 0 or entry.is_selected)
+  }
+
+  claim every entry in result { is_marked_rightly(entry, selected) }
+  claim bands_are_apart(result) and lists_each_once(result)
+  claim every number: Number {
+    if column.numbers.has(number) or is_in_a_range(number, selected) {
+      has_band_for(result, number)
     }
   }
 
+  bands.of(column.numbers, ranges_in(selected))
+    .map(band => entry_for(:range(band), column, selected))
+}
+
+fn entry_for(choice: Choice, column: Column, selected: [Choice]) -> Entry {
+  Entry {
+    choice,
+    count: column.count(choice),
+    is_selected: selected.any(it => it.includes(choice)),
+  }
+}
+
+fn terms_of(column: Column, selected: [Choice]) -> List<Text> {
+  claim every term: Text {
+    result.has(term) == (column.count(:term(term)) > 0 or selected.has(:term(term)))
+  }
+
+  claim every i in 0..result.size, j in 0..i { result[j] != result[i] }
+
+  var terms = column.terms.keys()
+  for choice in selected {
+    if choice is :term(term) { terms.push_unique(term) }
+  }
+
   terms.sort_by(term => (-column.count(:term(term)), term[..]))
-  terms.map(term => Choice.term(term))
-    + bands.of(column.numbers, ranges).map(band => Choice.range(band))
+  terms
+}
+
+fn ranges_in(choices: [Choice]) -> List<Range> {
+  claim every range: Range { result.has(range) == choices.has(:range(range)) }
+
+  choices.filter_map(choice => if choice is :range(range) { range } else { none })
 }

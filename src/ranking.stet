@@ -1,5 +1,5 @@
 // Chooses which facets to show.
-import ./facets { Facet }
+import ./facets { Facet, keys_differ }
 import ./filters { Filters }
 
 // A shopper only takes in so many values, so a long tail of rare ones earns a facet nothing.
@@ -10,11 +10,21 @@ const values_at_a_glance = 10
 pub fn best(all: [Facet], chosen: Filters, total: Size, wanted: Size) -> List<Facet> {
   claim every facet in result { all.has(facet) }
   claim every facet in all { not chosen.has(facet.key) or result.has(facet) }
+  claim if keys_differ(all) { keys_differ(result) }
+
+  // A facet that could narrow the results is only left out for want of room.
+  claim every facet in all {
+    if facet.entries.any(entry => 0 < entry.count < total) and not result.has(facet) {
+      result.count(shown => not chosen.has(shown.key)) == wanted
+    }
+  }
 
   in_use = all.filter(facet => chosen.has(facet.key)).sorted_by(facet => facet.key[..])
   var others = all.filter(facet => not chosen.has(facet.key) and can_narrow(facet, total))
   others.sort_by(facet => (-score(facet, total), facet.key[..]))
   others.truncate(wanted)
+  prove in_use.count(shown => not chosen.has(shown.key)) == 0
+  prove others.count(shown => not chosen.has(shown.key)) == others.size
   in_use + others
 }
 

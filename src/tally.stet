@@ -13,7 +13,10 @@ pub spec fn true_count(items: [Item], chosen: Filters, key: Text, choice: Choice
 }
 
 // One attribute's values. Numbers are kept one by one, since the bands aren't known yet.
-pub data Column { terms: Map<Text, Int> = Map(), numbers: List<Number> = [] }
+pub type Column { pub readonly terms: Map<Text, Int>, pub readonly numbers: List<Number> }
+  claim every _, count in @terms { count > 0 }
+
+pub fn Column.new() -> Column { Column { terms: Map(), numbers: [] } }
 
 pub fn Column.count(self, choice: Choice) -> Int {
   match choice {
@@ -46,7 +49,7 @@ fn add_value(edit columns: Columns, key: Text, value: Value) {
       == count_in(old columns, each_key, choice) + Int(each_key == key and satisfies(value, choice))
   }
 
-  columns.get_or_insert_by(key, () => Column {}).add(value)
+  columns.get_or_insert_by(key, () => Column()).add(value)
 }
 
 // A product that passes every filter counts in all of its columns, and one that misses a single

@@ -1,0 +1,45 @@
+part of facets
+
+// A product's value is counted under some choice, so its column must be there.
+proof fn columns_are_there(columns: Columns, items: [Item], chosen: Filters, item: Item) {
+  require items.has(item)
+  require every key: Text, choice: Choice {
+    count_in(columns, key, choice) == true_count(items, chosen, key, choice)
+  }
+
+  claim every key, _ in item.product.values {
+    if passes_others(item.product, chosen, key) { columns.has(key) }
+  }
+
+  prove every key, value in item.product.values {
+    if passes_others(item.product, chosen, key) { columns.has(key) }
+  } by {
+    spec own = match value {
+      :number(number) => Choice.range(filters.exactly(number))
+      :terms(terms) => Choice.term(terms[0])
+    }
+
+    prove filters.has_choice(item.product, key, own)
+    prove if passes_others(item.product, chosen, key) { true_count(items, chosen, key, own) > 0 }
+  }
+}
+
+// A product is counted in the range that holds just its number, so the column must have that
+// number.
+proof fn number_is_kept(column: Column, items: [Item], chosen: Filters, key: Text, item: Item) {
+  require items.has(item)
+  require every choice: Choice {
+    column.count(choice) == true_count(items, chosen, key, choice)
+  }
+
+  claim if passes_others(item.product, chosen, key)
+      and item.product.values.get(key) is some(:number(number)) {
+    column.numbers.has(number)
+  }
+
+  if passes_others(item.product, chosen, key)
+      and item.product.values.get(key) is some(:number(number)) {
+    spec only = Choice.range(filters.exactly(number))
+    prove true_count(items, chosen, key, only) > 0
+  }
+}
