@@ -30,6 +30,10 @@ pub data ProductIndexes {
 
 pub ProductIndexes is store.Indexes<Text, Frozen<Product>> {
   fn add_keys(edit self, sku: Text, product: Frozen<Product>) {
+    claim every key: Text {
+      @category.has(key) == ((old @category).has(key) or key == product.category)
+    }
+
     @category.add(product.category)
     for word in words.of("{product.name} {sku}") { @word.add(word) }
     for key, value in product.values {

@@ -9,7 +9,39 @@ pub data Item { sku: Text, product: Frozen<Product> }
 // has to begin a word of the product's name or SKU.
 pub data Scope { category: Text?, words: List<Text> }
 
+spec fn is_placed_in(state: State, product: Product, top: Text?) -> Bool {
+  if top is some(key) { tree.is_within(state.categories, product.category, key) } else { true }
+}
+
+// What `skus_with` finds in the index of words is only tested.
+spec fn has_words(state: State, sku: Text, words: [Text]) -> Bool {
+  every word in words { skus_with(state, word).has(sku) }
+}
+
+// Each item is a product as it's now stored, and none comes twice.
+spec fn are_stored(items: [Item], state: State) -> Bool {
+  (every item in items { identical(state.products.row(item.sku), some(item.product)) })
+    and every i in 0..items.size, j in 0..i { items[j].sku != items[i].sku }
+}
+
+spec fn has_sku(items: [Item], sku: Text) -> Bool { items.any(item => item.sku == sku) }
+
+pub spec fn is_known(state: State, top: Text?) -> Bool {
+  tree.is_tree(state.categories) and if top is some(key) { state.categories.has(key) } else { true }
+}
+
+// The items are just the products that are in the category and have the words.
+pub spec fn are_found_by(items: [Item], state: State, top: Text?, words: [Text]) -> Bool {
+  are_stored(items, state) and every sku: Text {
+    if state.products.row(sku) is some(product) {
+      has_sku(items, sku) == (is_placed_in(state, product, top) and has_words(state, sku, words))
+    }
+  }
+}
+
 pub fn Scope.items(self, state: State) -> List<Item> {
+  claim if is_known(state, @category) { are_found_by(result, state, @category, @words) }
+
   if @words.is_empty() { return in_category(state, @category) }
   var found = with_words(state, @words)
   if @category is some(top) {
@@ -21,18 +53,63 @@ pub fn Scope.items(self, state: State) -> List<Item> {
 }
 
 fn in_category(state: State, top: Text?) -> List<Item> {
+  claim if is_known(state, top) { are_found_by(result, state, top, []) }
+
   key = top
     else return state.products.all().map(row => Item { sku: row.key(), product: row.value() })
-  tree.subtree(state.categories, key).flat_map(category => {
-    rows = state.products.all_with_key(it => it.category, category)
-    rows.map(row => Item { sku: row.key(), product: row.value() })
-  })
+  in_any_of(state, tree.subtree(state.categories, key))
+}
+
+fn in_any_of(state: State, categories: [Text]) -> List<Item> {
+  claim if tree.has_no_repeats(categories) { are_stored(result, state) }
+  claim every sku: Text {
+    has_sku(result, sku) == (state.products.row(sku) is some(it) and categories.has(it.category))
+  }
+
+  var items = List<Item>()
+  for at, category in categories {
+    invariant if tree.has_no_repeats(categories) { are_stored(items, state) }
+    invariant every sku: Text {
+      has_sku(items, sku)
+        == (state.products.row(sku) is some(it) and categories[..at].has(it.category))
+    }
+
+    items.append(directly_in(state, category))
+  }
+
+  items
+}
+
+fn directly_in(state: State, category: Text) -> List<Item> {
+  claim are_stored(result, state)
+  claim every sku: Text {
+    has_sku(result, sku) == (state.products.row(sku) is some(it) and it.category == category)
+  }
+
+  rows = state.products.all_with_key(it => it.category, category)
+  rows.map(row => Item { sku: row.key(), product: row.value() })
 }
 
 fn with_words(state: State, words: [Text]) -> List<Item> {
+  claim are_found_by(result, state, none, words)
+
   var skus = skus_with(state, words[0])
-  for word in words[1..] { skus = skus.intersection(skus_with(state, word)) }
-  state.products.get_all(skus.keys()).map(((sku, product)) => Item { sku, product })
+  for at in 1..words.size {
+    invariant every sku: Text { skus.has(sku) == has_words(state, sku, words[..at]) }
+
+    skus = skus.intersection(skus_with(state, words[at]))
+  }
+
+  look_up(state, skus.keys())
+}
+
+fn look_up(state: State, skus: [Text]) -> List<Item> {
+  claim if tree.has_no_repeats(skus) { are_stored(result, state) }
+  claim every sku: Text {
+    has_sku(result, sku) == (skus.has(sku) and state.products.row(sku) is not none)
+  }
+
+  skus.filter_map(sku => Item { sku, product: try state.products.get(sku) })
 }
 
 fn skus_with(state: State, start: Str) -> Set<Text> {
