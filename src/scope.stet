@@ -9,6 +9,16 @@ pub data Item { sku: Text, product: Frozen<Product> }
 // has to begin a word of the product's name or SKU.
 pub data Scope { category: Text?, words: List<Text> }
 
+pub fn Scope.without(self, drop_category: Bool, drop_words: Bool) -> Scope {
+  claim result.category == if drop_category { none } else { @category }
+  claim if drop_words { result.words.is_empty() } else { result.words == @words }
+
+  Scope {
+    category: if drop_category { none } else { @category },
+    words: if drop_words { [] } else { copy @words },
+  }
+}
+
 spec fn is_placed_in(state: State, product: Product, top: Text?) -> Bool {
   if top is some(key) { tree.is_within(state.categories, product.category, key) } else { true }
 }

@@ -44,16 +44,39 @@ pub fn relax(items: [Item], chosen: Filters) -> List<Relaxed> {
 pub data Suggestion { drop_filters: List<Text>, drop_category: Bool, drop_q: Bool, total: Int }
 pub Suggestion is Json
 
+// A search that follows the suggestion gets the total that it states, which isn't 0.
+pub spec fn keeps_its_word(
+  suggestion: Suggestion,
+  state: State,
+  searched: Scope,
+  chosen: Filters,
+) -> Bool {
+  items = searched.without(suggestion.drop_category, suggestion.drop_q).items(state)
+  suggestion.total > 0
+    and suggestion.total
+      == items.count(item => passes_without(item.product, chosen, suggestion.drop_filters))
+}
+
 // The category and the words say what the shopper came for, so they're only dropped if they find
 // nothing even with no filters. The words are the last to go.
 pub fn for_search(state: State, searched: Scope, chosen: Filters) -> List<Suggestion> {
-  for (drop_category, drop_q) in [(false, false), (true, false), (false, true), (true, true)] {
-    wider = Scope {
-      category: if drop_category { none } else { searched.category },
-      words: if drop_q { [] } else { copy searched.words },
-    }
+  claim every suggestion in result { keeps_its_word(suggestion, state, searched, chosen) }
+  claim if scope.is_known(state, searched.category) {
+    result.is_empty() == every sku: Text { state.products.row(sku) is none }
+  }
 
-    ways = relax(wider.items(state), chosen)
+  claim every suggestion in result {
+    if suggestion.drop_category or suggestion.drop_q {
+      searched.without(false, false).items(state).is_empty()
+    }
+  }
+
+  claim every suggestion in result {
+    if suggestion.drop_q { searched.without(true, false).items(state).is_empty() }
+  }
+
+  for (drop_category, drop_q) in [(false, false), (true, false), (false, true), (true, true)] {
+    ways = relax(searched.without(drop_category, drop_q).items(state), chosen)
     if not ways.is_empty() {
       return ways.map(way => {
         Suggestion { drop_filters: way.dropped, drop_category, drop_q, total: way.total }
