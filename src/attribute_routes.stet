@@ -56,10 +56,10 @@ data Definition is Json { label: Label, kind: Kind }
 
 fn redefine(manager: Manager, request: Request, key: Str, sent: Definition) -> Response {
   database.write(request, manager.caller, (state, _) => {
-    if not state.attributes.has(key) { fail error.not_found() }
+    was = error.found(state.attributes.get(key))
     attribute = Attribute { label: sent.label, kind: sent.kind }
     state.attributes.put(key, Frozen.of(attribute))
-    if fitting.after_redefining(state, key) is some(unfit) { fail unfit.refusal() }
+    if fitting.after_redefining(state, key, was.kind) is some(unfit) { fail unfit.refusal() }
     http.json_of(200, view(key, attribute))
   })
 }

@@ -86,6 +86,7 @@ fn save(edit state: State, key: Str, take category: Category) {
     fail error.with_field(error.bad_request("isn't a category"), "parent")
   }
 
+  had = fitting.schema_so_far(state, key)
   state.categories.put(key, category)
   if not tree.is_rooted(state.categories, key) {
     fail error.conflict(
@@ -94,7 +95,7 @@ fn save(edit state: State, key: Str, take category: Category) {
     )
   }
 
-  if fitting.after_changing(state, key) is some(unfit) { fail unfit.refusal() }
+  if fitting.after_changing(state, key, had) is some(unfit) { fail unfit.refusal() }
 }
 
 data NewCategory is Json { key: Slug, name: Label, parent: Slug? }
