@@ -5,6 +5,7 @@ import server/http { Anyone, Created, Reply, Request, Response }
 import server/verbs { Verbs }
 import ./attributes { Kind, Label, Slug }
 import ./fitting
+import ./lookups
 import ./paging { PageWanted }
 import ./staff { Manager }
 import ./state { database, State }
@@ -127,7 +128,8 @@ fn change(manager: Manager, request: Request, key: Str, changes: Changes) -> Res
 fn delete(manager: Manager, request: Request, key: Str) -> Response {
   database.write(request, manager.caller, (state, _) => {
     if not state.categories.has(key) { fail error.not_found() }
-    if not tree.children(state.categories, key).is_empty() or state.product_count(key) > 0 {
+    if not tree.children(state.categories, key).is_empty()
+        or lookups.count_in(state.products, key) > 0 {
       fail error.conflict("the category has subcategories or products", code: "in_use")
     }
 

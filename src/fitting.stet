@@ -1,38 +1,85 @@
 // Finds a product that a change to a category or an attribute has left unfit. Other writers wait
 // for such a change, so it asks the indexes, and doesn't read every product.
+part proofs/fitting
+
 import error
-import server/store
 import ./attributes { Kind }
-import ./products { Misfit, ProductIndexes }
+import ./lookups
+import ./products { Misfit, Product, has_shape }
 import ./state { State }
-import ./tree { Schema }
+import ./soundness
+import ./tree { Categories, Schema }
+import ./values { Value, is_allowed }
 
 pub data Unfit { sku: Text, misfit: Misfit }
 
-// Returns the SKU of the first product that has this key in an index.
-inline fn first_with<I: store.SavedKey>(
-  state: State,
-  by: pure fn(ProductIndexes) -> store.Index<I>,
-  key: I,
-) -> Text? {
-  (try state.products.all_with_key(by, key).first()).key()
+// The product that a refusal names really doesn't fit, so no fair change is refused.
+spec fn is_to_blame(state: State, unfit: Unfit) -> Bool {
+  state.products.row(unfit.sku) is some(product) and not soundness.fits(state, product)
 }
 
 // Looks for a product whose value the attribute no longer allows. Each suited the kind that it
 // `was`, so one product of each shape that that allowed is enough to look at.
 pub fn after_redefining(state: State, attribute: Text, was: Kind) -> Unfit? {
+  claim every sku: Text {
+    if result is none
+        and state.products.row(sku)?.values.get(attribute) is some(value)
+        and is_allowed(value, was) {
+      state.attributes.row(attribute) is some(now) and is_allowed(value, now.kind)
+    }
+  }
+
+  claim if result is some(unfit) { is_to_blame(state, unfit) }
+
   kind = state.attribute(attribute).kind
-  for term in terms_in_index(was) {
-    for has_several in [false, true] {
-      sku = first_with(state, it => it.value_shape, (attribute, has_several, term)) else continue
-      product = state.products.get(sku) else panic("an index only has rows that exist")
-      if not product.values[attribute].suits(kind) {
-        return Unfit { sku, misfit: Misfit { attribute, fault: :not_allowed } }
+  terms = terms_in_index(was)
+  for at, term in terms {
+    invariant every i in 0..at { is_cleared(state, attribute, kind, terms[i]) }
+
+    sku = one_unsuited(state, attribute, kind, false, term)
+      else one_unsuited(state, attribute, kind, true, term)
+    if sku is some(it) {
+      return Unfit { sku: it, misfit: Misfit { attribute, fault: :not_allowed } }
+    }
+  }
+
+  prove every sku: Text {
+    if state.products.row(sku)?.values.get(attribute) is some(value) and is_allowed(value, was) {
+      is_allowed(value, kind)
+    }
+  } by {
+    if state.products.row(sku)?.values.get(attribute) is some(value) and is_allowed(value, was) {
+      prove every has_several: Bool, term: Text {
+        if has_shape(value, has_several, term) {
+          terms.has(term) and allows_shape(kind, value is :number(_), has_several, term)
+        }
       }
+
+      shapes_decide(value, kind)
     }
   }
 
   none
+}
+
+// Looks at one product of this shape, which stands for them all.
+fn one_unsuited(state: State, attribute: Text, kind: Kind, has_several: Bool, term: Text) -> Text? {
+  claim if result is some(sku) {
+    state.products.row(sku) is some(it)
+      and it.values.get(attribute) is some(value)
+      and not is_allowed(value, kind)
+  } else {
+    every sku: Text {
+      if state.products.row(sku)?.values.get(attribute) is some(value)
+          and has_shape(value, has_several, term) {
+        allows_shape(kind, term == "", has_several, term)
+      }
+    }
+  }
+
+  sku = try lookups.one_shaped(state.products, attribute, has_several, term)
+  product = state.products.get(sku) else panic("an index only has rows that exist")
+  if product.values[attribute].suits(kind) { none } else { sku }
 }
 
 // The terms under which `value_shape` can have a value of this kind.
@@ -44,9 +91,43 @@ fn terms_in_index(kind: Kind) -> List<Text> {
   }
 }
 
+// It has what its category requires, and none of the lost attributes that the category lacks.
+spec fn copes_without(categories: Categories, product: Product, lost: [Text]) -> Bool {
+  every attribute: Text {
+    if product.values.has(attribute) {
+      not lost.has(attribute) or tree.has_attribute(categories, product.category, attribute)
+    } else {
+      not tree.requires(categories, product.category, attribute)
+    }
+  }
+}
+
+// It has what its category requires, and nothing that `top` has lost and its category now lacks.
+pub spec fn survives(categories: Categories, product: Product, top: Text, had: Schema) -> Bool {
+  every attribute: Text {
+    if product.values.has(attribute) {
+      not had.has(attribute)
+        or tree.has_attribute(categories, top, attribute)
+        or tree.has_attribute(categories, product.category, attribute)
+    } else {
+      not tree.requires(categories, product.category, attribute)
+    }
+  }
+}
+
 // Looks in this category, and all below it, for a product that has an attribute too many or too
 // few. They can only have lost an attribute that `top` had before the change.
 pub fn after_changing(state: State, top: Str, had: Schema) -> Unfit? {
+  claim every sku: Text {
+    if result is none
+        and state.products.row(sku) is some(product)
+        and tree.is_within(state.categories, product.category, top) {
+      survives(state.categories, product, top, had)
+    }
+  }
+
+  claim if result is some(unfit) { is_to_blame(state, unfit) }
+
   kept = tree.schema(state.categories, top)
   lost = had.keys().filter(attribute => not kept.has(attribute)).sorted()
   for category in tree.subtree(state.categories, top) {
@@ -58,28 +139,37 @@ pub fn after_changing(state: State, top: Str, had: Schema) -> Unfit? {
 
 // Returns a category's attributes, of which it has none if it isn't there yet.
 pub fn schema_so_far(state: State, category: Str) -> Schema {
+  claim every key: Text {
+    result.has(key) == tree.has_attribute(state.categories, category, key)
+  }
+
   if state.categories.has(category) { tree.schema(state.categories, category) } else { Schema() }
 }
 
 fn unfit_in(state: State, category: Text, lost: [Text]) -> Unfit? {
-  total = state.product_count(category)
-  if total == 0 { return none }
+  claim every sku: Text {
+    if result is none
+        and state.products.row(sku) is some(product)
+        and product.category == category {
+      copes_without(state.categories, product, lost)
+    }
+  }
+
+  claim if result is some(unfit) { is_to_blame(state, unfit) }
+
+  if lookups.count_in(state.products, category) == 0 { return none }
 
   schema = tree.schema(state.categories, category)
   for attribute in lost {
     if not schema.has(attribute)
-        and first_with(state, it => it.held, (category, attribute)) is some(sku) {
+        and lookups.one_holding(state.products, category, attribute) is some(sku) {
       return Unfit { sku, misfit: Misfit { attribute, fault: :not_attached } }
     }
   }
 
   for attribute, need in schema {
-    if need is :required and state.products.count_by(it => it.held, (category, attribute)) < total {
-      lacking = state.products
-          .all_with_key(it => it.category, category)
-          .first_where(row => not row.value().values.has(attribute))
-        else panic("fewer products have it than there are")
-      return Unfit { sku: lacking.key(), misfit: Misfit { attribute, fault: :missing } }
+    if need is :required and lookups.one_lacking(state.products, category, attribute) is some(sku) {
+      return Unfit { sku, misfit: Misfit { attribute, fault: :missing } }
     }
   }
 
@@ -101,7 +191,7 @@ pub fn all_still_fit(before: State, after: State) -> Bool {
 
   categories_fit = after.categories.all_changes(before.categories, (key, _, category) => {
     if category is none {
-      after.product_count(key) == 0
+      lookups.count_in(after.products, key) == 0
     } else {
       after_changing(after, key, schema_so_far(before, key)) is none
     }

@@ -28,20 +28,77 @@ pub data ProductIndexes {
   value_shape: store.Index<(Text, Bool, Text)>,
 }
 
+pub spec fn has_shape(value: Value, has_several: Bool, term: Text) -> Bool {
+  match value {
+    :number(_) => not has_several and term == ""
+    :terms(terms) => has_several == (terms.size > 1) and terms.has(term)
+  }
+}
+
 pub ProductIndexes is store.Indexes<Text, Frozen<Product>> {
   fn add_keys(edit self, sku: Text, product: Frozen<Product>) {
     claim every key: Text {
       @category.has(key) == ((old @category).has(key) or key == product.category)
     }
 
+    claim every category: Text, key: Text {
+      @held.has((category, key))
+        == ((old @held).has((category, key))
+          or (category == product.category and product.values.has(key)))
+    }
+
+    claim every key: Text, has_several: Bool, term: Text {
+      @value_shape.has((key, has_several, term))
+        == ((old @value_shape).has((key, has_several, term))
+          or (product.values.get(key) is some(value) and has_shape(value, has_several, term)))
+    }
+
     @category.add(product.category)
     for word in words.of("{product.name} {sku}") { @word.add(word) }
     for key, value in product.values {
-      @held.add((product.category, key))
-      match value {
-        :number(_) => @value_shape.add((key, false, ""))
-        :terms(terms) => for term in terms { @value_shape.add((key, terms.size > 1, term)) }
+      invariant every each_key: Text {
+        @category.has(each_key) == ((old @category).has(each_key) or each_key == product.category)
       }
+
+      invariant every category: Text, each_key: Text {
+        @held.has((category, each_key))
+          == ((old @held).has((category, each_key))
+            or (category == product.category
+              and product.values.has(each_key)
+              and not _rest.has(each_key)))
+      }
+
+      invariant every each_key: Text, has_several: Bool, term: Text {
+        @value_shape.has((each_key, has_several, term))
+          == ((old @value_shape).has((each_key, has_several, term))
+            or (not _rest.has(each_key)
+              and product.values.get(each_key) is some(it)
+              and has_shape(it, has_several, term)))
+      }
+
+      @held.add((product.category, key))
+      add_shapes(edit @value_shape, key, value)
+    }
+  }
+}
+
+fn add_shapes(edit index: store.Index<(Text, Bool, Text)>, key: Text, value: Value) {
+  claim every each_key: Text, has_several: Bool, term: Text {
+    index.has((each_key, has_several, term))
+      == ((old index).has((each_key, has_several, term))
+        or (each_key == key and has_shape(value, has_several, term)))
+  }
+
+  match value {
+    :number(_) => index.add((key, false, ""))
+    :terms(terms) => for at, term in terms {
+      invariant every each_key: Text, has_several: Bool, each_term: Text {
+        index.has((each_key, has_several, each_term))
+          == ((old index).has((each_key, has_several, each_term))
+            or (each_key == key and has_several == (terms.size > 1) and terms[..at].has(each_term)))
+      }
+
+      index.add((key, terms.size > 1, term))
     }
   }
 }

@@ -36,11 +36,6 @@ pub fn State.form(self, category: Str) -> Form {
   form
 }
 
-// Counts a category's own products, and not those of its subcategories.
-pub fn State.product_count(self, category: Str) -> Int {
-  @products.count_by(it => it.category, category)
-}
-
 pub State is saved_state.Stored {
   // These run after every change, whichever route made it. If one is broken, nothing is saved.
   fn rules(before: State, after: State, edit tx: Tx) {

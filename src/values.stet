@@ -21,7 +21,19 @@ pub fn is_term_of(kind: Kind, term: Str) -> Bool {
 
 fn takes_several(kind: Kind) -> Bool { kind is :choice(choice) and choice.multiple }
 
+pub spec fn is_allowed(value: Value, kind: Kind) -> Bool {
+  match kind {
+    :number(_) => value is :number(_)
+    :yes_no => value is :terms(terms) and terms.size == 1 and terms[0] is "true" | "false"
+    :choice(choice) => value is :terms(terms)
+      and (terms.size == 1 or choice.multiple)
+      and every term in terms { choice.options.any(option => option == term) }
+  }
+}
+
 pub fn Value.suits(self, kind: Kind) -> Bool {
+  claim result == is_allowed(self, kind)
+
   match self {
     :number(_) => kind is :number(_)
     :terms(terms) =>
