@@ -6,8 +6,9 @@ import server/verbs { Verbs }
 import ./attributes { Attribute, Kind, Label, Slug }
 import ./fitting
 import ./paging { PageWanted }
+import ./soundness { is_sound }
 import ./staff { Manager }
-import ./state { database }
+import ./state { database, State }
 import ./tree
 
 pub fn add_routes(edit router: http.Router<Text>) {
@@ -38,16 +39,41 @@ fn show(_: Anyone, key: Str) -> AttributeView {
   view(key, error.found(database.state().attributes.get(key)))
 }
 
+fn add(edit state: State, key: Str, attribute: Attribute) {
+  claim if succeeds and is_sound(old state) { is_sound(state) }
+
+  if state.attributes.has(key) {
+    fail error.conflict("another attribute has that key", code: "taken")
+  }
+
+  state.attributes.insert(key, Frozen.of(attribute))
+}
+
+fn replace_definition(edit state: State, key: Str, attribute: Attribute) {
+  claim if succeeds and is_sound(old state) { is_sound(state) }
+
+  was = error.found(state.attributes.get(key))
+  state.attributes.put(key, Frozen.of(attribute))
+  if fitting.after_redefining(state, key, was.kind) is some(unfit) { fail unfit.refusal() }
+}
+
+fn remove(edit state: State, key: Str) {
+  claim if succeeds and is_sound(old state) { is_sound(state) }
+
+  if not state.attributes.has(key) { fail error.not_found() }
+  if not tree.attached_to(state.categories, key).is_empty() {
+    fail error.conflict("the attribute is attached to a category", code: "in_use")
+  }
+
+  state.attributes.remove(key)
+}
+
 data NewAttribute is Json { key: Slug, label: Label, kind: Kind }
 
 fn create(manager: Manager, request: Request, new: NewAttribute) -> Response {
   database.write(request, manager.caller, (state, _) => {
-    if state.attributes.has(new.key) {
-      fail error.conflict("another attribute has that key", code: "taken")
-    }
-
     attribute = Attribute { label: new.label, kind: new.kind }
-    state.attributes.insert(new.key, Frozen.of(attribute))
+    add(edit state, new.key, attribute)
     Created(view(new.key, attribute)).respond()
   })
 }
@@ -56,22 +82,15 @@ data Definition is Json { label: Label, kind: Kind }
 
 fn redefine(manager: Manager, request: Request, key: Str, sent: Definition) -> Response {
   database.write(request, manager.caller, (state, _) => {
-    was = error.found(state.attributes.get(key))
     attribute = Attribute { label: sent.label, kind: sent.kind }
-    state.attributes.put(key, Frozen.of(attribute))
-    if fitting.after_redefining(state, key, was.kind) is some(unfit) { fail unfit.refusal() }
+    replace_definition(edit state, key, attribute)
     http.json_of(200, view(key, attribute))
   })
 }
 
 fn delete(manager: Manager, request: Request, key: Str) -> Response {
   database.write(request, manager.caller, (state, _) => {
-    if not state.attributes.has(key) { fail error.not_found() }
-    if not tree.attached_to(state.categories, key).is_empty() {
-      fail error.conflict("the attribute is attached to a category", code: "in_use")
-    }
-
-    state.attributes.remove(key)
+    remove(edit state, key)
     http.empty(204)
   })
 }

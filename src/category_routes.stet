@@ -7,6 +7,7 @@ import ./attributes { Kind, Label, Slug }
 import ./fitting
 import ./lookups
 import ./paging { PageWanted }
+import ./soundness { is_sound }
 import ./staff { Manager }
 import ./state { database, State }
 import ./tree { Category }
@@ -83,6 +84,15 @@ fn show(_: Anyone, request: Request, key: Str) -> CategoryView {
 
 // Saves a new or changed category, and fails if that would spoil the tree or a product.
 fn save(edit state: State, key: Str, take category: Category) {
+  claim if succeeds
+      and is_sound(old state)
+      and key != ""
+      and soundness.are_defined(old state, category.attached) {
+    is_sound(state)
+  }
+
+  spec before = state
+  spec is_fair = is_sound(state) and key != "" and soundness.are_defined(state, category.attached)
   if category.parent is some(parent) and not state.categories.has(parent) {
     fail error.with_field(error.bad_request("isn't a category"), "parent")
   }
@@ -97,6 +107,26 @@ fn save(edit state: State, key: Str, take category: Category) {
   }
 
   if fitting.after_changing(state, key, had) is some(unfit) { fail unfit.refusal() }
+  prove if is_fair { is_sound(state) } by {
+    soundness.stays_a_tree(before.categories, state.categories, key)
+    soundness.saving_category(before, state, key, had)
+  }
+}
+
+fn remove(edit state: State, key: Str) {
+  claim if succeeds and is_sound(old state) { is_sound(state) }
+
+  if not state.categories.has(key) { fail error.not_found() }
+  if not tree.children(state.categories, key).is_empty()
+      or lookups.count_in(state.products, key) > 0 {
+    fail error.conflict("the category has subcategories or products", code: "in_use")
+  }
+
+  spec before = state
+  state.categories.remove(key)
+  prove if is_sound(before) { is_sound(state) } by {
+    soundness.removing_category(before, state, key)
+  }
 }
 
 data NewCategory is Json { key: Slug, name: Label, parent: Slug? }
@@ -127,13 +157,7 @@ fn change(manager: Manager, request: Request, key: Str, changes: Changes) -> Res
 
 fn delete(manager: Manager, request: Request, key: Str) -> Response {
   database.write(request, manager.caller, (state, _) => {
-    if not state.categories.has(key) { fail error.not_found() }
-    if not tree.children(state.categories, key).is_empty()
-        or lookups.count_in(state.products, key) > 0 {
-      fail error.conflict("the category has subcategories or products", code: "in_use")
-    }
-
-    state.categories.remove(key)
+    remove(edit state, key)
     http.empty(204)
   })
 }

@@ -5,6 +5,7 @@ import server/http { Anyone, Created, Reply, Request, Response }
 import server/verbs { Verbs }
 import ./attributes { Label, Slug }
 import ./products { Fault, Product, Sku }
+import ./soundness
 import ./staff { Clerk }
 import ./state { database, State }
 import ./values { Value }
@@ -40,6 +41,8 @@ fn bad_value(key: Str, reason: Literal) -> error.Error {
 
 // Fails unless what was sent describes a product that fits its category.
 fn read_product(state: State, sent: Description) -> Product {
+  claim if succeeds { soundness.fits(state, result) }
+
   if not state.categories.has(sent.category) {
     fail error.with_field(error.bad_request("isn't a category"), "category")
   }

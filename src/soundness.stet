@@ -1,21 +1,31 @@
 // Rules 5 and 6 of NOTES.md, as proofs know them. They're about every row, and use neither the
 // indexes nor the code that checks a change.
+part proofs/soundness
+
+import ./fitting
 import ./products { Product }
 import ./state { State }
-import ./tree { Categories, has_attribute, requires }
+import ./tree {
+  Categories, Schema, climb, has_attribute, is_tree, is_within, lineage, parent_of, reaches_root,
+  requires,
+}
 import ./values { is_allowed }
 
 pub spec fn is_sound(state: State) -> Bool {
-  tree.is_tree(state.categories) and attached_are_defined(state) and every sku: Text {
+  is_tree(state.categories) and attached_are_defined(state) and every sku: Text {
     if state.products.row(sku) is some(product) { fits(state, product) }
   }
 }
 
-pub spec fn attached_are_defined(state: State) -> Bool {
-  every key: Text, attribute: Text {
-    if state.categories.row(key) is some(category) and category.attached.has(attribute) {
-      state.attributes.row(attribute) is not none
-    }
+spec fn attached_are_defined(state: State) -> Bool {
+  every key: Text {
+    if state.categories.row(key) is some(category) { are_defined(state, category.attached) }
+  }
+}
+
+pub spec fn are_defined(state: State, attached: Schema) -> Bool {
+  every attribute: Text {
+    not attached.has(attribute) or state.attributes.row(attribute) is not none
   }
 }
 

@@ -4,6 +4,7 @@ import server/store
 import ./attributes { Attribute }
 import ./fitting
 import ./products { Field, Form, Products }
+import ./soundness { is_sound }
 import ./tree { Categories }
 
 const max_attributes = 2_000
@@ -21,6 +22,8 @@ pub State is store.Tables
 
 pub const database = saved_state.Database<State>.new()
 
+pub proof fn new_catalog_is_sound() { claim is_sound(State {}) }
+
 // Returns an attribute that a category or a product refers to.
 pub fn State.attribute(self, key: Str) -> Frozen<Attribute> {
   @attributes.get(key) else panic("the rules keep every attribute that's in use")
@@ -28,6 +31,16 @@ pub fn State.attribute(self, key: Str) -> Frozen<Attribute> {
 
 // Returns what a category asks of its products.
 pub fn State.form(self, category: Str) -> Form {
+  claim every key: Text {
+    if result.get(key) is some(field) {
+      tree.has_attribute(@categories, category, key)
+        and identical(@attributes.row(key), some(field.attribute))
+        and (field.need is :required) == tree.requires(@categories, category, key)
+    } else {
+      not tree.has_attribute(@categories, category, key)
+    }
+  }
+
   var form = Form()
   for key, need in tree.schema(@categories, category) {
     form[key] = Field { attribute: @attribute(key), need }
@@ -83,5 +96,11 @@ pub State is saved_state.Stored {
       attributes.size() <= max_attributes and categories.size() <= max_categories,
       message: "A catalog may have 2,000 attributes and 10,000 categories.",
     )
+
+    // The guards above share their code with the routes, and this doesn't. It's proved for every
+    // route, including one that's added later. Only tests skip it.
+    if not tx.skips_proof {
+      proved require if is_sound(before) { is_sound(after) }
+    }
   }
 }
