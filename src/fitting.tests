@@ -4,6 +4,7 @@ import server/scenarios { Reply, anonymous }
 import ./attributes { Attribute, ChoiceKind, Kind, Label, NumberKind }
 import ./plain { Catalog, Change, Place, Shape, Shelf, Stocked }
 import ./products { Product }
+import ./staff
 import ./tree { Category }
 import ./shop {
   add_product, build_store, manager, move_category, try_attach, try_detach, try_product,
@@ -124,7 +125,9 @@ fn check_batches(batches: [Batch]) {
   force(edit state, edit catalog, :enter(0, plain.full_draft(:hammer, :drills)))
   force(edit state, edit catalog, :enter(1, plain.full_draft(:drape, :curtains)))
   for batch in batches {
-    var after = copy state, changed = copy catalog, tx = saved_state.fake_tx("", Moment.epoch())
+    var after = copy state
+    var changed = copy catalog
+    var tx = saved_state.fake_tx("mia", Moment.epoch(), staff.manager_role)
     for change in batch { force(edit after, edit changed, change) }
     saved_state.run_rules(state, after, edit tx)
     expect (tx.broken_rule is none) == changed.is_sound()

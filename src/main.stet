@@ -15,6 +15,9 @@ import ./staff
 import ./state { database }
 
 fn add_routes(edit router: http.Router<Text>) {
+  // No route that writes is open to a caller who hasn't signed in.
+  claim before http.Router.adds(_, route, _) { route.entry is :credential or not route.writes }
+
   attribute_routes.add_routes(edit router)
   category_routes.add_routes(edit router)
   product_routes.add_routes(edit router)

@@ -6,8 +6,8 @@ import server/http
 import server/verbs
 
 // A higher role includes the lower one.
-const clerk_role = 1
-const manager_role = 2
+pub const clerk_role = 1
+pub const manager_role = 2
 
 pub type Clerk = verbs.HasRole<Text, clerk_role>
 pub type Manager = verbs.HasRole<Text, manager_role>

@@ -5,6 +5,7 @@ import ./attributes { Attribute }
 import ./fitting
 import ./products { Field, Form, Products }
 import ./soundness { is_sound }
+import ./staff
 import ./tree { Categories }
 
 const max_attributes = 2_000
@@ -53,7 +54,19 @@ pub State is saved_state.Stored {
   // These run after every change, whichever route made it. If one is broken, nothing is saved.
   fn rules(before: State, after: State, edit tx: Tx) {
     // A new table won't compile until it's listed here.
-    State { attributes, categories, products: _ } = after
+    State { attributes, categories, products } = after
+
+    is_catalog_kept = attributes.all_changes(before.attributes, (_, _, _) => false)
+      and categories.all_changes(before.categories, (_, _, _) => false)
+    tx.guard_rule(
+      "only managers change the tree and the attributes",
+      tx.role >= staff.manager_role or is_catalog_kept,
+    )
+
+    tx.guard_rule(
+      "only staff change products",
+      tx.role >= staff.clerk_role or products.all_changes(before.products, (_, _, _) => false),
+    )
 
     is_tree = categories.all_changes(before.categories, (key, _, category) => match category {
       some(_) => tree.is_rooted(categories, key)

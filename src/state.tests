@@ -27,9 +27,9 @@ fn State.attach(edit self, key: Str, attribute: Str, need: Need) {
   expect @categories.update(key, category => { category.attached[attribute] = need })
 }
 
-fn is_allowed(change: fn(edit State)) -> Bool {
+fn is_allowed(change: fn(edit State), role: Int = staff.manager_role) -> Bool {
   before = small_catalog()
-  var after = copy before, tx = saved_state.fake_tx("", Moment.epoch())
+  var after = copy before, tx = saved_state.fake_tx("", Moment.epoch(), role)
   change(edit after)
   saved_state.run_rules(before, after, edit tx)
   tx.broken_rule is none
@@ -37,6 +37,18 @@ fn is_allowed(change: fn(edit State)) -> Bool {
 
 fn State.move(edit self, key: Str, parent: Str?) {
   expect @categories.update(key, category => { category.parent = parent })
+}
+
+test "only managers change the tree and the attributes" {
+  role = each(0..=2)
+  expect is_allowed(state => state.define("torque", :yes_no), role) == (role == 2)
+  expect is_allowed(state => state.attach("drills", "voltage", :optional), role) == (role == 2)
+}
+
+test "only staff change products" {
+  role = each(0..=2)
+  expect is_allowed(state => state.put_drill("tools", "voltage"), role) == (role > 0)
+  expect is_allowed(state => state.products.remove("D1"), role) == (role > 0)
 }
 
 test "every category is under a root" {
