@@ -39,7 +39,7 @@ fn show(_: Anyone, key: Str) -> AttributeView {
   view(key, error.found(database.state().attributes.get(key)))
 }
 
-fn add(edit state: State, key: Str, attribute: Attribute) {
+fn add(edit state: State, key: Slug, attribute: Attribute) {
   claim if succeeds and is_sound(old state) { is_sound(state) }
 
   if state.attributes.has(key) {

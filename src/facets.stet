@@ -1,11 +1,13 @@
 // The facets of a search, which are the lists of values with a count beside each.
 part proofs/facets
 
+import ./attributes { Kind }
 import ./bands
-import ./filters { Choice, Filters, Range, passes_others }
+import ./filters { Choice, Filters, Range, can_choose, passes_others }
 import ./numbers { Number }
 import ./scope { Item }
 import ./tally { Column, Columns, count_in, true_count }
+import ./values { is_allowed }
 
 pub data Entry { choice: Choice, count: Int, is_selected: Bool }
 pub data Facet { key: Text, entries: List<Entry> }
@@ -39,7 +41,7 @@ spec fn is_in_a_range(number: Int, selected: [Choice]) -> Bool {
 spec fn is_marked_rightly(entry: Entry, selected: [Choice]) -> Bool {
   match entry.choice {
     :term(_) => entry.is_selected == selected.has(entry.choice)
-    :range(band) => band.from < band.below and every number: Number {
+    :range(band) => band.from < band.below and every number: Int {
       if band.from <= number < band.below { entry.is_selected == is_in_a_range(number, selected) }
     }
   }

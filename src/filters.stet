@@ -134,8 +134,34 @@ pub fn choose(edit filters: Filters, key: Text, choice: Choice) {
 // The range that holds just this number.
 pub fn exactly(number: Number) -> Range { Range { from: number, below: number + 1 } }
 
+// Whether an attribute of this kind can be filtered by the choice.
+pub spec fn can_choose(kind: Kind, choice: Choice) -> Bool {
+  match choice {
+    :term(term) => values.is_term_of(kind, term)
+    :range(range) => kind is :number(_) and range.from < range.below
+  }
+}
+
+pub proof fn choice_reads_back(kind: Kind, choice: Choice) {
+  require can_choose(kind, choice)
+  require choice is :term(_) or numbers.all_read_back()
+  claim read_choice(choice.text(), kind) == choice
+
+  if choice is :range(range) { range_reads_back(range) }
+}
+
+proof fn range_reads_back(range: Range) {
+  require range.from < range.below and numbers.all_read_back()
+  claim read_range(Choice.range(range).text()) == range
+
+  if Number.of(range.from) is some(from) { prove numbers.reads_back(from) }
+  if Number.of(range.below) is some(below) { prove numbers.reads_back(below) }
+}
+
 // Reads an option, true or false, or for a number "18", "10..20", "..20" or "10..".
 pub fn read_choice(text: Str, kind: Kind) -> Choice? {
+  claim if result is some(choice) { can_choose(kind, choice) }
+
   if kind is :number(_) { return :range(try read_range(text)) }
   if values.is_term_of(kind, text) { :term(text) } else { none }
 }

@@ -23,6 +23,19 @@ type Exact = Decimal(6)
 
 pub fn text(millionths: Int) -> Text { Exact.units(millionths).text().without_trailing_zeros() }
 
+// Proofs about ranges take this as a condition, and it's only tested. The number reads back, and
+// its text can't be mistaken for part of the ".." in a range.
+pub fn reads_back(number: Number) -> Bool {
+  written = text(number)
+  read(written) == number and written.size > 0 and every at in 0..written.size {
+    written[at] != '.' or (at + 1 < written.size and written[at + 1] != '.')
+  }
+}
+
+pub spec fn all_read_back() -> Bool {
+  every number: Number { reads_back(number) }
+}
+
 pub fn to_json(millionths: Int) -> json.Number {
   json.Number.of(text(millionths)) else panic("a decimal is a JSON number")
 }

@@ -21,6 +21,8 @@ pub data ProductView { sku: Text, name: Label, category: Text, attributes: Map<T
 pub ProductView is Json
 
 pub fn view(state: State, sku: Str, product: Product) -> ProductView {
+  claim result.sku == sku and result.name == product.name and result.category == product.category
+
   var shown = Map<Text, json.Tree>()
   for key, value in product.values { shown[key] = value.to_json(state.attribute(key).kind) }
   ProductView { sku, name: product.name, category: product.category, attributes: shown }

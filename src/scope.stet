@@ -29,7 +29,7 @@ spec fn has_words(state: State, sku: Text, words: [Text]) -> Bool {
 }
 
 // Each item is a product as it's now stored, and none comes twice.
-spec fn are_stored(items: [Item], state: State) -> Bool {
+pub spec fn are_stored(items: [Item], state: State) -> Bool {
   (every item in items { identical(state.products.row(item.sku), some(item.product)) })
     and every i in 0..items.size, j in 0..i { items[j].sku != items[i].sku }
 }

@@ -1,15 +1,19 @@
 // The route by which shoppers search.
+part search_claims
+
 import error
 import json { Json }
 import server/http { Anyone, Request }
 import server/verbs { Verbs }
 import ./attributes { Label }
 import ./facets { Facet }
-import ./filters { Filters }
+import ./filters { Choice, Filters, passes_all }
+import ./numbers
 import ./paging { PageSize }
 import ./product_routes { ProductView }
 import ./ranking
 import ./scope { Item, Scope }
+import ./soundness { is_sound }
 import ./state { database, State }
 import ./suggestions { Suggestion }
 import ./tree
@@ -47,24 +51,45 @@ data Results is Json {
 }
 
 fn search(_: Anyone, request: Request, wanted: Wanted) -> Results {
-  database.read(request, state => {
+  database.read(request, state => answer(state, wanted))
+}
+
+fn answer(state: State, wanted: Wanted) -> Results {
+  // Every part of the reply is about the same products and the same filters.
+  claim if succeeds and is_sound(state) {
     searched = read_scope(state, wanted)
     chosen = read_filters(state, wanted.filter)
     items = searched.items(state)
-    matches = items.filter(item => filters.passes(item.product, chosen))
-    shown = ranking.best(facets.all_of(items, chosen), chosen, matches.size, wanted.facets)
-    Results {
-      total: matches.size,
-      subcategories: subcategories_of(state, searched.category, matches),
-      facets: shown.map(facet => facet_view(state, facet)),
-      suggestions: if matches.is_empty() {
-        suggestions.for_search(state, searched, chosen)
-      } else {
-        []
-      },
-      products: page_of(state, matches, wanted),
-    }
-  })
+    matches = items.filter(item => passes_all(item.product, chosen))
+    scope.are_found_by(items, state, wanted.category, searched.words)
+      and result.total == matches.size
+      and is_page_of(result.products, matches, wanted)
+      and are_true_facets(result.facets, state, items, chosen)
+      and fills_its_room(
+        result.facets,
+        facets.all_of(items, chosen),
+        chosen,
+        result.total,
+        wanted.facets,
+      )
+      and are_true_suggestions(result.suggestions, state, searched, chosen, result.total)
+  }
+
+  searched = read_scope(state, wanted)
+  chosen = read_filters(state, wanted.filter)
+  items = searched.items(state)
+  matches = items.filter(item => filters.passes(item.product, chosen))
+  Results {
+    total: matches.size,
+    subcategories: subcategories_of(state, searched.category, matches),
+    facets: facets_of(state, items, chosen, matches.size, wanted.facets),
+    suggestions: if matches.is_empty() {
+      suggestions.for_search(state, searched, chosen)
+    } else {
+      []
+    },
+    products: page_of(state, matches, wanted),
+  }
 }
 
 fn read_scope(state: State, wanted: Wanted) -> Scope {
@@ -76,17 +101,39 @@ fn read_scope(state: State, wanted: Wanted) -> Scope {
 }
 
 fn read_filters(state: State, texts: [Text]) -> Filters {
+  claim if succeeds { are_valid_filters(state, result) }
+
+  // It has each filter that was sent, and no others.
+  claim if succeeds {
+    every key: Text, choice: Choice {
+      (result.get(key) is some(choices) and choices.has(choice)) == any at in 0..texts.size {
+        read_filter(state, at, texts[at]) returns sent and sent == (key, choice)
+      }
+    }
+  }
+
+  claim if succeeds {
+    every _, choices in result { not choices.is_empty() }
+  }
+
   var chosen = Filters()
   for at, text in texts {
-    (key, rest) = text.cut(':')
-    value = rest else fail bad_filter(at, "must be ATTRIBUTE:VALUE")
-    attribute = state.attributes.get(key) else fail bad_filter(at, "doesn't name an attribute")
-    choice = filters.read_choice(value, attribute.kind)
-      else fail bad_filter(at, "isn't a value or a range that the attribute can have")
+    (key, choice) = read_filter(state, at, text)
     filters.choose(edit chosen, key, choice)
   }
 
   chosen
+}
+
+fn read_filter(state: State, at: Int, text: Str) -> (Text, Choice) {
+  claim if succeeds { is_valid_filter(state, result.0, result.1) }
+
+  (key, rest) = text.cut(':')
+  value = rest else fail bad_filter(at, "must be ATTRIBUTE:VALUE")
+  attribute = state.attributes.get(key) else fail bad_filter(at, "doesn't name an attribute")
+  choice = filters.read_choice(value, attribute.kind)
+    else fail bad_filter(at, "isn't a value or a range that the attribute can have")
+  (key, choice)
 }
 
 fn bad_filter(at: Int, reason: Literal) -> error.Error {
@@ -94,6 +141,8 @@ fn bad_filter(at: Int, reason: Literal) -> error.Error {
 }
 
 fn page_of(state: State, take matches: List<Item>, wanted: Wanted) -> List<ProductView> {
+  claim if scope.are_stored(old matches, state) { is_page_of(result, old matches, wanted) }
+
   if wanted.offset >= matches.size { return [] }
   matches.sort_by(item => (words.without_case_or_accents(item.product.name), item.sku[..]))
   page = matches[wanted.offset..].first_items(wanted.limit)
@@ -112,7 +161,47 @@ fn subcategories_of(state: State, parent: Str?, matches: [Item]) -> List<Subcate
   })
 }
 
+fn facets_of(
+  state: State,
+  items: [Item],
+  chosen: Filters,
+  total: Size,
+  wanted: Size,
+) -> List<FacetView> {
+  claim if is_sound(state) and scope.are_stored(items, state) and are_valid_filters(state, chosen) {
+    are_true_facets(result, state, items, chosen)
+  }
+
+  claim fills_its_room(result, facets.all_of(items, chosen), chosen, total, wanted)
+
+  shown = ranking.best(facets.all_of(items, chosen), chosen, total, wanted)
+  views = facet_views(state, shown)
+  prove views.map(view => view.attribute) == shown.map(facet => facet.key)
+  prove views.count(view => not chosen.has(view.attribute))
+    == shown.count(facet => not chosen.has(facet.key))
+  prove if is_sound(state) and scope.are_stored(items, state) and are_valid_filters(state, chosen) {
+    every i in 0..views.size { is_true_facet(views[i], state, items, chosen) }
+  } by {
+    prove every i in 0..views.size { is_true_facet(views[i], state, items, chosen) } by {
+      view_is_true(views[i], shown[i], state, items, chosen)
+    }
+  }
+
+  views
+}
+
+fn facet_views(state: State, shown: [Facet]) -> List<FacetView> {
+  claim result.size == shown.size
+  claim every i, facet in shown {
+    writes_out(result[i], facet) and state.attributes.row(facet.key) is not none
+  }
+
+  shown.map(facet => facet_view(state, facet))
+}
+
 fn facet_view(state: State, facet: Facet) -> FacetView {
+  claim writes_out(result, facet) and state.attributes.row(facet.key) is not none
+
   attribute = state.attribute(facet.key)
   FacetView {
     attribute: facet.key,

@@ -12,9 +12,17 @@ import ./tree {
 import ./values { is_allowed }
 
 pub spec fn is_sound(state: State) -> Bool {
-  is_tree(state.categories) and attached_are_defined(state) and every sku: Text {
-    if state.products.row(sku) is some(product) { fits(state, product) }
-  }
+  is_tree(state.categories)
+    and attached_are_defined(state)
+    and keys_suit_filters(state)
+    and every sku: Text {
+      if state.products.row(sku) is some(product) { fits(state, product) }
+    }
+}
+
+// A filter is written ATTRIBUTE:VALUE.
+spec fn keys_suit_filters(state: State) -> Bool {
+  every key: Text { state.attributes.row(key) is none or not key.bytes.has(':') }
 }
 
 spec fn attached_are_defined(state: State) -> Bool {

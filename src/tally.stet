@@ -12,6 +12,20 @@ pub spec fn true_count(items: [Item], chosen: Filters, key: Text, choice: Choice
   )
 }
 
+// A shopper who makes that their only choice in the facet gets as many results as the count said.
+pub proof fn count_comes_true(
+  items: [Item],
+  chosen: Filters,
+  key: Text,
+  choice: Choice,
+  next: Filters,
+) {
+  require next.get(key) is some(own) and own == [choice]
+  require every other: Text { other == key or next.get(other) == chosen.get(other) }
+  claim items.count(item => filters.passes_all(item.product, next))
+    == true_count(items, chosen, key, choice)
+}
+
 // One attribute's values. Numbers are kept one by one, since the bands aren't known yet.
 pub type Column { pub readonly terms: Map<Text, Int>, pub readonly numbers: List<Number> }
   claim every _, count in @terms { count > 0 }

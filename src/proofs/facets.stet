@@ -43,3 +43,26 @@ proof fn number_is_kept(column: Column, items: [Item], chosen: Filters, key: Tex
     prove true_count(items, chosen, key, only) > 0
   }
 }
+
+// Each listed value is one that a filter on the attribute may have.
+pub proof fn lists_only_choices(facet: Facet, items: [Item], chosen: Filters, kind: Kind) {
+  require is_accurate(facet, items, chosen)
+  require every item in items {
+    if item.product.values.get(facet.key) is some(value) { is_allowed(value, kind) }
+  }
+
+  require every choice in chosen.get(facet.key) else [] { can_choose(kind, choice) }
+  claim every entry in facet.entries { can_choose(kind, entry.choice) }
+
+  spec selected = chosen.get(facet.key) else []
+  prove every entry in facet.entries { can_choose(kind, entry.choice) } by {
+    prove is_marked_rightly(entry, selected) and (entry.count > 0 or entry.is_selected)
+    prove if entry.count > 0 {
+      items.any(item => filters.has_choice(item.product, facet.key, entry.choice))
+    }
+
+    prove if entry.choice is :range(band) {
+      entry.is_selected == is_in_a_range(band.from, selected)
+    }
+  }
+}

@@ -1,0 +1,99 @@
+// What has to be true of a search's reply.
+part of search_routes
+
+// The page is full if there are enough matches, and has none twice. Its order is only tested.
+spec fn is_page_of(page: [ProductView], matches: [Item], wanted: Wanted) -> Bool {
+  opaque
+  page.size == min(wanted.limit, max(matches.size - wanted.offset, 0))
+    and (every shown in page { matches.any(item => item.sku == shown.sku) })
+    and every i in 0..page.size, j in 0..i { page[j].sku != page[i].sku }
+}
+
+spec fn are_true_facets(views: [FacetView], state: State, items: [Item], chosen: Filters) -> Bool {
+  opaque
+  (every view in views { is_true_facet(view, state, items, chosen) })
+    and (every key, _ in chosen { views.any(view => view.attribute == key) })
+    and every i in 0..views.size, j in 0..i { views[j].attribute != views[i].attribute }
+}
+
+// A facet that could narrow the results is only left out for want of room.
+spec fn fills_its_room(
+  views: [FacetView],
+  all: [Facet],
+  chosen: Filters,
+  total: Int,
+  room: Int,
+) -> Bool {
+  opaque
+  views.count(view => not chosen.has(view.attribute)) == room or every facet in all {
+    if facet.entries.any(entry => 0 < entry.count < total) {
+      views.any(view => view.attribute == facet.key)
+    }
+  }
+}
+
+// It writes out an accurate facet, each of whose values can be sent back (see filter_reads_back).
+spec fn is_true_facet(view: FacetView, state: State, items: [Item], chosen: Filters) -> Bool {
+  opaque
+  any facet: Facet {
+    facets.is_accurate(facet, items, chosen)
+      and writes_out(view, facet)
+      and every entry in facet.entries { is_valid_filter(state, facet.key, entry.choice) }
+  }
+}
+
+spec fn writes_out(view: FacetView, facet: Facet) -> Bool {
+  view.attribute == facet.key
+    and view.values.size == facet.entries.size
+    and every i, entry in facet.entries {
+      view.values[i].value == entry.choice.text()
+        and view.values[i].count == entry.count
+        and view.values[i].selected == entry.is_selected
+    }
+}
+
+spec fn are_true_suggestions(
+  given: [Suggestion],
+  state: State,
+  searched: Scope,
+  chosen: Filters,
+  total: Int,
+) -> Bool {
+  (every suggestion in given {
+    suggestions.keeps_its_word(suggestion, state, searched, chosen)
+  }) and given.is_empty() == (total > 0 or every sku: Text { state.products.row(sku) is none })
+}
+
+spec fn is_valid_filter(state: State, key: Text, choice: Choice) -> Bool {
+  state.attributes.row(key) is some(attribute) and filters.can_choose(attribute.kind, choice)
+}
+
+spec fn are_valid_filters(state: State, chosen: Filters) -> Bool {
+  every key, choices in chosen {
+    every choice in choices { is_valid_filter(state, key, choice) }
+  }
+}
+
+// A listed value, sent back as a filter, is the choice that was counted.
+pub proof fn filter_reads_back(state: State, key: Text, choice: Choice, at: Int) {
+  require is_sound(state) and is_valid_filter(state, key, choice)
+  require choice is :term(_) or numbers.all_read_back()
+  claim read_filter(state, at, filter_text(key, choice)) == (key, choice)
+
+  if state.attributes.row(key) is some(attribute) {
+    filters.choice_reads_back(attribute.kind, choice)
+  }
+}
+
+fn filter_text(key: Text, choice: Choice) -> Text { "{key}:{choice.text()}" }
+
+proof fn view_is_true(view: FacetView, facet: Facet, state: State, items: [Item], chosen: Filters) {
+  require is_sound(state) and scope.are_stored(items, state) and are_valid_filters(state, chosen)
+  require facets.is_accurate(facet, items, chosen) and writes_out(view, facet)
+  require state.attributes.row(facet.key) is not none
+  claim is_true_facet(view, state, items, chosen)
+
+  if state.attributes.row(facet.key) is some(attribute) {
+    facets.lists_only_choices(facet, items, chosen, attribute.kind)
+  }
+}
