@@ -9,6 +9,27 @@ spec fn is_page_of(page: [ProductView], matches: [Item], wanted: Wanted) -> Bool
     and every i in 0..page.size, j in 0..i { page[j].sku != page[i].sku }
 }
 
+spec fn true_count_within(state: State, top: Text, items: [Item]) -> Int {
+  items.count(item => tree.is_within(state.categories, item.product.category, top))
+}
+
+// Just the children that have matches are listed, each with its count.
+spec fn are_true_subcategories(
+  views: [SubcategoryView],
+  state: State,
+  parent: Str?,
+  matches: [Item],
+) -> Bool {
+  opaque
+  (every view in views { view.count == true_count_within(state, view.key, matches) })
+    and every key: Text {
+      views.any(view => view.key == key)
+        == (state.categories.row(key) is some(child)
+          and child.parent == parent
+          and true_count_within(state, key, matches) > 0)
+    }
+}
+
 spec fn are_true_facets(views: [FacetView], state: State, items: [Item], chosen: Filters) -> Bool {
   opaque
   (every view in views { is_true_facet(view, state, items, chosen) })
@@ -96,4 +117,26 @@ proof fn view_is_true(view: FacetView, facet: Facet, state: State, items: [Item]
   if state.attributes.row(facet.key) is some(attribute) {
     facets.lists_only_choices(facet, items, chosen, attribute.kind)
   }
+}
+
+proof fn counts_add_up(keys: [Text], counts: Map<Text, Int>, items: [Item]) {
+  require tree.has_no_repeats(keys)
+  require every key: Text {
+    (counts.get(key) else 0) == items.count(item => item.product.category == key)
+  }
+
+  claim keys.sum(key => counts.get(key) else 0)
+    == items.count(item => keys.has(item.product.category))
+
+  if keys.size > 0 {
+    counts_add_up(keys[..keys.size - 1], counts, items)
+    one_more_key(keys, items)
+  }
+}
+
+proof fn one_more_key(keys: [Text], items: [Item]) {
+  require keys.size > 0 and tree.has_no_repeats(keys)
+  claim items.count(item => keys.has(item.product.category))
+    == items.count(item => keys[..keys.size - 1].has(item.product.category))
+      + items.count(item => item.product.category == keys[keys.size - 1])
 }

@@ -64,6 +64,7 @@ fn answer(state: State, wanted: Wanted) -> Results {
     scope.are_found_by(items, state, wanted.category, searched.words)
       and result.total == matches.size
       and is_page_of(result.products, matches, wanted)
+      and are_true_subcategories(result.subcategories, state, wanted.category, matches)
       and are_true_facets(result.facets, state, items, chosen)
       and fills_its_room(
         result.facets,
@@ -151,14 +152,71 @@ fn page_of(state: State, take matches: List<Item>, wanted: Wanted) -> List<Produ
 
 // Counts the matches in each child of the category, and leaves out a child that has none.
 fn subcategories_of(state: State, parent: Str?, matches: [Item]) -> List<SubcategoryView> {
-  var counts = Map<Text, Int>()
-  for item in matches { counts.increment(item.product.category) }
+  claim if tree.is_tree(state.categories) and parent != "" {
+    are_true_subcategories(result, state, parent, matches)
+  }
 
-  children = state.categories.get_all(tree.children(state.categories, parent))
-  children.filter_map(((key, child)) => {
-    count = tree.subtree(state.categories, key).sum(below => counts.get(below) else 0)
-    if count > 0 { SubcategoryView { key, name: child.name, count } } else { none }
-  })
+  counts = counts_by_category(matches)
+  keys = tree.children(state.categories, parent)
+  var views = List<SubcategoryView>()
+  for at, key in keys {
+    invariant if tree.is_tree(state.categories) {
+      every view in views { view.count == true_count_within(state, view.key, matches) }
+    }
+
+    invariant if tree.is_tree(state.categories) {
+      every each_key: Text {
+        views.any(view => view.key == each_key)
+          == (keys[..at].has(each_key) and true_count_within(state, each_key, matches) > 0)
+      }
+    }
+
+    child = state.categories.get(key) else panic("an index only has rows that exist")
+    count = count_within(state, key, counts, matches)
+    if count > 0 { views.push(SubcategoryView { key, name: child.name, count }) }
+  }
+
+  prove if tree.is_tree(state.categories) {
+    every key in keys { tree.parent_of(state.categories, key) != "" }
+  } by {
+    prove every key in keys { tree.parent_of(state.categories, key) != "" } by {
+      if tree.parent_of(state.categories, key) is some(above) {
+        tree.child_extends_lineage(state.categories, key, above)
+      }
+    }
+  }
+
+  views
+}
+
+fn counts_by_category(items: [Item]) -> Map<Text, Int> {
+  claim every key: Text {
+    (result.get(key) else 0) == items.count(item => item.product.category == key)
+  }
+
+  var counts = Map<Text, Int>()
+  for item in items { counts.increment(item.product.category) }
+  counts
+}
+
+// Adds up the counts of a category and all below it. Only the proof reads `items`.
+fn count_within(state: State, top: Text, counts: Map<Text, Int>, items: [Item]) -> Int {
+  proved require every key: Text {
+    (counts.get(key) else 0) == items.count(item => item.product.category == key)
+  }
+
+  claim if tree.is_tree(state.categories) and state.categories.has(top) {
+    result == true_count_within(state, top, items)
+  }
+
+  keys = tree.subtree(state.categories, top)
+  prove if tree.has_no_repeats(keys) {
+    keys.sum(key => counts.get(key) else 0) == items.count(item => keys.has(item.product.category))
+  } by {
+    counts_add_up(keys, counts, items)
+  }
+
+  keys.sum(key => counts.get(key) else 0)
 }
 
 fn facets_of(
