@@ -46,7 +46,14 @@ fn Column.add(edit self, value: Value) {
 
   match value {
     :number(number) => @numbers.push(number)
-    :terms(terms) => for term in terms { @terms.get_or_insert(term, 0) += 1 }
+    :terms(terms) => for at, term in terms {
+      // A product has no term twice, so it adds at most 1 to a count.
+      invariant every other: Text {
+        @count(:term(other)) == (old self).count(:term(other)) + Int(terms[..at].has(other))
+      }
+
+      @terms.get_or_insert(term, 0) += 1
+    }
   }
 }
 
