@@ -3,8 +3,11 @@ import unicode
 
 pub fn without_case_or_accents(text: Str) -> Text {
   if text.is_ascii() { return text.lower_ascii() }
+
+  // A sign such as № has no case until it's spelled out, so that comes first.
+  folded = unicode.name_key(unicode.nfkd(text))
   var plain = ""
-  for char in unicode.nfkd(unicode.name_key(text)).chars {
+  for char in unicode.nfkd(folded).chars {
     if char is not '\u{300}'..='\u{36f}' { plain.push_char(char) }
   }
 
