@@ -72,6 +72,18 @@ test "the catalog is within its quotas" {
   }
 }
 
+test "the catalog may have 10,000 categories" {
+  for total in [10_000, 10_001] {
+    is_kept = is_allowed(state => {
+      for i in state.categories.size()..total {
+        state.categories.insert("c{i}", Category { name: "C", parent: none })
+      }
+    })
+
+    expect is_kept == (total == 10_000)
+  }
+}
+
 test "a category is within its quota" {
   for total in [100, 101] {
     is_kept = is_allowed(state => {
