@@ -1,6 +1,6 @@
 // Every kind of write, against the plain catalog.
 import tasks
-import server/scenarios { kill, power_loss, start }
+import server/scenarios { anonymous, kill, power_loss, start }
 import ./mirror { make, open_store, outcome, send, server_has }
 import ./plain { Catalog, Change, full_draft }
 import ./shop { with_server }
@@ -99,5 +99,31 @@ test "of two writes at once that would clash, just one is saved" {
     winner = statuses.find_where(status => status < 300) else panic("both were refused")
     expect statuses[1 - winner] is 400 | 404 | 409
     expect outcome(before, changes[winner]) is some(after) and server_has(after)
+  })
+}
+
+fn search_tools() -> Text {
+  anonymous().get("/search?category=tools&q=drill&filter=color:red").body
+}
+
+const disturbances: List<Change> = [
+  :enter(1, full_draft(:vise, :saws)),
+  :enter(0, full_draft(:vise, :saws)),
+  :delete_product(0),
+]
+
+test "a search during a write sees all of it or none of it" {
+  set_time_limit(120s)
+  change = disturbances[each(0..disturbances.size)]
+  with_server(() => {
+    catalog = store_with_room()
+    before = search_tools()
+    bodies = simulate(only: [], () => tasks.map_index(3, i => {
+      if i == 0 { send(catalog, change).body } else { search_tools() }
+    }))
+
+    after = search_tools()
+    expect after != before
+    for body in bodies[1..] { expect body == before or body == after }
   })
 }
