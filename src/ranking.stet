@@ -11,6 +11,7 @@ pub fn best(all: [Facet], chosen: Filters, total: Size, wanted: Size) -> List<Fa
   claim every facet in result { all.has(facet) }
   claim every facet in all { not chosen.has(facet.key) or result.has(facet) }
   claim if keys_differ(all) { keys_differ(result) }
+  claim result.count(shown => not chosen.has(shown.key)) <= wanted
 
   // A facet that could narrow the results is only left out for want of room.
   claim every facet in all {

@@ -1,12 +1,18 @@
 // What has to be true of a search's reply.
 part of search_routes
 
-// The page is full if there are enough matches, and has none twice. Its order is only tested.
+// The page is full if there are enough matches, and has none twice.
 spec fn is_page_of(page: [ProductView], matches: [Item], wanted: Wanted) -> Bool {
   opaque
   page.size == min(wanted.limit, max(matches.size - wanted.offset, 0))
     and (every shown in page { matches.any(item => item.sku == shown.sku) })
     and every i in 0..page.size, j in 0..i { page[j].sku != page[i].sku }
+}
+
+// Every page is cut from one list, so paging through it neither skips a match nor repeats one.
+spec fn is_cut_from(page: [ProductView], all: [Item], offset: Size) -> Bool {
+  opaque
+  every i, shown in page { offset + i < all.size and shown.sku == all[offset + i].sku }
 }
 
 spec fn true_count_within(state: State, top: Text, items: [Item]) -> Int {
@@ -37,7 +43,8 @@ spec fn are_true_facets(views: [FacetView], state: State, items: [Item], chosen:
     and every i in 0..views.size, j in 0..i { views[j].attribute != views[i].attribute }
 }
 
-// A facet that could narrow the results is only left out for want of room.
+// There are no more facets than there's room for, and one that could narrow the results is only
+// left out for want of room.
 spec fn fills_its_room(
   views: [FacetView],
   all: [Facet],
@@ -46,11 +53,13 @@ spec fn fills_its_room(
   room: Int,
 ) -> Bool {
   opaque
-  views.count(view => not chosen.has(view.attribute)) == room or every facet in all {
-    if facet.entries.any(entry => 0 < entry.count < total) {
-      views.any(view => view.attribute == facet.key)
-    }
-  }
+  offered = views.count(view => not chosen.has(view.attribute))
+  offered == room
+    or (offered < room and every facet in all {
+      if facet.entries.any(entry => 0 < entry.count < total) {
+        views.any(view => view.attribute == facet.key)
+      }
+    })
 }
 
 // It writes out an accurate facet, each of whose values can be sent back (see filter_reads_back).

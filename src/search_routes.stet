@@ -64,6 +64,7 @@ fn answer(state: State, wanted: Wanted) -> Results {
     scope.are_found_by(items, state, wanted.category, searched.words)
       and result.total == matches.size
       and is_page_of(result.products, matches, wanted)
+      and is_cut_from(result.products, by_name(matches), wanted.offset)
       and are_true_subcategories(result.subcategories, state, wanted.category, matches)
       and are_true_facets(result.facets, state, items, chosen)
       and fills_its_room(
@@ -143,11 +144,20 @@ fn bad_filter(at: Int, reason: Literal) -> error.Error {
 
 fn page_of(state: State, take matches: List<Item>, wanted: Wanted) -> List<ProductView> {
   claim if scope.are_stored(old matches, state) { is_page_of(result, old matches, wanted) }
+  claim is_cut_from(result, by_name(old matches), wanted.offset)
 
   if wanted.offset >= matches.size { return [] }
-  matches.sort_by(item => (words.without_case_or_accents(item.product.name), item.sku[..]))
-  page = matches[wanted.offset..].first_items(wanted.limit)
+  sorted = by_name(matches)
+  page = sorted[wanted.offset..].first_items(wanted.limit)
   page.map(item => product_routes.view(state, item.sku, item.product))
+}
+
+// Which order it gives is only tested.
+fn by_name(take items: List<Item>) -> List<Item> {
+  claim is_permutation(result, old items)
+
+  items.sort_by(item => (words.without_case_or_accents(item.product.name), item.sku[..]))
+  items
 }
 
 // Counts the matches in each child of the category, and leaves out a child that has none.
