@@ -20,8 +20,9 @@ import ./tree
 import ./words
 
 pub fn add_routes(edit router: http.Router<Text>) {
-  // Counting a large catalog may outlast the usual CPU limit, and then goes on behind other work.
-  router.with(http.Options { slow: :cut }, group => group.read("GET /search", search))
+  // A search that outlasts its CPU limit goes on behind other work, but one that ends just at the
+  // limit can get a 500. So it's well above the usual 250 ms, which 100,000 products take.
+  router.with(http.Options { cpu: 2s, slow: :cut }, group => group.read("GET /search", search))
 }
 
 type Phrase = Text where it.size <= 200, "must be at most 200 bytes"

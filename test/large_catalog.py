@@ -107,6 +107,9 @@ def check_counts(products):
 def exercise(products):
     everything = timed("search everything", lambda: search(("facets", 99), ("limit", 200)))
     assert everything["total"] == len(products)
+    # With PRODUCTS=100000, a few of these once got a 500 for ending just at their CPU limit.
+    for _ in range(PRODUCTS // 500):
+        assert search(("facets", 99), ("limit", 200)) == everything
     timed("search one category", lambda: search(("category", "c42")))
     timed("search by words", lambda: search(("q", "heavy drill")))
     prefixes = " ".join(w[:n] for w in ["heavy", "duty", "brand", "p"] for n in range(1, 6))
