@@ -8,6 +8,8 @@
   clerks entered.
 - **Can two categories mean different things by one attribute?** Here they can't. An attribute is
   defined once and attached where it's wanted, so that a search over several categories can count it.
+- **May a category require more attributes than a product can have?** Here it may, by inheriting
+  them. No product can be entered in it until a manager makes it require 100 or fewer.
 
 ## Rules that must always hold
 1. Another choice in the same facet never loses me a product, and a choice in a new facet never adds
@@ -47,7 +49,8 @@
 - Up to 3 suggestions are given, each of which drops the fewest whole facets that it can, with the
   most results first. The category, and then the words, are dropped only if they find nothing even
   with no filters.
-- Words match without regard to case, accents or punctuation.
+- Words match without regard to case, accents or punctuation. A letter with a stroke, such as ø or
+  ł, isn't the plain one.
 - Quotas: 2,000 attributes with 1,000 options each; 10,000 categories, 20 levels deep, with 100
   attributes of their own; 100 attributes on a product, with 50 options each; 200 bytes for a name.
   Products are limited only by memory.
