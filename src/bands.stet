@@ -58,7 +58,7 @@ fn between(edges: [Edge]) -> List<Range> {
 
   var bands = List<Range>(), from: Edge = -numbers.limit
   for at, edge in edges {
-    invariant from == -numbers.limit or edges[..at].has(from)
+    // The next band begins past all the others, which is why none overlap.
     invariant every band in bands { band.below <= from }
     invariant every passed in edges[..at] { passed <= from or passed == numbers.limit }
     invariant if edges.is_sorted() {

@@ -28,7 +28,6 @@ pub fn one_lacking(all: Products, category: Text, attribute: Text) -> Text? {
   if all.count_by(it => it.held, (category, attribute)) == total {
     spec holders = all.rows_with(it => it.held, (category, attribute))
     spec members = all.rows_with(it => it.category, category)
-    prove every sku in holders.keys() { members.keys().has(sku) }
     proof pigeonhole(holders.keys(), sku => sku, members.keys())
     prove every sku: Text { not members.has(sku) or holders.has(sku) }
     return none

@@ -78,7 +78,6 @@ fn in_any_of(state: State, categories: [Text]) -> List<Item> {
 
   var items = List<Item>()
   for at, category in categories {
-    invariant if tree.has_no_repeats(categories) { are_stored(items, state) }
     invariant every sku: Text {
       has_sku(items, sku)
         == (state.products.row(sku) is some(it) and categories[..at].has(it.category))

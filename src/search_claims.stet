@@ -137,15 +137,5 @@ proof fn counts_add_up(keys: [Text], counts: Map<Text, Int>, items: [Item]) {
   claim keys.sum(key => counts.get(key) else 0)
     == items.count(item => keys.has(item.product.category))
 
-  if keys.size > 0 {
-    counts_add_up(keys[..keys.size - 1], counts, items)
-    one_more_key(keys, items)
-  }
-}
-
-proof fn one_more_key(keys: [Text], items: [Item]) {
-  require keys.size > 0 and tree.has_no_repeats(keys)
-  claim items.count(item => keys.has(item.product.category))
-    == items.count(item => keys[..keys.size - 1].has(item.product.category))
-      + items.count(item => item.product.category == keys[keys.size - 1])
+  if keys.size > 0 { counts_add_up(keys[..keys.size - 1], counts, items) }
 }

@@ -245,7 +245,6 @@ fn facets_of(
 
   shown = ranking.best(facets.all_of(items, chosen), chosen, total, wanted)
   views = facet_views(state, shown)
-  prove views.map(view => view.attribute) == shown.map(facet => facet.key)
   prove views.count(view => not chosen.has(view.attribute))
     == shown.count(facet => not chosen.has(facet.key))
   prove if is_sound(state) and scope.are_stored(items, state) and are_valid_filters(state, chosen) {

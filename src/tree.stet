@@ -131,6 +131,8 @@ pub fn subtree(categories: Categories, key: Str) -> List<Text> {
   while done < keys.size {
     invariant 0 <= done <= keys.size and keys.size > 0 and keys[0] == key
     invariant has_children_of(categories, keys, done)
+
+    // This is why no key comes twice, and none is from outside the category.
     invariant if is_tree(categories) and categories.has(key) { grew_from(categories, keys, done) }
 
     found = children(categories, keys[done])

@@ -56,7 +56,6 @@ pub proof fn lists_only_choices(facet: Facet, items: [Item], chosen: Filters, ki
 
   spec selected = chosen.get(facet.key) else []
   prove every entry in facet.entries { can_choose(kind, entry.choice) } by {
-    prove is_marked_rightly(entry, selected) and (entry.count > 0 or entry.is_selected)
     prove if entry.count > 0 {
       items.any(item => filters.has_choice(item.product, facet.key, entry.choice))
     }

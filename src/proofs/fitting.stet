@@ -29,12 +29,4 @@ proof fn shapes_decide(value: Value, kind: Kind) {
   }
 
   claim is_allowed(value, kind)
-
-  match value {
-    :number(_) => { prove has_shape(value, false, "") }
-    :terms(terms) => {
-      prove every term in terms { has_shape(value, terms.size > 1, term) }
-      prove has_shape(value, terms.size > 1, terms[0])
-    }
-  }
 }

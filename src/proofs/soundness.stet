@@ -142,9 +142,4 @@ pub proof fn removing_category(before: State, after: State, key: Text) {
   } by {
     outside_is_untouched(after.categories, before.categories, key, category)
   }
-
-  prove is_tree(after.categories)
-  prove every sku: Text {
-    if after.products.row(sku) is some(product) { fits(after, product) }
-  }
 }

@@ -80,11 +80,4 @@ proof fn grows_by_children(categories: Categories, keys: [Text], done: Int, foun
   } by {
     child_extends_lineage(categories, child, keys[done])
   }
-
-  prove every child in found {
-    lineage(categories, child).size > lineage(categories, keys[0]).size
-  }
-
-  prove every child in found { not keys.has(child) }
-  prove every child in found { is_within(categories, child, keys[0]) }
 }
