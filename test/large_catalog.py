@@ -3,58 +3,19 @@
 
 PRODUCTS sets the catalog's size. It prints how long each kind of request takes.
 """
-import http.client
-import json
 import os
 import random
 import subprocess
-import time
-from concurrent.futures import ThreadPoolExecutor
 from urllib.parse import urlencode
+
+from harness import ENV, TOKEN, call, create_all, start, timed
 
 PRODUCTS = int(os.environ.get("PRODUCTS", 20_000))
 CATEGORIES = min(PRODUCTS // 10, 9_998)  # With two roots, that's the most there may be.
-TOKEN = "token-of-the-manager"
-ENV = dict(os.environ, MANAGER_TOKENS=f"mia:{TOKEN}", DATA="data")
 BRANDS = [f"Brand {i}" for i in range(1000)]
 COLORS = ["red", "green", "blue", "black", "white"]
 SPECS = [f"spec-{i}" for i in range(6)]
 NOUNS = ["drill", "saw", "curtain", "lamp", "hinge", "ladder"]
-
-
-def connect():
-    return http.client.HTTPConnection("127.0.0.1", int(os.environ["PORT"]), timeout=60)
-
-
-def call(method, path, body=None, status=200, connection=None):
-    connection = connection or connect()
-    headers = {"authorization": f"Bearer {TOKEN}", "content-type": "application/json"}
-    payload = None if body is None else json.dumps(body)
-    connection.request(method, path, payload, {} if method == "GET" else headers)
-    reply = connection.getresponse()
-    text = reply.read()
-    assert reply.status == status, (method, path[:100], reply.status, text[:300])
-    return json.loads(text) if text.startswith(b"{") else None
-
-
-def timed(name, action):
-    began = time.monotonic()
-    result = action()
-    print(f"{name}: {time.monotonic() - began:.3f} s", flush=True)
-    return result
-
-
-def start():
-    server = subprocess.Popen([os.environ["PROGRAM"]], env=ENV, stderr=open("log", "a"))
-    for _ in range(1200):
-        assert server.poll() is None, open("log").read()[-2000:]
-        try:
-            call("GET", "/healthz")
-            return server
-        except OSError:
-            time.sleep(0.05)
-    server.kill()
-    raise AssertionError("the server didn't start")
 
 
 def build_tree():
@@ -80,12 +41,6 @@ def make_product(i, rng):
     attributes["cordless"] = rng.random() < 0.3
     name = f"{attributes['brand']} heavy duty {rng.choice(NOUNS)}"
     return {"sku": f"P{i}", "name": name, "category": f"c{i % CATEGORIES}", "attributes": attributes}
-
-
-def enter(products):
-    connection = connect()
-    for product in products:
-        call("POST", "/products", product, 201, connection)
 
 
 def search(*params):
@@ -151,8 +106,7 @@ def main():
     server = start()
     try:
         build_tree()
-        with ThreadPoolExecutor(16) as clerks:
-            timed("enter", lambda: list(clerks.map(enter, [products[i::16] for i in range(16)])))
+        timed("enter", lambda: create_all("/products", products))
         check_counts(products)
         exercise(products)
         server.kill()

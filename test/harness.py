@@ -1,0 +1,55 @@
+"""Starts and calls the built server, for the scripts that test it."""
+import http.client
+import json
+import os
+import subprocess
+import time
+from concurrent.futures import ThreadPoolExecutor
+
+TOKEN = "token-of-the-manager"
+ENV = dict(os.environ, MANAGER_TOKENS=f"mia:{TOKEN}", DATA="data")
+
+
+def connect():
+    return http.client.HTTPConnection("127.0.0.1", int(os.environ["PORT"]), timeout=60)
+
+
+def call(method, path, body=None, status=200, connection=None):
+    connection = connection or connect()
+    headers = {"authorization": f"Bearer {TOKEN}", "content-type": "application/json"}
+    payload = None if body is None else json.dumps(body)
+    connection.request(method, path, payload, {} if method == "GET" else headers)
+    reply = connection.getresponse()
+    text = reply.read()
+    assert reply.status == status, (method, path[:100], reply.status, text[:300])
+    return json.loads(text) if text.startswith(b"{") else None
+
+
+def create_all(path, bodies):
+    def create(share):
+        connection = connect()
+        for body in share:
+            call("POST", path, body, 201, connection)
+
+    with ThreadPoolExecutor(16) as staff:
+        list(staff.map(create, [bodies[i::16] for i in range(16)]))
+
+
+def timed(name, action):
+    began = time.monotonic()
+    result = action()
+    print(f"{name}: {time.monotonic() - began:.3f} s", flush=True)
+    return result
+
+
+def start():
+    server = subprocess.Popen([os.environ["PROGRAM"]], env=ENV, stderr=open("log", "a"))
+    for _ in range(1200):
+        assert server.poll() is None, open("log").read()[-2000:]
+        try:
+            call("GET", "/healthz")
+            return server
+        except OSError:
+            time.sleep(0.05)
+    server.kill()
+    raise AssertionError("the server didn't start")
