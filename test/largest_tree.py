@@ -1,0 +1,46 @@
+#!/usr/bin/env python3
+"""Changes a tree that's as large as the quotas allow. None of that may be refused for its size."""
+from harness import call, create_all, start, timed
+
+CHAIN = [f"level-{level}" for level in range(1, 19)]
+SHELVES = [f"shelf-{i}" for i in range(10_000 - len(CHAIN) - 1)]
+
+
+def attributes_of(category):
+    return [f"{category}-{i}" for i in range(100)]
+
+
+def add_full_category(key, parent, required):
+    call("POST", "/categories", {"key": key, "name": "C", "parent": parent}, 201)
+    for attribute in attributes_of(key):
+        definition = {"key": attribute, "label": "A", "kind": {"type": "yes_no"}}
+        call("POST", "/attributes", definition, 201)
+        call("PUT", f"/categories/{key}/attributes/{attribute}", {"required": required}, 204)
+
+
+def build_tree():
+    """There's a chain of 18 categories, and beside it a department with a product on each shelf."""
+    for parent, key in zip([None, *CHAIN], CHAIN):
+        add_full_category(key, parent, required=False)
+    add_full_category("department", None, required=True)
+    create_all("/categories", [{"key": key, "name": "S", "parent": "department"} for key in SHELVES])
+    product = {"name": "P", "attributes": {key: True for key in attributes_of("department")}}
+    create_all("/products", [dict(product, sku=key.upper(), category=key) for key in SHELVES])
+
+
+def change(name, method, path, body=None, status=200):
+    return timed(name, lambda: call(method, f"/categories/{path}", body, status))
+
+
+def change_tree():
+    moved = change("move in", "PATCH", "department", {"parent": CHAIN[-1]})
+    assert moved["path"] == [*CHAIN, "department"] and len(moved["attributes"]) == 1900
+
+
+server = start()
+try:
+    timed("build", build_tree)
+    change_tree()
+finally:
+    server.kill()
+    server.wait()
