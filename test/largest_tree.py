@@ -35,6 +35,24 @@ def change(name, method, path, body=None, status=200):
 def change_tree():
     moved = change("move in", "PATCH", "department", {"parent": CHAIN[-1]})
     assert moved["path"] == [*CHAIN, "department"] and len(moved["attributes"]) == 1900
+    assert change("rename", "PATCH", "level-1", {"name": "Top"})["name"] == "Top"
+
+    change("detach", "DELETE", "level-1/attributes/level-1-0", status=204)
+    change("attach", "PUT", "level-1/attributes/department-0", {}, 204)
+    change("require", "PUT", "level-1/attributes/department-0", {"required": True}, 204)
+
+    # The last product to be looked at is the only one that's in the way.
+    last = max(SHELVES)
+    values = {key: True for key in [*attributes_of("department"), "level-9-99"]}
+    call("PUT", f"/products/{last.upper()}", {"name": "P", "category": last, "attributes": values})
+    refusal = change("refuse", "DELETE", "level-9/attributes/level-9-99", status=409)
+    assert refusal["field"] == f"products.{last.upper()}.attributes.level-9-99"
+
+    call("DELETE", f"/products/{last.upper()}", status=204)
+    change("delete", "DELETE", last, status=204)
+    call("POST", "/categories", {"key": last, "name": "S", "parent": "department"}, 201)
+    moved = change("move out", "PATCH", "department", {"parent": None})
+    assert moved["path"] == ["department"] and len(moved["attributes"]) == 100
 
 
 server = start()
