@@ -15,8 +15,10 @@ pub fn add_routes(edit router: http.Router<Text>) {
   router.read("GET /attributes", list)
   router.read("GET /attributes/:key", show)
   router.write("POST /attributes", create)
-  router.write("PUT /attributes/:key", redefine)
   router.write("DELETE /attributes/:key", delete)
+
+  // This looks at a product for every option.
+  router.with(fitting.route_limits, group => { group.write("PUT /attributes/:key", redefine) })
 }
 
 data AttributeView is Json { key: Text, label: Label, kind: Kind }

@@ -19,7 +19,7 @@ pub fn add_routes(edit router: http.Router<Text>) {
   router.write("DELETE /categories/:key", delete)
 
   // These look at every category below the one that changes.
-  router.with(http.Options { cpu: 2s }, group => {
+  router.with(fitting.route_limits, group => {
     group.write("PATCH /categories/:key", change)
     group.write("PUT /categories/:key/attributes/:attribute", attach)
     group.write("DELETE /categories/:key/attributes/:attribute", detach)

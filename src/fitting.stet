@@ -3,6 +3,7 @@
 part proofs/fitting
 
 import error
+import server/http
 import ./attributes { Kind }
 import ./lookups
 import ./products { Misfit, Product, has_shape }
@@ -10,6 +11,10 @@ import ./state { State }
 import ./soundness
 import ./tree { Categories, Schema }
 import ./values { Value, is_allowed }
+
+// For the routes that make these checks, which can take many seconds at the quotas. Giving them a
+// time limit of their own lets their core serve shoppers meanwhile.
+pub const route_limits = http.Options { cpu: 60s, time_limit: 2m }
 
 pub data Unfit { sku: Text, misfit: Misfit }
 

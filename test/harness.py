@@ -11,7 +11,7 @@ ENV = dict(os.environ, MANAGER_TOKENS=f"mia:{TOKEN}", DATA="data")
 
 
 def connect():
-    return http.client.HTTPConnection("127.0.0.1", int(os.environ["PORT"]), timeout=60)
+    return http.client.HTTPConnection("127.0.0.1", int(os.environ["PORT"]), timeout=150)
 
 
 def call(method, path, body=None, status=200, connection=None):

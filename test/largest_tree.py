@@ -4,27 +4,25 @@ from harness import call, create_all, start, timed
 
 CHAIN = [f"level-{level}" for level in range(1, 19)]
 SHELVES = [f"shelf-{i}" for i in range(10_000 - len(CHAIN) - 1)]
+REQUIRED = [f"department-{i}" for i in range(99)]  # A product has room for one more.
 
 
-def attributes_of(category):
-    return [f"{category}-{i}" for i in range(100)]
-
-
-def add_full_category(key, parent, required):
+def add_full_category(key, parent, required=()):
     call("POST", "/categories", {"key": key, "name": "C", "parent": parent}, 201)
-    for attribute in attributes_of(key):
+    for attribute in [f"{key}-{i}" for i in range(100)]:
         definition = {"key": attribute, "label": "A", "kind": {"type": "yes_no"}}
         call("POST", "/attributes", definition, 201)
-        call("PUT", f"/categories/{key}/attributes/{attribute}", {"required": required}, 204)
+        need = {"required": attribute in required}
+        call("PUT", f"/categories/{key}/attributes/{attribute}", need, 204)
 
 
 def build_tree():
     """There's a chain of 18 categories, and beside it a department with a product on each shelf."""
     for parent, key in zip([None, *CHAIN], CHAIN):
-        add_full_category(key, parent, required=False)
-    add_full_category("department", None, required=True)
+        add_full_category(key, parent)
+    add_full_category("department", None, REQUIRED)
     create_all("/categories", [{"key": key, "name": "S", "parent": "department"} for key in SHELVES])
-    product = {"name": "P", "attributes": {key: True for key in attributes_of("department")}}
+    product = {"name": "P", "attributes": {key: True for key in REQUIRED}}
     create_all("/products", [dict(product, sku=key.upper(), category=key) for key in SHELVES])
 
 
@@ -43,7 +41,7 @@ def change_tree():
 
     # The last product to be looked at is the only one that's in the way.
     last = max(SHELVES)
-    values = {key: True for key in [*attributes_of("department"), "level-9-99"]}
+    values = {key: True for key in [*REQUIRED, "level-9-99"]}
     call("PUT", f"/products/{last.upper()}", {"name": "P", "category": last, "attributes": values})
     refusal = change("refuse", "DELETE", "level-9/attributes/level-9-99", status=409)
     assert refusal["field"] == f"products.{last.upper()}.attributes.level-9-99"
