@@ -96,18 +96,34 @@ fn terms_in_index(kind: Kind) -> List<Text> {
   }
 }
 
-// It has what its category requires, and none of the lost attributes that the category lacks.
-spec fn copes_without(categories: Categories, product: Product, lost: [Text]) -> Bool {
+// What a change to a category does to those below it: the attributes that it no longer passes down,
+// and those that it has begun to require.
+data Shift { lost: List<Text>, demanded: List<Text> }
+
+fn shift_between(had: Schema, now: Schema) -> Shift {
+  claim every key: Text { result.lost.has(key) == (had.has(key) and not now.has(key)) }
+  claim every key: Text {
+    result.demanded.has(key) == (now.get(key) == :required and had.get(key) != :required)
+  }
+
+  Shift {
+    lost: had.keys().filter(key => not now.has(key)).sorted(),
+    demanded: now.keys().filter(key => now.get(key) == :required and had.get(key) != :required),
+  }
+}
+
+// As far as the shift's attributes go, the product fits its category.
+spec fn copes_with(categories: Categories, product: Product, shift: Shift) -> Bool {
   every attribute: Text {
     if product.values.has(attribute) {
-      not lost.has(attribute) or tree.has_attribute(categories, product.category, attribute)
+      not shift.lost.has(attribute) or tree.has_attribute(categories, product.category, attribute)
     } else {
-      not tree.requires(categories, product.category, attribute)
+      not (shift.demanded.has(attribute) and tree.requires(categories, product.category, attribute))
     }
   }
 }
 
-// It has what its category requires, and nothing that `top` has lost and its category now lacks.
+// The same, for the attributes that `top` has lost or begun to require.
 pub spec fn survives(categories: Categories, product: Product, top: Text, had: Schema) -> Bool {
   every attribute: Text {
     if product.values.has(attribute) {
@@ -115,13 +131,15 @@ pub spec fn survives(categories: Categories, product: Product, top: Text, had: S
         or tree.has_attribute(categories, top, attribute)
         or tree.has_attribute(categories, product.category, attribute)
     } else {
-      not tree.requires(categories, product.category, attribute)
+      had.get(attribute) == :required
+        or not tree.requires(categories, top, attribute)
+        or not tree.requires(categories, product.category, attribute)
     }
   }
 }
 
 // Looks in this category, and all below it, for a product that has an attribute too many or too
-// few. They can only have lost an attribute that `top` had before the change.
+// few. They all fitted before the change, so it only asks about what differs from what `top` had.
 pub fn after_changing(state: State, top: Str, had: Schema) -> Unfit? {
   claim every sku: Text {
     if result is none
@@ -133,10 +151,9 @@ pub fn after_changing(state: State, top: Str, had: Schema) -> Unfit? {
 
   claim if result is some(unfit) { is_to_blame(state, unfit) }
 
-  kept = tree.schema(state.categories, top)
-  lost = had.keys().filter(attribute => not kept.has(attribute)).sorted()
+  shift = shift_between(had, tree.schema(state.categories, top))
   for category in tree.subtree(state.categories, top) {
-    if unfit_in(state, category, lost) is some(unfit) { return unfit }
+    if unfit_in(state, category, shift) is some(unfit) { return unfit }
   }
 
   none
@@ -144,19 +161,17 @@ pub fn after_changing(state: State, top: Str, had: Schema) -> Unfit? {
 
 // Returns a category's attributes, of which it has none if it isn't there yet.
 pub fn schema_so_far(state: State, category: Str) -> Schema {
-  claim every key: Text {
-    result.has(key) == tree.has_attribute(state.categories, category, key)
-  }
+  claim soundness.is_schema_of(result, state.categories, category)
 
   if state.categories.has(category) { tree.schema(state.categories, category) } else { Schema() }
 }
 
-fn unfit_in(state: State, category: Text, lost: [Text]) -> Unfit? {
+fn unfit_in(state: State, category: Text, shift: Shift) -> Unfit? {
   claim every sku: Text {
     if result is none
         and state.products.row(sku) is some(product)
         and product.category == category {
-      copes_without(state.categories, product, lost)
+      copes_with(state.categories, product, shift)
     }
   }
 
@@ -164,8 +179,14 @@ fn unfit_in(state: State, category: Text, lost: [Text]) -> Unfit? {
 
   if lookups.count_in(state.products, category) == 0 { return none }
 
+  // Working out what a category inherits costs far more than these lookups.
+  if shift.lost.all(key => lookups.one_holding(state.products, category, key) is none)
+      and shift.demanded.all(key => lookups.one_lacking(state.products, category, key) is none) {
+    return none
+  }
+
   schema = tree.schema(state.categories, category)
-  for attribute in lost {
+  for attribute in shift.lost {
     if not schema.has(attribute)
         and lookups.one_holding(state.products, category, attribute) is some(sku) {
       return Unfit { sku, misfit: Misfit { attribute, fault: :not_attached } }

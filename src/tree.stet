@@ -165,8 +165,8 @@ fn find_path(categories: Categories, key: Str) -> List<Text>? {
     invariant at == max_depth or upward.is_prefix_of(lineage(categories, key))
     invariant at < max_depth or not reaches_root(categories, key)
 
-    category = try categories.get(upward[at])
-    upward.push(category.parent else return upward.reversed())
+    parent = try categories.read(upward[at], category => copy category.parent)
+    upward.push(parent else return upward.reversed())
   }
 
   none

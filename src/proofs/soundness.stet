@@ -52,6 +52,27 @@ proof fn loses_little(
   }
 }
 
+// A category can only come to require what the changed one has begun to.
+proof fn demands_little(
+  before: Categories,
+  after: Categories,
+  key: Text,
+  category: Text,
+  attribute: Text,
+) {
+  require agree_but_at(before, after, key) and is_tree(before) and is_tree(after)
+  decreases lineage(before, category).size
+  claim if requires(after, category, attribute) and not requires(before, category, attribute) {
+    requires(after, key, attribute) and not requires(before, key, attribute)
+  }
+
+  if category != key and parent_of(before, category) is some(parent) {
+    tree.child_extends_lineage(before, category, parent)
+    tree.child_extends_lineage(after, category, parent)
+    demands_little(before, after, key, parent, attribute)
+  }
+}
+
 proof fn inherits_from(categories: Categories, category: Text, top: Text, attribute: Text) {
   require reaches_root(categories, category) and is_within(categories, category, top)
   claim not has_attribute(categories, top, attribute)
@@ -75,6 +96,13 @@ pub proof fn stays_a_tree(before: Categories, after: Categories, key: Text) {
   }
 }
 
+pub spec fn is_schema_of(schema: Schema, categories: Categories, key: Text) -> Bool {
+  every attribute: Text {
+    schema.has(attribute) == has_attribute(categories, key, attribute)
+      and (schema.get(attribute) == :required) == requires(categories, key, attribute)
+  }
+}
+
 proof fn keeps_right_attributes(
   before: Categories,
   after: Categories,
@@ -83,7 +111,7 @@ proof fn keeps_right_attributes(
   product: Product,
 ) {
   require agree_but_at(before, after, key) and is_tree(before) and is_tree(after)
-  require every attribute: Text { had.has(attribute) == has_attribute(before, key, attribute) }
+  require is_schema_of(had, before, key)
   require after.row(product.category) is not none and has_right_attributes(before, product)
   require not is_within(after, product.category, key) or fitting.survives(after, product, key, had)
   claim has_right_attributes(after, product)
@@ -96,6 +124,12 @@ proof fn keeps_right_attributes(
       loses_little(before, after, key, product.category, attribute)
       inherits_from(after, product.category, key, attribute)
     }
+
+    prove every attribute: Text {
+      product.values.has(attribute) or not requires(after, product.category, attribute)
+    } by {
+      demands_little(before, after, key, product.category, attribute)
+    }
   }
 }
 
@@ -105,10 +139,7 @@ pub proof fn saving_category(before: State, after: State, key: Text, had: Schema
   require identical(before.attributes, after.attributes)
     and identical(before.products, after.products)
   require after.categories.row(key) is some(category) and are_defined(before, category.attached)
-  require every attribute: Text {
-    had.has(attribute) == has_attribute(before.categories, key, attribute)
-  }
-
+  require is_schema_of(had, before.categories, key)
   require every sku: Text {
     if after.products.row(sku) is some(product)
         and is_within(after.categories, product.category, key) {
