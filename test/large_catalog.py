@@ -84,7 +84,7 @@ def exercise(products):
 
 def enter_largest_product():
     """It has 100 attributes, each with 50 of its 1,000 options."""
-    options = [f"{i:040}" for i in range(1000)]
+    options = [f"{i:0200}" for i in range(1000)]
     kind = {"type": "choice", "options": options, "multiple": True}
     call("POST", "/categories", {"key": "wide", "name": "Wide"}, 201)
     for i in range(100):
