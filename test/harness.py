@@ -17,7 +17,7 @@ def connect():
 def call(method, path, body=None, status=200, connection=None):
     connection = connection or connect()
     headers = {"authorization": f"Bearer {TOKEN}", "content-type": "application/json"}
-    payload = None if body is None else json.dumps(body)
+    payload = json.dumps(body) if isinstance(body, dict) else body
     connection.request(method, path, payload, {} if method == "GET" else headers)
     reply = connection.getresponse()
     text = reply.read()
