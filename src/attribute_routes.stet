@@ -14,11 +14,15 @@ import ./tree
 pub fn add_routes(edit router: http.Router<Text>) {
   router.read("GET /attributes", list)
   router.read("GET /attributes/:key", show)
-  router.write("POST /attributes", create)
   router.write("DELETE /attributes/:key", delete)
 
-  // This looks at a product for every option.
-  router.with(fitting.route_limits, group => { group.write("PUT /attributes/:key", redefine) })
+  // There's room for 1,000 options of 200 bytes, even if JSON writes each byte as six.
+  router.with(http.Options { max_body: 2 << 20 }, large => {
+    large.write("POST /attributes", create)
+
+    // This looks at a product for every option.
+    large.with(fitting.route_limits, group => group.write("PUT /attributes/:key", redefine))
+  })
 }
 
 data AttributeView is Json { key: Text, label: Label, kind: Kind }

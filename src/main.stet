@@ -30,7 +30,7 @@ pub fn main() {
   host = settings.host("HOST") else "127.0.0.1"
   port = settings.port("PORT") else 8080
   tokens = staff.read_tokens()
-  http_config = http.Config { max_body: 256 << 10 }  // room for an attribute's 1,000 options
+  http_config = http.Config { max_body: 256 << 10 }  // Routes that need more ask for it.
 
   // Check the settings first, since opening the data may upgrade it, and that can't be undone.
   http_config.validate(host)

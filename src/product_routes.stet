@@ -12,9 +12,13 @@ import ./values { Value }
 
 pub fn add_routes(edit router: http.Router<Text>) {
   router.read("GET /products/:sku", show)
-  router.write("POST /products", create)
-  router.write("PUT /products/:sku", revise)
   router.write("DELETE /products/:sku", delete)
+
+  // There's room and time for 5,000 options of 200 bytes, even if JSON writes each byte as six.
+  router.with(http.Options { max_body: 8 << 20, cpu: 2s }, large => {
+    large.write("POST /products", create)
+    large.write("PUT /products/:sku", revise)
+  })
 }
 
 pub data ProductView { sku: Text, name: Label, category: Text, attributes: Map<Text, json.Tree> }
