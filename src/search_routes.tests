@@ -73,6 +73,25 @@ test "each word has to begin a word of the name or the SKU" {
   })
 }
 
+test "a product is found by its name as a shopper would type it" {
+  (name, typed) = each(
+    ("Søren chair", "soren"),
+    ("Łódź rug", "lodz"),
+    ("Işık lamp", "IŞIK"),
+    ("Bohr\u{ad}maschine", "bohrmaschine"),
+    ("\u{feff}Lamp", "lamp"),
+    ("❤\u{fe0f}Heart mug", "heart"),
+    ("Acme drill", "Acme™"),
+    ("2½ in pipe", "2 1/2"),
+  )
+
+  with_server(() => {
+    add_category("all", none)
+    add_product("P", name, "all", `{}`)
+    expect skus("q={typed.percent_encode()}") == "P"
+  })
+}
+
 test "choices within a facet widen the results, and choices across facets narrow them" {
   with_stock(() => {
     expect skus("filter=color:red") == "C1 D1 D3"
