@@ -11,6 +11,9 @@ table Piece | text: Str | plain: Str {
   foreign   | "Я"       | "я"
   bold      | "𝐁"       | "b"
   hyphen    | "-"       | " "
+  stroke    | "Ø"       | "o"
+  unseen    | "\u{ad}"  | ""
+  trademark | "™"       | " "
 }
 
 type Pieces = List<Piece> where 1 <= it.size <= 5

@@ -1,11 +1,34 @@
+import text_search
+
+fn every_char() -> List<Char> {
+  List.filled_by(0x2_0000, code => u32(code)).filter_map(code => Char.of(code))
+}
+
 test "a sign that stands for capitals loses its case too" {
   expect of("№5 ㎐ 20℃ 𝐃𝐫𝐢𝐥𝐥").keys() == ["no5", "hz", "20", "c", "drill"]
 }
 
 // Otherwise a product would be indexed under a word that no query can have.
 test "a shopper who types a product's word gets that same word, whatever its characters" {
-  for code in 0..0x2_0000 {
-    char = Char.of(u32(code)) else continue
+  for char in every_char() {
     for word in of("a{char}") { expect of(word).keys() == [word] }
+  }
+}
+
+test "no character that can't be seen hides the word beside it" {
+  for char in every_char() {
+    if unicode.is_default_ignorable(char) or not unicode.is_printable(char) {
+      expect of("{char}hammer{char} {char}drill{char}").keys() == ["hammer", "drill"]
+    }
+  }
+}
+
+test "a letter gives the same word as its plain form, in any alphabet" {
+  for char in every_char() { expect of("a{char}b") == of(text_search.fold("a{char}b")) }
+}
+
+test "only a digit makes a number longer" {
+  for char in every_char().filter(it => not unicode.is_digit(it)) {
+    expect of("7{char}").keys()[0].bytes.get(1) is not some('0'..='9')
   }
 }
