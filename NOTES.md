@@ -49,8 +49,8 @@
 - Up to 3 suggestions are given, each of which drops the fewest whole facets that it can, with the
   most results first. The category, and then the words, are dropped only if they find nothing even
   with no filters.
-- Words match without regard to case, accents or punctuation. A letter with a stroke, such as ø or
-  ł, isn't the plain one.
+- Words match without regard to case, accents (even those of ø and ł) or invisible characters.
+  Punctuation and symbols such as ™ only part words, so a `q` of nothing else matches everything.
 - Quotas: 2,000 attributes with 1,000 options each; 10,000 categories, 20 levels deep, with 100
   attributes of their own; 100 attributes on a product, with 50 options each; 200 bytes for a name.
   Products are limited only by memory.

@@ -81,6 +81,7 @@ test "a product is found by its name as a shopper would type it" {
     ("Bohr\u{ad}maschine", "bohrmaschine"),
     ("\u{feff}Lamp", "lamp"),
     ("❤\u{fe0f}Heart mug", "heart"),
+    ("Tape\u{200b}measure", "measure"),
     ("Acme drill", "Acme™"),
     ("2½ in pipe", "2 1/2"),
   )

@@ -1,4 +1,5 @@
 // Splits text into the words that a search goes by, without their case or accents.
+import text_search
 import unicode
 
 pub fn without_case_or_accents(text: Str) -> Text {
@@ -8,14 +9,40 @@ pub fn without_case_or_accents(text: Str) -> Text {
   folded = unicode.name_key(unicode.nfkd(text))
   var plain = ""
   for char in unicode.nfkd(folded).chars {
-    if char is not '\u{300}'..='\u{36f}' { plain.push_char(char) }
+    if char is not '\u{300}'..='\u{36f}' and not unicode.is_default_ignorable(char) {
+      plain.push_char(char)
+    }
   }
 
-  plain
+  // This knows the letters whose marks can't be split off, such as ø and ł.
+  text_search.fold(plain)
+}
+
+// These part two words. Any other character that can't be seen, such as a soft hyphen, is ignored.
+fn is_like_a_space(char: Char) -> Bool {
+  char is '™' | '℠' | '\u{200b}'
+    or not (unicode.is_printable(char) or unicode.is_default_ignorable(char))
+}
+
+// Settles the breaks between words that would be lost or added once signs are spelled out.
+fn with_plain_breaks(text: Str) -> Text {
+  var spaced = "", follows_digit = false
+  for char in text.chars {
+    is_digit = unicode.is_digit(char)
+    if follows_digit and not is_digit and unicode.nfkd("{char}").get(0) is some('0'..='9') {
+      spaced.push(' ')  // Otherwise 2½ would be 21/2.
+    }
+
+    follows_digit = is_digit
+    spaced.push_char(if is_like_a_space(char) { ' ' } else { char })
+  }
+
+  spaced
 }
 
 pub fn of(text: Str) -> Set<Text> {
-  plain = without_case_or_accents(text)
+  // A letter such as ŀ is folded first, or it would be spelled out with punctuation in it.
+  plain = without_case_or_accents(text_search.fold(with_plain_breaks(text)))
   parts =
     unicode.split_where(plain, char => char.is_space() or unicode.is_punctuation_or_symbol(char))
   var found = Set<Text>()

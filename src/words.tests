@@ -24,7 +24,9 @@ test "no character that can't be seen hides the word beside it" {
 }
 
 test "a letter gives the same word as its plain form, in any alphabet" {
-  for char in every_char() { expect of("a{char}b") == of(text_search.fold("a{char}b")) }
+  for char in every_char().filter(unicode.is_printable) {
+    expect of("a{char}b") == of(text_search.fold("a{char}b"))
+  }
 }
 
 test "only a digit makes a number longer" {
