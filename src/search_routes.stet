@@ -20,9 +20,9 @@ import ./tree
 import ./words
 
 pub fn add_routes(edit router: http.Router<Text>) {
-  // A search that outlasts its CPU limit goes on behind other work, but one that ends just at the
-  // limit can get a 500. So it's well above the usual 250 ms, which 100,000 products take.
-  router.with(http.Options { cpu: 2s, slow: :cut }, group => group.read("GET /search", search))
+  // A search that ends just at its CPU limit can get a 500, so that's beyond the 30 s that a
+  // request may last. `database.read` lets other requests go on meanwhile.
+  router.with(http.Options { cpu: 60s }, group => group.read("GET /search", search))
 }
 
 type Phrase = Text where it.size <= 200, "must be at most 200 bytes"
