@@ -19,7 +19,7 @@ spec fn true_count_within(state: State, top: Text, items: [Item]) -> Int {
   items.count(item => tree.is_within(state.categories, item.product.category, top))
 }
 
-// Just the children that have matches are listed, each with its count.
+// Just the children that have matches are listed, each once and with its count.
 spec fn are_true_subcategories(
   views: [SubcategoryView],
   state: State,
@@ -28,6 +28,7 @@ spec fn are_true_subcategories(
 ) -> Bool {
   opaque
   (every view in views { view.count == true_count_within(state, view.key, matches) })
+    and (every i in 0..views.size, j in 0..i { views[j].key != views[i].key })
     and every key: Text {
       views.any(view => view.key == key)
         == (state.categories.row(key) is some(child)

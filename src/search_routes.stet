@@ -62,7 +62,9 @@ fn answer(state: State, wanted: Wanted) -> Results {
     chosen = read_filters(state, wanted.filter)
     items = searched.items(state)
     matches = items.filter(item => passes_all(item.product, chosen))
-    scope.are_found_by(items, state, wanted.category, searched.words)
+    searched.category == wanted.category
+      and searched.words == words.of(wanted.q).keys()
+      and scope.are_found_by(items, state, wanted.category, searched.words)
       and result.total == matches.size
       and is_page_of(result.products, matches, wanted)
       and is_cut_from(result.products, by_name(matches), wanted.offset)
@@ -181,6 +183,9 @@ fn subcategories_of(state: State, parent: Str?, matches: [Item]) -> List<Subcate
           == (keys[..at].has(each_key) and true_count_within(state, each_key, matches) > 0)
       }
     }
+
+    invariant every view in views { keys[..at].has(view.key) }
+    invariant every i in 0..views.size, j in 0..i { views[j].key != views[i].key }
 
     child = state.categories.get(key) else panic("an index only has rows that exist")
     count = count_within(state, key, counts, matches)

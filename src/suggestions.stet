@@ -75,6 +75,12 @@ pub fn for_search(state: State, searched: Scope, chosen: Filters) -> List<Sugges
     if suggestion.drop_q { searched.without(true, false).items(state).is_empty() }
   }
 
+  claim every suggestion in result {
+    if suggestion.drop_category and suggestion.drop_q {
+      searched.without(false, true).items(state).is_empty()
+    }
+  }
+
   for (drop_category, drop_q) in [(false, false), (true, false), (false, true), (true, true)] {
     ways = relax(searched.without(drop_category, drop_q).items(state), chosen)
     if not ways.is_empty() {
