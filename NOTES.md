@@ -10,6 +10,18 @@
   defined once and attached where it's wanted, so that a search over several categories can count it.
 - **May a category require more attributes than a product can have?** Here it may, by inheriting
   them. No product can be entered in it until a manager makes it require 100 or fewer.
+- **Should "mens" find "Men's", or "ab123" the SKU AB-123?** Here they don't, since punctuation parts
+  words, and so "3.5" also finds 5.3. Nor is Chinese or Japanese split into words. Indexing the
+  joined form too would find more, but then "35" would find 3.5.
+- **Should a manager be able to rename an option that's in use?** Here that counts as removing it,
+  so they have to add the new one, have each product revised, and then remove the old.
+- **Should names with invisible characters be refused?** Here only the control characters below the
+  space are, so two options can look alike and split one count. A stricter rule would need the names
+  that are already saved to be mended first.
+- **Should the quotas keep replies small?** Here they don't. A category's reply has every option that
+  it inherits, so at about 120 MB of them it can't be shown or given a subcategory, and anyone may
+  ask for a page of 200 products of 1 MB each. The other choices are a quota on bytes, or leaving
+  options out of a category's reply.
 
 ## Rules that must always hold
 1. Another choice in the same facet never loses me a product, and a choice in a new facet never adds
@@ -35,6 +47,7 @@
 - A category can be deleted once it's empty, and an attribute once it's attached nowhere.
 - A product is in one category, which needn't be a leaf. A PUT replaces all of it, and of two PUTs
   the later wins.
+- Other writes wait while a manager's change is checked against the products. Searches don't.
 - A product that lacks an attribute fails any filter on it, and is in none of its bands.
 - A search offers any attribute that its results have, even one that's attached further down.
 - Facets that are in use come first. The rest are ranked by how many results one choice is likely to
