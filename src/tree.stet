@@ -130,6 +130,8 @@ pub fn subtree(categories: Categories, key: Str) -> List<Text> {
   var keys: List<Text> = [key], done = 0
   while done < keys.size {
     invariant 0 <= done <= keys.size and keys.size > 0 and keys[0] == key
+
+    // This is why none is left out.
     invariant has_children_of(categories, keys, done)
 
     // This is why no key comes twice, and none is from outside the category.
