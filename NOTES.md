@@ -1,27 +1,7 @@
 # Notes
 
 ## Open questions about the spec
-- **Who are managers and clerks?** The spec has no accounts. Here each has a token that the operator
-  sets, and shoppers need none. A manager may also do a clerk's work.
-- **What if a manager's change doesn't suit the products that are already there,** as when an
-  attribute that's in use is detached? Here it's refused, since the other choice is to erase what
-  clerks entered.
-- **Can two categories mean different things by one attribute?** Here they can't. An attribute is
-  defined once and attached where it's wanted, so that a search over several categories can count it.
-- **May a category require more attributes than a product can have?** Here it may, by inheriting
-  them. No product can be entered in it until a manager makes it require 100 or fewer.
-- **Should "mens" find "Men's", or "ab123" the SKU AB-123?** Here they don't, since punctuation parts
-  words, and so "3.5" also finds 5.3. Nor is Chinese or Japanese split into words. Indexing the
-  joined form too would find more, but then "35" would find 3.5.
-- **Should a manager be able to rename an option that's in use?** Here that counts as removing it,
-  so they have to add the new one, have each product revised, and then remove the old.
-- **Should names with invisible characters be refused?** Here only the control characters below the
-  space are, so two options can look alike and split one count. A stricter rule would need the names
-  that are already saved to be mended first.
-- **Should the quotas keep replies small?** Here they don't. A category's reply has every option that
-  it inherits, so at about 120 MB of them it can't be shown or given a subcategory, and anyone may
-  ask for a page of 200 products of 1 MB each. The other choices are a quota on bytes, or leaving
-  options out of a category's reply.
+None.
 
 ## Rules that must always hold
 1. Another choice in the same facet never loses me a product, and a choice in a new facet never adds
@@ -37,6 +17,14 @@
    was acknowledged survives a crash.
 
 ## Other rules
+- Each manager and clerk has a token that the operator sets, and shoppers need none. A manager may
+  also do a clerk's work.
+- A manager's change that would leave a product unfit is refused, as when an attribute that's in use
+  is detached.
+- An attribute has one meaning. It's defined once and attached where it's wanted, so that a search
+  over several categories can count it.
+- Redefining an attribute with an option respelled counts as removing that option. If it's in use, a
+  manager has to add the new one, have each product revised, and then remove the old.
 - Price isn't built in. A store attaches it to its top category as a number, like any other.
 - Keys and SKUs never change. Keys have lower-case letters and SKUs have capitals, so that no two
   differ only in case. Nor may an attribute's options, and a clerk has to spell one exactly.
@@ -64,6 +52,7 @@
   with no filters.
 - Words match without regard to case, accents (even those of ø and ł) or invisible characters.
   Punctuation and symbols such as ™ only part words, so a `q` of nothing else matches everything.
+- Chinese and Japanese aren't split into words.
 - Quotas: 2,000 attributes with 1,000 options each; 10,000 categories, 20 levels deep, with 100
   attributes of their own; 100 attributes on a product, with 50 options each; 200 bytes for a name.
-  Products are limited only by memory.
+  Products are limited only by memory, and replies have no quota on bytes.
