@@ -1,5 +1,5 @@
 import json
-import server/scenarios { Reply, anonymous }
+import server/scenarios { Reply, anonymous, kill, start }
 import ./shop { add_category, add_product, build_store, with_server }
 
 with scenarios
@@ -90,6 +90,36 @@ test "a product is found by its name as a shopper would type it" {
     add_category("all", none)
     add_product("P", name, "all", `{}`)
     expect skus("q={typed.percent_encode()}") == "P"
+  })
+}
+
+fn found_by(typed: Str) -> Text { skus("q={typed.percent_encode()}") }
+
+test "an apostrophe, a decimal point or a SKU's hyphen hides no product, and finds no wrong one" {
+  with_server(() => {
+    add_category("c", none)
+    add_product("AB-123", "Men's work gloves", "c", `{}`)
+    add_product("S1", "Mens socks", "c", `{}`)
+    add_product("W1", "Women’s jacket", "c", `{}`)
+    add_product("N1", "O'Neill wetsuit", "c", `{}`)
+    for typed in ["mens", "men's", "men’s"] { expect found_by(typed) == "AB-123 S1" }
+    expect found_by("womens") == "W1"
+    for typed in ["oneill", "o'neill", "neill"] { expect found_by(typed) == "N1" }
+
+    add_product("J1", "3.5mm jack", "c", `{}`)
+    add_product("B1", "5.3 mm drill bit", "c", `{}`)
+    add_product("H1", "35 mm hinge", "c", `{}`)
+    add_product("T1", "Tarp 3' x 5'", "c", `{}`)
+    expect found_by("3.5") == "J1" and found_by("5.3") == "B1" and found_by("35") == "H1"
+    expect found_by("3") == "J1 H1 T1" and found_by("5") == "B1 T1"
+
+    if each(false, true) {
+      kill()
+      start([])
+    }
+
+    for typed in ["ab123", "AB12", "ab-123", "123"] { expect found_by(typed) == "AB-123" }
+    expect ask("q=b123").int_at("total") == 0 and advice("q=b123") == "q=8"
   })
 }
 
