@@ -2,18 +2,26 @@
 import ./words
 
 // Pieces of names and queries. `plain` is how a shopper would spell one, with a space for a break.
-table Piece | text: Str | plain: Str {
-  small     | "a"       | "a"
-  capital   | "A"       | "a"
-  accent    | "Á"       | "a"
-  next      | "b"       | "b"
-  digit     | "1"       | "1"
-  foreign   | "Я"       | "я"
-  bold      | "𝐁"       | "b"
-  hyphen    | "-"       | " "
-  stroke    | "Ø"       | "o"
-  unseen    | "\u{ad}"  | ""
-  trademark | "™"       | " "
+table Piece  | text: Str  | plain: Str {
+  small      | "a"        | "a"
+  capital    | "A"        | "a"
+  accent     | "Á"        | "a"
+  next       | "b"        | "b"
+  digit      | "1"        | "1"
+  foreign    | "Я"        | "я"
+  bold       | "𝐁"        | "b"
+  hyphen     | "-"        | " "
+  stroke     | "Ø"        | "o"
+  unseen     | "\u{ad}"   | ""
+  trademark  | "™"        | " "
+  apostrophe | "'"        | "'"
+  curly      | "’"        | "'"
+  quote      | "‘"        | " "
+  point      | "."        | "."
+  wide_point | "．"       | "."
+  ellipsis   | "…"        | " "
+  combining  | "e\u{301}" | "e"
+  gap        | "\u{200b}" | " "
 }
 
 type Pieces = List<Piece> where 1 <= it.size <= 5
@@ -22,32 +30,97 @@ type Serial = Int where 0 <= it <= 5
 fn text_of(pieces: [Piece]) -> Text { pieces.map(piece => piece.text).join("") }
 fn plain_of(pieces: [Piece]) -> Text { pieces.map(piece => piece.plain).join("") }
 
+// Lists the words of a plain spelling. An apostrophe between two letters becomes `apostrophe`.
+fn words_in(plain: Str, apostrophe: Str) -> List<Text> {
+  chars = " {plain} ".char_list()
+  var spaced = ""
+  for at in 1..(chars.size - 1) {
+    match (chars[at - 1], chars[at], chars[at + 1]) {
+      ('a'..='z' | 'я', '\'', 'a'..='z' | 'я') => spaced.add(apostrophe)
+      ('0'..='9', '.', '0'..='9') => spaced.add(".")
+      (_, '\'' | '.', _) => spaced.add(" ")
+      (_, char, _) => spaced.push_char(char)
+    }
+  }
+
+  spaced.words().map(word => "{word}")
+}
+
+fn should_find(query: [Piece], name: [Piece], sku: Str) -> Bool {
+  parted_sku = sku.lower_ascii().replace("-", " ").replace("_", " ")
+  plain = "{plain_of(name)} {parted_sku} {parted_sku.replace(" ", "")}"
+  known = words_in(plain, "") + words_in(plain, " ")
+  words_in(plain_of(query), "").all(start => known.any(word => word.starts_with(start)))
+}
+
+fn State.enter(edit self, sku: Str, name: Str) {
+  @products.put(sku, Frozen.of(Product { name, category: "c", values: Map() }))
+}
+
+fn State.found_by(self, typed: Str) -> List<Text> {
+  Scope { category: none, words: words.of(typed).keys() }.items(self).map(item => copy item.sku)
+}
+
 // An edit enters or renames a product, or with no name deletes it.
 test "words find just the products that have them" (edits: List<(Serial, Pieces?)>, query: Pieces) {
-  var state = State {}, spellings = Map<Text, Text>()
+  var state = State {}, names = Map<Text, Pieces>()
   for (serial, name) in edits {
     sku = "B-{serial}"
     if name is some(pieces) {
-      state.products.put(sku, Frozen.of(Product {
-        name: text_of(pieces),
-        category: "c",
-        values: Map(),
-      }))
-
-      spellings[sku] = "{plain_of(pieces)} b {serial}"
-    } else if spellings.swap_remove(sku) is not none {
+      state.enter(sku, text_of(pieces))
+      names[sku] = pieces
+    } else if names.swap_remove(sku) is not none {
       state.products.remove(sku)
     }
   }
 
   // The shopper searches after each letter that they type.
   for size in 0..=query.size {
-    typed = plain_of(query[..size])
-    expected = spellings.keys().filter(sku => {
-      typed.words().all(start => spellings[sku].words().any(word => word.starts_with(start)))
-    })
+    expected = names.keys().filter(sku => should_find(query[..size], names[sku], sku))
+    expect state.found_by(text_of(query[..size])).sorted() == expected.sorted()
+  }
+}
 
-    found = Scope { category: none, words: words.of(text_of(query[..size])).keys() }.items(state)
-    expect found.map(item => copy item.sku).sorted() == expected.sorted()
+// A drawn query is seldom this close to a drawn name.
+test "every name of three pieces is found by just the right selections of them" {
+  var state = State {}
+  for a in Piece.all {
+    for b in Piece.all {
+      for c in Piece.all {
+        state.enter("P", text_of([a, b, c]))
+        queries: List<List<Piece>> = [[a, b, c], [c, b, a], [a, b], [a, c], [b, c]]
+        for query in queries {
+          expect state.found_by(text_of(query)).has("P") == should_find(query, [a, b, c], "P")
+        }
+      }
+    }
+  }
+}
+
+table SkuPiece | text: Str {
+  letter       | "A"
+  digit        | "1"
+  hyphen       | "-"
+  underscore   | "_"
+}
+
+type SkuPieces = List<SkuPiece> where 1 <= it.size <= 64
+
+test "a product is found by its own SKU, with or without its - and _" (pieces: SkuPieces) {
+  sku = pieces.map(piece => piece.text).join("")
+  var state = State {}
+  state.enter(sku, "Name")
+  expect state.found_by(sku) == [sku]
+  expect state.found_by(sku.replace("-", "").replace("_", "")) == [sku]
+}
+
+test "a product is found by its own name, whatever character is beside an apostrophe or a point" {
+  set_time_limit(120s)
+  var state = State {}
+  for code in 0x20..0x2_0000 {
+    char = Char.of(u32(code)) else continue
+    name = "a{char}'{char}b 1{char}.{char}2"
+    state.enter("P", name)
+    expect state.found_by(name) == ["P"]
   }
 }
