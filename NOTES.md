@@ -15,6 +15,7 @@ None.
    an attribute doesn't allow. No change to the tree or an attribute breaks that.
 7. Only managers change the tree and the attributes, only staff change products, and a change that
    was acknowledged survives a crash.
+8. Every product is found by its own name, and by its own SKU, typed exactly.
 
 ## Other rules
 - Each manager and clerk has a token that the operator sets, and shoppers need none. A manager may
@@ -51,7 +52,10 @@ None.
   most results first. The category, and then the words, are dropped only if they find nothing even
   with no filters.
 - Words match without regard to case, accents (even those of ø and ł) or invisible characters.
-  Punctuation and symbols such as ™ only part words, so a `q` of nothing else matches everything.
+  Apart from the cases in README.md, punctuation and symbols such as ™ only part words, so a `q` of
+  nothing else matches everything.
+- Only ' and ’ are apostrophes, so ‘ and ʼ part words. The full-width ． counts as a point. A fraction
+  or a power, such as ½ or ², isn't a digit.
 - Chinese and Japanese aren't split into words.
 - Quotas: 2,000 attributes with 1,000 options each; 10,000 categories, 20 levels deep, with 100
   attributes of their own; 100 attributes on a product, with 50 options each; 200 bytes for a name.

@@ -54,7 +54,7 @@ pub ProductIndexes is store.Indexes<Text, Frozen<Product>> {
     }
 
     @category.add(product.category)
-    for word in words.of("{product.name} {sku}") { @word.add(word) }
+    for word in words.of_product(product.name, sku) { @word.add(word) }
     for key, value in product.values {
       invariant every each_key: Text {
         @category.has(each_key) == ((old @category).has(each_key) or each_key == product.category)

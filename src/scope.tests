@@ -58,7 +58,8 @@ fn State.enter(edit self, sku: Str, name: Str) {
 }
 
 fn State.found_by(self, typed: Str) -> List<Text> {
-  Scope { category: none, words: words.of(typed).keys() }.items(self).map(item => copy item.sku)
+  Scope { category: none, words: words.of_query(typed).keys() }.items(self)
+    .map(item => copy item.sku)
 }
 
 // An edit enters or renames a product, or with no name deletes it.

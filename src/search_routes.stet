@@ -63,7 +63,7 @@ fn answer(state: State, wanted: Wanted) -> Results {
     items = searched.items(state)
     matches = items.filter(item => passes_all(item.product, chosen))
     searched.category == wanted.category
-      and searched.words == words.of(wanted.q).keys()
+      and searched.words == words.of_query(wanted.q).keys()
       and scope.are_found_by(items, state, wanted.category, searched.words)
       and result.total == matches.size
       and is_page_of(result.products, matches, wanted)
@@ -102,7 +102,7 @@ fn read_scope(state: State, wanted: Wanted) -> Scope {
     fail error.with_field(error.bad_request("isn't a category"), "category")
   }
 
-  Scope { category: wanted.category, words: words.of(wanted.q).keys() }
+  Scope { category: wanted.category, words: words.of_query(wanted.q).keys() }
 }
 
 fn read_filters(state: State, texts: [Text]) -> Filters {

@@ -40,19 +40,65 @@ fn with_plain_breaks(text: Str) -> Text {
   spaced
 }
 
-pub fn of(text: Str) -> Set<Text> {
-  // A letter such as ŀ is folded first, or it would be spelled out with punctuation in it.
-  plain = without_case_or_accents(text_search.fold(with_plain_breaks(text)))
-  parts =
-    unicode.split_where(plain, char => char.is_space() or unicode.is_punctuation_or_symbol(char))
-  var found = Set<Text>()
-  for part in parts {
-    if not part.is_empty() { found.add(part) }
+// An accent or an invisible character doesn't come between the characters on either side of it.
+fn is_passed_over(char: Char) -> Bool {
+  unicode.category(char) is :nonspacing_mark | :spacing_mark
+    or (unicode.is_default_ignorable(char) and not is_like_a_space(char))
+}
+
+// Splits the text at each of the signs that has the right kind of character on both sides. This
+// comes before any folding, which would make ‘ an apostrophe and ½ begin with a digit.
+fn split_between(text: Str, signs: [Char], is_side: fn(Char) -> Bool) -> List<Text> {
+  chars = text.char_list()
+  var runs = List<Text>(), run = ""
+  for at, char in chars {
+    if signs.has(char)
+        and chars[..at].last_where(it => not is_passed_over(it)) is some(before)
+        and chars[at + 1..].first_where(it => not is_passed_over(it)) is some(after)
+        and is_side(before)
+        and is_side(after) {
+      runs.push(replace(edit run, ""))
+    } else {
+      run.push_char(char)
+    }
   }
 
-  found
+  runs.push(run)
+  runs
+}
+
+// Returns the text without case or accents, and with a space for each break or sign.
+fn spelled_plainly(text: Str) -> Text {
+  // A letter such as ŀ is folded first, or it would be spelled out with punctuation in it.
+  plain = without_case_or_accents(text_search.fold(with_plain_breaks(text)))
+  unicode
+    .split_where(plain, char => char.is_space() or unicode.is_punctuation_or_symbol(char))
+    .join(" ")
+}
+
+// All punctuation parts these words, except a point between two digits.
+fn of(text: Str) -> Set<Text> {
+  plain =
+    split_between(text, ['.', '．'], unicode.is_digit).map(run => spelled_plainly(run)).join(".")
+  Set.of(plain.words().map<Text>(word => word))
 }
 
 expect of("  Café-CURTAIN, café (2 m)").keys() == ["cafe", "curtain", "2", "m"]
 expect of("Дрель Straße").keys() == ["дрель", "strasse"]
+expect of("No.5 3.5mm v1.2.3 4..6 7.").keys() == ["no", "5", "3.5mm", "v1.2.3", "4", "6", "7"]
 expect of(" -- ").is_empty()
+
+fn without_apostrophes(text: Str) -> Text {
+  split_between(text, ['\'', '’'], unicode.is_letter).join("")
+}
+
+pub fn of_query(query: Str) -> Set<Text> { of(without_apostrophes(query)) }
+
+expect of_query("Men’s 80's 'n' roll").keys() == ["mens", "80", "s", "n", "roll"]
+
+// The name and the SKU each count both in pieces and joined up.
+pub fn of_product(name: Str, sku: Str) -> Set<Text> {
+  of("{name} {without_apostrophes(name)} {sku} {sku.replace("-", "").replace("_", "")}")
+}
+
+expect of_product("O'Neill", "A-B_1").keys() == ["o", "neill", "oneill", "a", "b", "1", "ab1"]

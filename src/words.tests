@@ -34,3 +34,20 @@ test "only a digit makes a number longer" {
     expect of("7{char}").keys()[0].bytes.get(1) is not some('0'..='9')
   }
 }
+
+test "of all punctuation, only an apostrophe joins letters, and only a point joins digits" {
+  for char in every_char()
+      .filter(it => unicode.is_punctuation_or_symbol(it) and of("{it}").is_empty()) {
+    expect (of_query("a{char}b").keys() == ["a", "b"]) == (char is not '\'' | '’')
+    expect (of_query("1{char}2").keys() == ["1", "2"]) == (char is not '.' | '．')
+  }
+}
+
+test "an accent or an invisible character makes no difference to an apostrophe or a point" {
+  expect of_query("Rene\u{301}'s Men\u{ad}'\u{2060}s 3\u{2060}.\u{2060}5").keys()
+    == ["renes", "mens", "3.5"]
+}
+
+test "a point beside a fraction or a power isn't part of a number" {
+  expect of("3.½ m².5").keys() == ["3", "1", "2", "m2", "5"]
+}
