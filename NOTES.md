@@ -16,6 +16,8 @@ None.
 7. Only managers change the tree and the attributes, only staff change products, and a change that
    was acknowledged survives a crash.
 8. Every product is found by its own name, and by its own SKU, typed exactly.
+9. No accepted change makes a category that required 100 attributes or fewer require more than 100,
+   counting its own and inherited ones, each once.
 
 ## Other rules
 - Each manager and clerk has a token that the operator sets, and shoppers need none. A manager may

@@ -7,6 +7,7 @@ import ./attributes { Kind, Label, Slug }
 import ./fitting
 import ./lookups
 import ./paging { PageWanted }
+import ./required
 import ./soundness { is_sound }
 import ./staff { Manager }
 import ./state { database, State }
@@ -88,7 +89,7 @@ fn save(edit state: State, key: Str, take category: Category) {
       and is_sound(old state)
       and key != ""
       and soundness.are_defined(old state, category.attached) {
-    is_sound(state)
+    is_sound(state) and required.limit_is_kept(old state.categories, state.categories)
   }
 
   spec before = state
@@ -114,7 +115,9 @@ fn save(edit state: State, key: Str, take category: Category) {
 }
 
 fn remove(edit state: State, key: Str) {
-  claim if succeeds and is_sound(old state) { is_sound(state) }
+  claim if succeeds and is_sound(old state) {
+    is_sound(state) and required.limit_is_kept(old state.categories, state.categories)
+  }
 
   if not state.categories.has(key) { fail error.not_found() }
   if not tree.children(state.categories, key).is_empty()
@@ -126,6 +129,10 @@ fn remove(edit state: State, key: Str) {
   state.categories.remove(key)
   prove if is_sound(before) { is_sound(state) } by {
     soundness.removing_category(before, state, key)
+  }
+
+  prove if is_sound(before) { required.limit_is_kept(before.categories, state.categories) } by {
+    required.removing_category(before.categories, state.categories, key)
   }
 }
 

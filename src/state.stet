@@ -4,6 +4,7 @@ import server/store
 import ./attributes { Attribute }
 import ./fitting
 import ./products { Field, Form, Products }
+import ./required
 import ./soundness { is_sound }
 import ./staff
 import ./tree { Categories }
@@ -110,10 +111,11 @@ pub State is saved_state.Stored {
       message: "A catalog may have 2,000 attributes and 10,000 categories.",
     )
 
-    // The guards above share their code with the routes, and this doesn't. It's proved for every
-    // route, including one that's added later. Only tests skip it.
+    // The guards above share their code with the routes, and these don't. They're proved for every
+    // route, including one that's added later. Only tests skip them.
     if not tx.skips_proof {
       proved require if is_sound(before) { is_sound(after) }
+      proved require if is_sound(before) { required.limit_is_kept(before.categories, categories) }
     }
   }
 }

@@ -1,6 +1,6 @@
 part of soundness
 
-spec fn agree_but_at(before: Categories, after: Categories, key: Text) -> Bool {
+pub spec fn agree_but_at(before: Categories, after: Categories, key: Text) -> Bool {
   every other: Text {
     other == key or identical(before.row(other), after.row(other))
   }
@@ -24,7 +24,12 @@ spec fn is_untouched(before: Categories, after: Categories, category: Text) -> B
   }
 }
 
-proof fn outside_is_untouched(before: Categories, after: Categories, key: Text, category: Text) {
+pub proof fn outside_is_untouched(
+  before: Categories,
+  after: Categories,
+  key: Text,
+  category: Text,
+) {
   require agree_but_at(before, after, key)
   claim is_within(after, category, key) or is_untouched(before, after, category)
 
