@@ -35,6 +35,9 @@ None.
 - Changing an attribute's unit doesn't convert its numbers.
 - An attribute may be attached again below where it's inherited, to require it there, but that can't
   make a required one optional.
+- A change that would raise the number of attributes that any category requires to more than 100
+  gets 409. A category that was saved with more stays so until a manager mends it. Meanwhile it may
+  be changed in any way that doesn't raise the number, and be given a subcategory.
 - A category can be deleted once it's empty, and an attribute once it's attached nowhere.
 - A product is in one category, which needn't be a leaf. A PUT replaces all of it, and of two PUTs
   the later wins.

@@ -99,6 +99,7 @@ fn save(edit state: State, key: Str, take category: Category) {
   }
 
   had = fitting.schema_so_far(state, key)
+  old_tree = copy state.categories
   state.categories.put(key, category)
   if not tree.is_rooted(state.categories, key) {
     fail error.conflict(
@@ -107,6 +108,7 @@ fn save(edit state: State, key: Str, take category: Category) {
     )
   }
 
+  if not required.allows(old_tree, state.categories, key) { fail required.refusal() }
   if fitting.after_changing(state, key, had) is some(unfit) { fail unfit.refusal() }
   prove if is_fair { is_sound(state) } by {
     soundness.stays_a_tree(before.categories, state.categories, key)

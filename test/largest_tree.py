@@ -39,10 +39,18 @@ def change_tree():
     change("attach", "PUT", "level-1/attributes/department-0", {}, 204)
     change("require", "PUT", "level-1/attributes/department-0", {"required": True}, 204)
 
-    # The last product to be looked at is the only one that's in the way.
+    # The last shelf to be looked at is the only one that would require 101 attributes.
     last = max(SHELVES)
+    call("DELETE", f"/products/{last.upper()}", status=204)
+    call("PUT", f"/categories/{last}/attributes/level-9-99", {"required": True}, 204)
+    refusal = change("too many", "PUT", "level-1/attributes/level-1-1", {"required": True}, 409)
+    assert refusal["error"] == "too_many_required"
+    call("DELETE", f"/categories/{last}/attributes/level-9-99", status=204)
+
+    # The last product to be looked at is the only one that's in the way.
     values = {key: True for key in [*REQUIRED, "level-9-99"]}
-    call("PUT", f"/products/{last.upper()}", {"name": "P", "category": last, "attributes": values})
+    product = {"sku": last.upper(), "name": "P", "category": last, "attributes": values}
+    call("POST", "/products", product, 201)
     refusal = change("refuse", "DELETE", "level-9/attributes/level-9-99", status=409)
     assert refusal["field"] == f"products.{last.upper()}.attributes.level-9-99"
 

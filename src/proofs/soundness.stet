@@ -58,7 +58,7 @@ proof fn loses_little(
 }
 
 // A category can only come to require what the changed one has begun to.
-proof fn demands_little(
+pub proof fn demands_little(
   before: Categories,
   after: Categories,
   key: Text,
