@@ -54,3 +54,14 @@ test "whatever fails, an acknowledged product is kept, and a retry succeeds" {
     }
   })
 }
+
+test "a product with a list of 4,000,000 zeros is refused" {
+  with_server(() => {
+    build_store()
+    zeros = "0,".repeat(3_999_999) + "0"
+    body = `{"sku":"Z","name":"Z","category":"drills","attributes":{"cordless":[ZEROS]}}`
+    refused = clerk().post("/products", body.replace("ZEROS", zeros))
+    expect refused.status() == 400 and refused.text_at("field") == "attributes.cordless"
+    expect anonymous().get("/products/Z").status() == 404
+  })
+}
