@@ -11,7 +11,7 @@ pub const limit = 1_000_000_000_000_000
 pub type Number = Int where -limit < it < limit
 
 // Returns none unless this is a number that needs no rounding to fit.
-pub fn from_json(node: json.Node) -> Number? {
+fn from_json(node: json.Node) -> Number? {
   if node.value() is not :number(_) { return none }
   Number.of(node.decimal(1 - limit, limit - 1, places) catch json.Error(_) { return none })
 }

@@ -36,7 +36,8 @@ fn show(_: Anyone, request: Request, sku: Str) -> ProductView {
   database.read(request, state => view(state, sku, error.found(state.products.get(sku))))
 }
 
-type SentValues = Map<Text, json.Tree>
+// A value stays as text until its kind is known, since a tree of it can take far more memory.
+type SentValues = Map<Text, json.RawJson>
   where it.size <= products.max_values, "must have at most 100 attributes"
 
 data Description is Json { name: Label, category: Slug, attributes: SentValues = Map() }
@@ -57,7 +58,7 @@ fn read_product(state: State, sent: Description) -> Product {
   var product = Product { name: sent.name, category: sent.category, values: Map() }
   for key, sent_value in sent.attributes {
     field = form.get(key) else fail bad_value(key, Fault.not_attached.words)
-    product.values[key] = values.from_json(sent_value.root(), field.attribute.kind)
+    product.values[key] = values.from_json(sent_value.text(), field.attribute.kind)
       else fail bad_value(key, values.expectation(field.attribute.kind))
   }
 

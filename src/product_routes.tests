@@ -55,6 +55,16 @@ test "whatever fails, an acknowledged product is kept, and a retry succeeds" {
   })
 }
 
+test "spaces around a value make no difference" {
+  with_server(() => {
+    build_store()
+    described = `{"price": 1.50 , "color": "r\u0065d" , "fabric": [ "silk" , "linen" ] }`
+    body = `{"sku":"C1","name":"Drape","category":"curtains","attributes":SENT}`
+    expect clerk().post("/products", body.replace("SENT", described)).json_at("attributes")
+      == `{"price":1.5,"color":"red","fabric":["silk","linen"]}`
+  })
+}
+
 test "a product with a list of 4,000,000 zeros is refused" {
   with_server(() => {
     build_store()

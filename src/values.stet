@@ -41,20 +41,21 @@ pub fn Value.suits(self, kind: Kind) -> Bool {
   }
 }
 
-// Returns none unless `node` is a value that this kind of attribute allows.
-pub fn from_json(node: json.Node, kind: Kind) -> Value? {
+// Returns none unless `text` is the JSON of a value that this kind of attribute allows.
+pub fn from_json(text: Str, kind: Kind) -> Value? {
   value: Value = match kind {
-    :number(_) => :number(try numbers.from_json(node))
-    :yes_no => :terms(["{try node.as_bool()}"])
-    :choice(choice) if choice.multiple => {
-      var terms = List<Text>()
-      for item in try node.as_list() { terms.push(try item.as_text()) }
-      :terms(try Terms.of(terms))
-    }
-    :choice(_) => :terms([try node.as_text()])
+    :number(_) => :number(try numbers.read(text))
+    :yes_no => :terms(["{try decode<Bool>(text)}"])
+    :choice(choice) if choice.multiple => :terms(try decode<Terms>(text))
+    :choice(_) => :terms([try decode<Text>(text)])
   }
 
   if value.suits(kind) { value } else { none }
+}
+
+// This is strict, so that half a surrogate pair isn't taken for U+FFFD.
+fn decode<T: json.Json + Owned>(text: Str) -> T? {
+  json.decode_strict<T>(text) catch json.Error(_) { none }
 }
 
 // The value has to suit the kind.

@@ -1,11 +1,11 @@
-import ./attributes { ChoiceKind, NumberKind }
+import ./attributes { ChoiceKind, NumberKind, Options }
 
 const number: Kind = :number(NumberKind { unit: none })
 const one: Kind = :choice(ChoiceKind { options: ["a", "b"] })
 const several: Kind = :choice(ChoiceKind { options: ["a", "b"], multiple: true })
 
 fn read_back(kind: Kind, text: Str) -> Text? {
-  value = try from_json(json.parse(text).root(), kind)
+  value = try from_json(text, kind)
   value.to_json(kind).json()
 }
 
@@ -26,6 +26,12 @@ test "a value that its attribute doesn't allow is refused" {
   expect read_back(:yes_no, each(`"true"`, "1")) is none
   expect read_back(one, each(`"c"`, `"A"`, `["a"]`, "1")) is none
   expect read_back(several, each(`"a"`, "[]", `["a","a"]`, `["a","c"]`, `["a",1]`)) is none
+}
+
+test "half a surrogate pair isn't taken for an option" {
+  options: Options = ["\u{fffd}"]
+  expect read_back(:choice(ChoiceKind { options }), `"\ud800"`) is none
+  expect read_back(:choice(ChoiceKind { options, multiple: true }), `["\ud800"]`) is none
 }
 
 test "two options don't suit an attribute that takes one" {
