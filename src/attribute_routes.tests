@@ -1,5 +1,5 @@
 import server/scenarios { anonymous, kill, start }
-import ./shop { clerk, manager, with_server }
+import ./shop { add_category, clerk, manager, try_product, with_server }
 
 with scenarios
 
@@ -33,6 +33,25 @@ test "a bad definition is refused, by the field that's wrong" {
       reply = manager().post("/attributes", body)
       expect reply.status() == 400 and reply.text_at("field") == field
     }
+  })
+}
+
+fn try_choice(options: Str) -> scenarios.Reply {
+  body = `{"key":"a","label":"A","kind":{"type":"choice","options":OPTIONS}}`
+  manager().post("/attributes", body.replace("OPTIONS", options))
+}
+
+test "options that look the same are refused, as are control characters" {
+  with_server(() => {
+    expect try_choice(`["red","red\u200b"]`).status() == 400
+    expect try_choice(`["off white","off\u00a0white"]`).status() == 400
+    expect try_choice(`["off white","off \u0020white"]`).status() == 400
+    expect try_choice(`["a\u007fb"]`).status() == 400
+    expect try_choice(`["rose","rosé","off white","offwhite"]`).status() == 201
+
+    add_category("c", none)
+    expect try_product("H1", "Men\u{92}s hat", "c", `{}`).status() == 400
+    expect try_product("H1", "Sun\u{ad}hat", "c", `{}`).status() == 201
   })
 }
 
