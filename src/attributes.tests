@@ -1,0 +1,119 @@
+// What staff may send as a name, a label, a unit or an option, on every route that takes one.
+import server/scenarios { Reply }
+import ./shop { add_attribute, add_category, add_product, clerk, manager, with_server }
+
+with scenarios
+
+// Pieces of options. `seen` is what a shopper makes of one.
+table Piece   | text: Str         | seen: Str {
+  small       | "e"               | "e"
+  capital     | "E"               | "e"
+  accented    | "É"               | "é"
+  combining   | "e\u{301}"        | "é"
+  interrupted | "e\u{34f}\u{301}" | "é"
+  hyphen      | "-"               | "-"
+  space       | " "               | " "
+  no_break    | "\u{a0}"          | " "
+  wide_space  | "\u{3000}"        | " "
+  zero_width  | "\u{200b}"        | ""
+  soft_hyphen | "\u{ad}"          | ""
+  selector    | "\u{fe0f}"        | ""
+}
+
+fn seen(pieces: [Piece]) -> Text {
+  pieces.map(piece => piece.seen).join("").words().list().join(" ")
+}
+
+// A space may not be at either end, but may be just inside an invisible character there.
+fn option_of(pieces: [Piece]) -> Text {
+  "\u{2060}{pieces.map(piece => piece.text).join("")}\u{2060}"
+}
+
+fn choice_of(options: [Text]) -> Text {
+  "\{\"type\":\"choice\",\"options\":{json.encode(options)}}"
+}
+
+fn define(kind: Str) -> Reply {
+  manager().put("/attributes/a", `{"label":"A","kind":KIND}`.replace("KIND", kind))
+}
+
+fn expect_judged_by_sight(one: [Piece], other: [Piece]) {
+  reply = define(choice_of([option_of(one), "x", option_of(other)]))
+  if seen(one) == seen(other) {
+    expect reply.status() == 400 and reply.text_at("field") == "kind.options"
+  } else {
+    expect reply.status() == 200
+  }
+}
+
+type Pieces = List<Piece> where it.size <= 4
+
+test "two options are refused exactly if they look the same" (one: Pieces, other: Pieces) {
+  with_server(() => {
+    add_attribute("a", `{"type":"yes_no"}`)
+    expect_judged_by_sight(one, other)
+  })
+}
+
+// Drawn options are seldom this close.
+test "so are two that differ by one piece, in the middle or at either end" {
+  with_server(() => {
+    add_attribute("a", `{"type":"yes_no"}`)
+    for a in Piece.all {
+      for b in Piece.all {
+        expect_judged_by_sight([:small, a, :small], [:small, b, :small])
+        expect_judged_by_sight([:small, a, b, :small], [:small, a, :small])
+        expect_judged_by_sight([a, :small, b], [:small])
+      }
+    }
+  })
+}
+
+// Each place for a text, which goes at TEXT. ID makes a new key or SKU.
+const places = [
+  ("POST", "/attributes", "label", `{"key":"aID","label":TEXT,"kind":{"type":"yes_no"}}`),
+  ("PUT", "/attributes/a", "label", `{"label":TEXT,"kind":{"type":"yes_no"}}`),
+  (
+    "POST",
+    "/attributes",
+    "kind.unit",
+    `{"key":"bID","label":"A","kind":{"type":"number","unit":TEXT}}`,
+  ),
+  ("PUT", "/attributes/a", "kind.unit", `{"label":"A","kind":{"type":"number","unit":TEXT}}`),
+  (
+    "POST",
+    "/attributes",
+    "kind.options[1]",
+    `{"key":"cID","label":"A","kind":{"type":"choice","options":["x",TEXT]}}`,
+  ),
+  (
+    "PUT",
+    "/attributes/a",
+    "kind.options[1]",
+    `{"label":"A","kind":{"type":"choice","options":["x",TEXT]}}`,
+  ),
+  ("POST", "/categories", "name", `{"key":"cID","name":TEXT}`),
+  ("PATCH", "/categories/c", "name", `{"name":TEXT}`),
+  ("POST", "/products", "name", `{"sku":"PID","name":TEXT,"category":"c"}`),
+  ("PUT", "/products/P", "name", `{"name":TEXT,"category":"c"}`),
+]
+
+test "every control character is refused wherever it's sent, and no other invisible one is" {
+  with_server(() => {
+    add_attribute("a", `{"type":"yes_no"}`)
+    add_category("c", none)
+    add_product("P", "P", "c", `{}`)
+    allowed: List<u32> = [0x20, 0x7e, 0xa0, 0xad, 0x17f, 0x200b, 0x200c, 0x200d, 0x200f, 0xfe0f]
+    for code in List.filled_by(0xa0, i => u32(i)).filter(it => it is not 0x20..=0x7e) + allowed {
+      text = json.quote("a{Char.of(code) else panic("these are characters")}b")
+      for (method, path, field, body) in places {
+        reply = manager().call(method, path, body.replace("ID", "{code}").replace("TEXT", text))
+        if allowed.has(code) {
+          expect reply.status() == if method == "POST" { 201 } else { 200 }
+        } else {
+          expect reply.status() == 400 and reply.text_at("field") == field
+        }
+      }
+    }
+  })
+}
