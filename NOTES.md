@@ -30,7 +30,14 @@ None.
   manager has to add the new one, have each product revised, and then remove the old.
 - Price isn't built in. A store attaches it to its top category as a number, like any other.
 - Keys and SKUs never change. Keys have lower-case letters and SKUs have capitals, so that no two
-  differ only in case. Nor may an attribute's options, and a clerk has to spell one exactly.
+  differ only in case.
+- When an attribute is created or redefined, two options get 400 if they're the same once case and
+  invisible characters are ignored, a run of spaces of any kind counts as one, and spaces at either
+  end are dropped. Accents make options different, and a clerk has to spell one exactly. Invisible
+  means Unicode's default-ignorable characters, such as a zero-width space or a soft hyphen.
+- A name, a label, a unit or a new option gets 400 if it's sent with a control character: one below
+  the space, or from U+007F to U+009F. Other invisible characters are allowed. An option that was
+  saved with a control character may be kept and used, and may stand beside its mended spelling.
 - A number has at most 9 digits before the point and 6 after. One with more is refused, not rounded.
 - Changing an attribute's unit doesn't convert its numbers.
 - An attribute may be attached again below where it's inherited, to require it there, but that can't

@@ -45,9 +45,16 @@ fn show(_: Anyone, key: Str) -> AttributeView {
   view(key, error.found(database.state().attributes.get(key)))
 }
 
+fn check_definition(attribute: Attribute, was: Kind?) {
+  if attribute.flaw(was) is some(flaw) {
+    fail error.with_field(error.bad_request("{flaw.reason}"), flaw.field)
+  }
+}
+
 fn add(edit state: State, key: Slug, attribute: Attribute) {
   claim if succeeds and is_sound(old state) { is_sound(state) }
 
+  check_definition(attribute, none)
   if state.attributes.has(key) {
     fail error.conflict("another attribute has that key", code: "taken")
   }
@@ -59,6 +66,7 @@ fn replace_definition(edit state: State, key: Str, attribute: Attribute) {
   claim if succeeds and is_sound(old state) { is_sound(state) }
 
   was = error.found(state.attributes.get(key))
+  check_definition(attribute, was.kind)
   state.attributes.put(key, Frozen.of(attribute))
   if fitting.after_redefining(state, key, was.kind) is some(unfit) { fail unfit.refusal() }
 }

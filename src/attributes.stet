@@ -35,3 +35,51 @@ pub data ChoiceKind { options: Options, multiple: Bool = false }
 pub data NumberKind { unit: Label? }
 
 pub data Attribute { label: Label, kind: Kind }
+
+// The rules below are for what staff send. They aren't part of Label and Options, because an older
+// release may have saved what they refuse, and that still has to open.
+
+pub fn has_no_controls(text: Str) -> Bool {
+  text.chars.all(char => unicode.category(char) is not :control)
+}
+
+pub type NewLabel = Label where has_no_controls(it), "must have no control characters"
+
+// Two options with the same look would split one value's count in two.
+fn look_of(option: Str) -> Text {
+  var visible = ""
+  for char in option.chars {
+    if not unicode.is_default_ignorable(char) { visible.push_char(char) }
+  }
+
+  unicode.name_key(unicode.words(visible).join(" "))
+}
+
+pub data Flaw { field: Text, reason: Literal }
+
+fn control_in(field: Str) -> Flaw { Flaw { field, reason: "must have no control characters" } }
+
+// Returns one reason to refuse this definition, if there is any. It may keep an option of the kind
+// that it `was`, whatever that option's characters, since products may still have it.
+pub fn Attribute.flaw(self, was: Kind?) -> Flaw? {
+  if not has_no_controls(@label) { return control_in("label") }
+  match @kind {
+    :choice(choice) => flaw_in_options(choice.options, was)
+    :number(NumberKind { unit: some(unit) }) if not has_no_controls(unit) => control_in("kind.unit")
+    :number(_) | :yes_no => none
+  }
+}
+
+fn flaw_in_options(options: [Label], was: Kind?) -> Flaw? {
+  for at, option in options {
+    if not has_no_controls(option) and not (was is some(:choice(had)) and had.options.has(option)) {
+      return control_in("kind.options[{at}]")
+    }
+  }
+
+  if Set.of(options.map(option => look_of(option))).size == options.size { return none }
+  Flaw {
+    field: "kind.options",
+    reason: "must differ by more than case, spacing and invisible characters",
+  }
+}

@@ -3,7 +3,7 @@ import error
 import json { Json }
 import server/http { Anyone, Created, Reply, Request, Response }
 import server/verbs { Verbs }
-import ./attributes { Kind, Label, Slug }
+import ./attributes { Kind, Label, NewLabel, Slug }
 import ./fitting
 import ./lookups
 import ./paging { PageWanted }
@@ -138,7 +138,7 @@ fn remove(edit state: State, key: Str) {
   }
 }
 
-data NewCategory is Json { key: Slug, name: Label, parent: Slug? }
+data NewCategory is Json { key: Slug, name: NewLabel, parent: Slug? }
 
 fn create(manager: Manager, request: Request, new: NewCategory) -> Response {
   database.write(request, manager.caller, (state, _) => {
@@ -152,7 +152,7 @@ fn create(manager: Manager, request: Request, new: NewCategory) -> Response {
 }
 
 // A field that's left out stays as it is, and a null parent makes the category a root.
-data Changes is Json { name: Label?, parent: Slug?? }
+data Changes is Json { name: NewLabel?, parent: Slug?? }
 
 fn change(manager: Manager, request: Request, key: Str, changes: Changes) -> Response {
   database.write(request, manager.caller, (state, _) => {

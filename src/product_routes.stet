@@ -3,7 +3,7 @@ import error
 import json { Json }
 import server/http { Anyone, Created, Reply, Request, Response }
 import server/verbs { Verbs }
-import ./attributes { Label, Slug }
+import ./attributes { Label, NewLabel, Slug }
 import ./products { Fault, Product, Sku }
 import ./soundness
 import ./staff { Clerk }
@@ -40,7 +40,7 @@ fn show(_: Anyone, request: Request, sku: Str) -> ProductView {
 type SentValues = Map<Text, json.RawJson>
   where it.size <= products.max_values, "must have at most 100 attributes"
 
-data Description is Json { name: Label, category: Slug, attributes: SentValues = Map() }
+data Description is Json { name: NewLabel, category: Slug, attributes: SentValues = Map() }
 
 fn bad_value(key: Str, reason: Literal) -> error.Error {
   error.with_field(error.bad_request("{reason}"), "attributes.{key}")
@@ -66,7 +66,7 @@ fn read_product(state: State, sent: Description) -> Product {
   product
 }
 
-data NewProduct is Json { sku: Sku, name: Label, category: Slug, attributes: SentValues = Map() }
+data NewProduct is Json { sku: Sku, name: NewLabel, category: Slug, attributes: SentValues = Map() }
 
 fn create(clerk: Clerk, request: Request, new: NewProduct) -> Response {
   sent = Description { name: new.name, category: new.category, attributes: new.attributes }

@@ -1,7 +1,7 @@
 // The stored data, and the rules that it follows.
 import server/saved_state { Tx }
 import server/store
-import ./attributes { Attribute }
+import ./attributes { Attribute, has_no_controls }
 import ./fitting
 import ./products { Field, Form, Products }
 import ./required
@@ -92,6 +92,27 @@ pub State is saved_state.Stored {
     if is_tree and are_defined and none_lost {
       tx.guard_rule("every product fits its category", fitting.all_still_fit(before, after))
     }
+
+    // These leave alone what an older release saved, until it's changed.
+    tx.guard_rule(
+      "no new name has a control character",
+      categories.all_new_values(
+        before.categories,
+        it => copy it.name,
+        name => has_no_controls(name),
+      )
+        and products.all_new_values(
+          before.products,
+          it => copy it.name,
+          name => has_no_controls(name),
+        ),
+    )
+
+    are_flawless = attributes.all_changes(before.attributes, (_, was, attribute) => {
+      attribute?.flaw(was?.kind) is none
+    })
+
+    tx.guard_rule("no new definition has a control character or look-alike options", are_flawless)
 
     has_room = categories.all_new_values(
       before.categories,

@@ -1,5 +1,5 @@
 // Each test breaks a rule in `State.rules` on purpose, as a faulty route might.
-import ./attributes { Kind, NumberKind }
+import ./attributes { ChoiceKind, Kind, Label, NumberKind }
 import ./products { Product }
 import ./tree { Category, Need }
 
@@ -101,6 +101,20 @@ test "every attached attribute is defined" {
   expect is_allowed(state => state.attach("drills", "voltage", :optional))
   expect not is_allowed(state => state.attach("drills", "torque", :optional))
   expect not is_allowed(state => state.attributes.remove("voltage"))
+}
+
+test "no new name has a control character" {
+  name: Label = each("ab", "a\u{7f}b")
+  category = Category { name, parent: none }
+  product = Product { name, category: "tools", values: Map() }
+  expect is_allowed(state => state.categories.put("saws", category)) == (name == "ab")
+  expect is_allowed(state => state.products.put("D1", Frozen.of(product))) == (name == "ab")
+}
+
+test "no new definition has a control character or look-alike options" {
+  other: Label = each("blue", "bl\u{7f}ue", "red\u{200b}")
+  kind: Kind = :choice(ChoiceKind { options: ["red", other] })
+  expect is_allowed(state => state.define("color", kind)) == (other == "blue")
 }
 
 test "every product fits its category" {
