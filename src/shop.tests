@@ -3,9 +3,9 @@ import json
 import server/scenarios { Reply, TestClient, as_user }
 import ./main
 
-pub fn with_server(scene: fn()) {
+pub fn with_server(files: [(Str, [u8])] = [], scene: fn()) {
   tokens = ["MANAGER_TOKENS=mia:[REDACTED]", "CLERK_TOKENS=cal:[REDACTED]"]
-  scenarios.run(main.main, settings: tokens, scene)
+  scenarios.run(main.main, settings: tokens, files: files, scene)
 }
 
 pub fn manager() -> TestClient {

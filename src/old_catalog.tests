@@ -1,0 +1,102 @@
+// test/old_catalog is a data folder that the server wrote at commit f59b116, when it still accepted
+// control characters, look-alike options and any number of required attributes. It has:
+//   hats, with the attribute color and the products AB-123 and H2
+//   size, which is attached nowhere
+//   top, which requires r1 to r60, and its child mid, which requires r61 to r102
+import json
+import server/scenarios { Reply, anonymous, kill, start }
+import ./shop { add_category, clerk, manager, move_category, try_attach, try_product, with_server }
+
+with scenarios
+
+const saved = embed "../test/old_catalog/"
+
+fn with_old_catalog(scene: fn()) {
+  files = saved.map(((name, bytes)) => ("data/{name}", copy bytes))
+  with_server(files: files.map(file => (file.0[..], file.1[..])), scene)
+}
+
+fn get(path: Str) -> Reply { anonymous().get(path) }
+
+test "an old catalog opens with nothing lost or altered" {
+  with_old_catalog(() => {
+    color = get("/attributes/color")
+    expect color.text_at("label") == "Col\u{7f}or"
+    expect color.json_at("kind.options") == json.encode(["red", "red\u{200b}", "bl\u{81}ue"])
+    expect get("/attributes/size").text_at("kind.unit") == "c\u{9f}m"
+    expect get("/categories/hats").text_at("name") == "Men\u{92}s hats"
+    expect get("/products/H2").text_at("name") == "Kid\u{92}s cap"
+    expect get("/products/H2").text_at("attributes.color") == "bl\u{81}ue"
+    expect get("/products/AB-123").text_at("attributes.color") == "red\u{200b}"
+
+    mid = get("/categories/mid")
+    expect mid.int_at("attributes.size") == 102
+    for i in 0..102 { expect mid.json_at("attributes.{i}.required") == "true" }
+  })
+}
+
+test "its products are found by the new rules for words" {
+  with_old_catalog(() => {
+    for (typed, skus) in [
+      ("mens", "AB-123"),
+      ("ab123", "AB-123"),
+      ("3.5", "AB-123"),
+      ("5", ""),
+      ("Kid\u{92}s cap", "H2"),
+    ] {
+      found = get("/search?q={typed.percent_encode()}")
+      expect List.filled_by(found.int_at("total"), i => found.text_at("products.{i}.sku")).join(" ")
+        == skus
+    }
+  })
+}
+
+fn define_color(options: [Str]) -> Int {
+  body = `{"label":"Color","kind":{"type":"choice","options":OPTIONS}}`
+  manager().put("/attributes/color", body.replace("OPTIONS", json.encode(options))).status()
+}
+
+fn revise_hat(sku: Str, name: Str, color: Str) -> Int {
+  body = json.object().put("name", name).put("category", "hats")
+  clerk()
+    .put("/products/{sku}", body.object("attributes", json.object().put("color", color)).finish())
+    .status()
+}
+
+test "staff can mend its names and options, one at a time" {
+  with_old_catalog(() => {
+    expect move_category("hats", none).text_at("name") == "Men\u{92}s hats"
+    expect try_attach("hats", "size").status() == 204
+    expect manager().patch("/categories/hats", `{"name":"Hats"}`).status() == 200
+    in_cm = `{"label":"Size","kind":{"type":"number","unit":"cm"}}`
+    expect manager().put("/attributes/size", in_cm).status() == 200
+    expect revise_hat("H2", "Kid\u{92}s cap", "bl\u{81}ue") == 400
+    expect revise_hat("H2", "Kid's cap", "bl\u{81}ue") == 200
+
+    expect define_color(["red", "red\u{200b}", "bl\u{81}ue"]) == 400
+    expect define_color(["red", "bl\u{81}ue"]) == 409
+    expect revise_hat("AB-123", "Hat", "red") == 200
+    expect define_color(["red", "bl\u{81}ue", "gr\u{81}een"]) == 400
+    expect define_color(["red", "bl\u{81}ue", "blue"]) == 200
+    expect revise_hat("H2", "Kid's cap", "blue") == 200
+    expect define_color(["red", "blue"]) == 200
+    expect define_color(["red", "bl\u{81}ue", "blue"]) == 400
+
+    kill()
+    start([])
+    expect get("/attributes/color").json_at("kind.options") == `["red","blue"]`
+  })
+}
+
+test "a manager can mend its category that requires 102 attributes, one at a time" {
+  with_old_catalog(() => {
+    expect try_attach("top", "size", required: true).status() == 409
+    expect manager().patch("/categories/mid", `{"name":"Middle"}`).status() == 200
+    expect try_attach("mid", "r102").status() == 204
+    expect try_attach("mid", "r102", required: true).status() == 409
+    expect try_attach("mid", "r101").status() == 204
+
+    flags = Map.of(List.filled_by(100, i => i + 1), i => ("r{i}", true))
+    expect try_product("M1", "M", "mid", json.encode(flags)).status() == 201
+  })
+}
