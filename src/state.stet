@@ -94,19 +94,9 @@ pub State is saved_state.Stored {
     }
 
     // These leave alone what an older release saved, until it's changed.
-    tx.guard_rule(
-      "no new name has a control character",
-      categories.all_new_values(
-        before.categories,
-        it => copy it.name,
-        name => has_no_controls(name),
-      )
-        and products.all_new_values(
-          before.products,
-          it => copy it.name,
-          name => has_no_controls(name),
-        ),
-    )
+    are_names_clean = categories.all_new_values(before.categories, it => it.name, has_no_controls)
+      and products.all_new_values(before.products, it => it.name, has_no_controls)
+    tx.guard_rule("no new name has a control character", are_names_clean)
 
     are_flawless = attributes.all_changes(before.attributes, (_, was, attribute) => {
       attribute?.flaw(was?.kind) is none
