@@ -8,8 +8,8 @@ None.
    one.
 2. The count beside a value is the number of products that have it and pass all my other filters.
 3. Numeric bands never overlap, and every matching product that has the number is in one of them.
-4. If nothing matches and I drop what's suggested, I get as many products as I was told, and never
-   none.
+4. If I follow a suggestion, sending its `q` when it has one, I get as many products as I was told,
+   and never none.
 5. A category has every attribute of the categories above it, and is never inside itself.
 6. Every product fits its category: it has what's required, and nothing that the category lacks or
    an attribute doesn't allow. No change to the tree or an attribute breaks that.
@@ -18,6 +18,10 @@ None.
 8. Every product is found by its own name, and by its own SKU, typed exactly.
 9. No accepted change makes a category that required 100 attributes or fewer require more than 100,
    counting its own and inherited ones, each once.
+10. Words always go by the catalog as it is now. No product is found by a name, label, unit, option
+    or category that no longer describes it, or missed for one that does.
+11. Products whose name and SKU alone match every word are all found, and come first, by name and
+    then SKU.
 
 ## Other rules
 - Each manager and clerk has a token that the operator sets, and shoppers need none. A manager may
@@ -60,9 +64,19 @@ None.
   either ends.
 - A filter on an attribute or an option that doesn't exist gets 400. One that no product in the
   category has just matches nothing.
-- Up to 3 suggestions are given, each of which drops the fewest whole facets that it can, with the
-  most results first. The category, and then the words, are dropped only if they find nothing even
-  with no filters.
+- Up to 3 suggestions are given, each of which drops the fewest words that it can, and then the
+  fewest whole facets. The most results come first, and ties go by the dropped words as a sorted
+  list, and then by the dropped facets.
+- The category is dropped only if the search finds nothing even with no filters. Words are dropped
+  only if together they find nothing in the whole catalog, and the category is then kept if it has
+  any product.
+- `q` may have 200 bytes. A suggestion's can be longer, since words are spelled out (a Korean
+  syllable takes up to 9 bytes), so a longer one is accepted if it's written as a suggestion writes
+  it and its words find a product.
+- Keys, options that a product doesn't have, and labels other than those of its true yes/no
+  attributes never match a word. Words don't select any facet value.
+- A unit's words are counted as they're split, so m/m and o'clock aren't one word and % is none,
+  while °C is the word "c". Zero isn't negative, so it gives words.
 - Words match without regard to case, accents (even those of ø and ł) or invisible characters.
   Apart from the cases in README.md, punctuation and symbols such as ™ only part words, so a `q` of
   nothing else matches everything.
