@@ -109,7 +109,7 @@ fn force(edit state: State, edit catalog: Catalog, change: Change) {
     :define(feature, shape) =>
       state.attributes.put(feature.name, Frozen.of(Attribute { label: "A", kind: kind_of(shape) }))
     :delete_attribute(feature) => state.attributes.remove(feature.name)
-    :place(place, _) | :attach(place, _, _) | :detach(place, _) =>
+    :place(place, _) | :rename(place, _) | :attach(place, _, _) | :detach(place, _) =>
       state.categories.put(place.name, category_of(catalog.shelves[place.name]))
     :delete_category(place) => state.categories.remove(place.name)
     :enter(serial, _) =>

@@ -60,6 +60,8 @@ pub fn send(catalog: Catalog, change: Change, key: Str? = none) -> Reply {
       body = json.object().put("key", place.name).put("name", "C").put("parent", parent?.name)
       client.post("/categories", body.finish())
     }
+    :rename(place, name) =>
+      client.patch("/categories/{place.name}", json.object().put("name", name.text).finish())
     :delete_category(place) => client.delete("/categories/{place.name}")
     :attach(place, feature, required) => client.put(
       "/categories/{place.name}/attributes/{feature.name}",
@@ -115,6 +117,7 @@ pub fn stock_up(edit catalog: Catalog, drafts: [Draft]) {
 data ShownAttribute { key: Text, required: Bool, inherited: Bool }
 
 data ShownCategory is Json {
+  name: Text,
   path: List<Text>,
   children: List<Text>,
   attributes: List<ShownAttribute>,
@@ -130,7 +133,8 @@ fn shows_category(catalog: Catalog, key: Str) -> Bool {
     inherited: not catalog.shelves[key].attached.has(feature.name),
   })
 
-  shown.path.reversed() == catalog.lineage(key)
+  shown.name == (catalog.shelves[key].name?.text else "C")
+    and shown.path.reversed() == catalog.lineage(key)
     and shown.children == catalog.children(key)
     and shown.attributes.sorted_by(it => it.key[..]) == attributes.sorted_by(it => it.key[..])
 }

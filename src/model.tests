@@ -17,6 +17,7 @@ table Word | text: Str | plain: Str {
   bare     | "etau"    | "etau"
   sku      | "p1"      | "p1"
   middle   | "ammer"   | "ammer"
+  key      | "tools"   | "tools"
 }
 
 data Search {
@@ -44,18 +45,35 @@ fn Search.without(self, attributes: [Text]) -> Search {
   Search { ..self, filters: @filters.filter(it => not attributes.has(it.attribute)) }
 }
 
+fn Word.begins_one_of(self, text: Str) -> Bool {
+  text.replace("-", " ").replace("(", " ").words().any(it => it.starts_with(@plain))
+}
+
+fn Word.names(self, catalog: Catalog, sku: Str) -> Bool {
+  @begins_one_of("{catalog.stock[sku].name.plain} {sku.lower_ascii()}")
+}
+
+fn Word.matches(self, catalog: Catalog, sku: Str) -> Bool {
+  product = catalog.stock[sku]
+  lineage = catalog.lineage(product.place.name) else panic("the model's catalog is sound")
+  @names(catalog, sku)
+    or lineage.any(key => @begins_one_of(catalog.shelves[key].name?.plain else "c"))
+}
+
 fn Search.finds(self, catalog: Catalog, sku: Str) -> Bool {
   product = catalog.stock[sku]
-  text = "{product.name.plain} {sku.lower_ascii()}".replace("-", " ").replace("(", " ")
   (@place is none or (catalog.lineage(product.place.name) else []).any(it => @place?.name == it))
-    and @words.all(word => text.words().any(it => it.starts_with(word.plain)))
+    and @words.all(word => word.matches(catalog, sku))
     and @filters.all(one => @filters.any(it => it.attribute == one.attribute and product.has(it)))
 }
 
 // Returns the SKUs of the results, in order.
 fn Search.results(self, catalog: Catalog) -> List<Text> {
   found = catalog.stock.keys().filter(sku => @finds(catalog, sku))
-  found.sorted_by(sku => (catalog.stock[sku].name.plain, sku[..]))
+  found.sorted_by(sku => {
+    named = Word.all.count(word => @words.has(word) and word.names(catalog, sku))
+    (-named, catalog.stock[sku].name.plain, sku[..])
+  })
 }
 
 data Listed { value: Text, count: Int, selected: Bool }
@@ -266,7 +284,21 @@ type Changes = List<Change> where it.size <= 4
 data Round { changes: Changes, restarts: Bool, visit: Visit }
 type Rounds = List<Round> where 1 <= it.size <= 8
 
-test "searches agree with a plain model" (stock: List<Draft>, is_crowded: Bool, rounds: Rounds) {
+// What the categories are called at first.
+data Wording { names: [Name?; 5] }
+
+fn reword(edit catalog: Catalog, wording: Wording) {
+  for place in Place.all {
+    if wording.names[Int(place)] is some(name) { make(edit catalog, :rename(place, name)) }
+  }
+}
+
+test "searches agree with a plain model" (
+  stock: List<Draft>,
+  is_crowded: Bool,
+  wording: Wording,
+  rounds: Rounds,
+) {
   set_time_limit(120s)
   with_server(() => {
     var catalog = open_store()
@@ -274,6 +306,7 @@ test "searches agree with a plain model" (stock: List<Draft>, is_crowded: Bool, 
     for i, draft in stock.first_items(4) { make(edit catalog, :enter(i, draft)) }
     stock_up(edit catalog, stock[min(4, stock.size)..])
     if is_crowded { stock_up(edit catalog, crowd()) }
+    reword(edit catalog, wording)
     for round in rounds {
       for change in round.changes { make(edit catalog, change) }
       if round.restarts {
@@ -287,7 +320,7 @@ test "searches agree with a plain model" (stock: List<Draft>, is_crowded: Bool, 
 }
 
 // Each of these changes is sure to be accepted, which a drawn one isn't.
-test "a search follows a revision, a move, a deletion and a restart" {
+test "a search follows a revision, a renaming, a move, a deletion and a restart" {
   with_server(() => {
     var catalog = open_store()
     changes: List<Change> = [
@@ -295,7 +328,9 @@ test "a search follows a revision, a move, a deletion and a restart" {
       :enter(1, plain.full_draft(:curtain, :curtains)),
       :enter(2, plain.full_draft(:drape, :curtains)),
       :enter(1, plain.full_draft(:vise, :tools)),
+      :rename(:curtains, :hammer),
       :place(:tools, :curtains),
+      :rename(:curtains, :curtain),
       :delete_product(0),
       :delete_category(:drills),
     ]

@@ -49,8 +49,8 @@ pub table Name | text: Str      | plain: Str {
 pub type Held = number(Text) | terms(List<Text>)
 pub data Stocked { name: Name, place: Place, values: Map<Text, Held> }
 
-// `attached` says whether each attribute is required.
-pub data Shelf { parent: Place?, attached: Map<Text, Bool> = Map() }
+// `attached` says whether each attribute is required. The name is "C" until it's given one.
+pub data Shelf { parent: Place?, attached: Map<Text, Bool> = Map(), name: Name? = none }
 
 pub data Catalog {
   shapes: Map<Text, Shape> = Map(),
@@ -134,6 +134,7 @@ pub type Change =
   | define(Feature, Shape)
   | delete_attribute(Feature)
   | place(Place, parent: Place?)
+  | rename(Place, Name)
   | delete_category(Place)
   | attach(Place, Feature, required: Bool)
   | detach(Place, Feature)
@@ -146,6 +147,10 @@ pub fn Catalog.apply(edit self, change: Change) -> Bool {
     :define(feature, shape) => @shapes[feature.name] = shape
     :delete_attribute(feature) => return @shapes.swap_remove(feature.name) is not none
     :place(place, parent) => @shelves.get_or_insert(place.name, Shelf { parent }).parent = parent
+    :rename(place, name) => {
+      edit shelf = @shelves.get(place.name) else return false
+      shelf.name = name
+    }
     :delete_category(place) => return @shelves.swap_remove(place.name) is not none
     :attach(place, feature, required) => {
       edit shelf = @shelves.get(place.name) else return false

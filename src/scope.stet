@@ -1,12 +1,13 @@
 // The products that a search looks at, before any filter.
+import ./matching { Matcher, skus_named }
 import ./products { Product }
 import ./state { State }
 import ./tree
 
 pub data Item { sku: Text, product: Frozen<Product> }
 
-// A category stands for everything below it too, and none for the whole catalog. Each of `words`
-// has to begin a word of the product's name or SKU.
+// A category stands for everything below it too, and none for the whole catalog. A product has
+// to match each of `words`.
 pub data Scope { category: Text?, words: List<Text> }
 
 pub fn Scope.without(self, drop_category: Bool, drop_words: Bool) -> Scope {
@@ -23,9 +24,13 @@ spec fn is_placed_in(state: State, product: Product, top: Text?) -> Bool {
   if top is some(key) { tree.is_within(state.categories, product.category, key) } else { true }
 }
 
-// What `skus_with` finds in the index of words is only tested.
-spec fn has_words(state: State, sku: Text, words: [Text]) -> Bool {
-  every word in words { skus_with(state, word).has(sku) }
+// What a Matcher finds in the indexes of words is only tested.
+pub spec fn has_words(state: State, sku: Text, product: Product, words: [Text]) -> Bool {
+  every word in words { Matcher(state, word).accepts(sku, product) }
+}
+
+spec fn is_named(state: State, sku: Text, words: [Text]) -> Bool {
+  every word in words { skus_named(state, word).has(sku) }
 }
 
 // Each item is a product as it's now stored, and none comes twice.
@@ -44,7 +49,8 @@ pub spec fn is_known(state: State, top: Text?) -> Bool {
 pub spec fn are_found_by(items: [Item], state: State, top: Text?, words: [Text]) -> Bool {
   are_stored(items, state) and every sku: Text {
     if state.products.row(sku) is some(product) {
-      has_sku(items, sku) == (is_placed_in(state, product, top) and has_words(state, sku, words))
+      has_sku(items, sku)
+        == (is_placed_in(state, product, top) and has_words(state, sku, product, words))
     }
   }
 }
@@ -52,10 +58,24 @@ pub spec fn are_found_by(items: [Item], state: State, top: Text?, words: [Text])
 pub fn Scope.items(self, state: State) -> List<Item> {
   claim if is_known(state, @category) { are_found_by(result, state, @category, @words) }
 
-  if @words.is_empty() { return in_category(state, @category) }
-  var found = with_words(state, @words)
-  if @category is some(top) {
-    categories = Set.of(tree.subtree(state.categories, top))
+  // If a word can only match a name or a SKU, there's no need to look at every product.
+  only_names = @words.filter(word => matching.meaning_of(state, word).is_empty())
+  var found = named_in(state, @category, only_names)
+  for word in @words {
+    if found.is_empty() or only_names.has(word) { continue }
+    matcher = Matcher(state, word)
+    found.retain(item => matcher.accepts(item.sku, item.product))
+  }
+
+  found
+}
+
+// Returns the category's products whose name and SKU match all the words.
+fn named_in(state: State, top: Text?, words: [Text]) -> List<Item> {
+  if words.is_empty() { return in_category(state, top) }
+  var found = named(state, words)
+  if top is some(key) {
+    categories = Set.of(tree.subtree(state.categories, key))
     found.retain(item => categories.has(item.product.category))
   }
 
@@ -99,14 +119,17 @@ fn directly_in(state: State, category: Text) -> List<Item> {
   rows.map(row => Item { sku: row.key(), product: row.value() })
 }
 
-fn with_words(state: State, words: [Text]) -> List<Item> {
-  claim are_found_by(result, state, none, words)
+fn named(state: State, words: [Text]) -> List<Item> {
+  claim are_stored(result, state)
+  claim every sku: Text {
+    has_sku(result, sku) == (is_named(state, sku, words) and state.products.row(sku) is not none)
+  }
 
-  var skus = skus_with(state, words[0])
+  var skus = skus_named(state, words[0])
   for at in 1..words.size {
-    invariant every sku: Text { skus.has(sku) == has_words(state, sku, words[..at]) }
+    invariant every sku: Text { skus.has(sku) == is_named(state, sku, words[..at]) }
 
-    skus = skus.intersection(skus_with(state, words[at]))
+    skus = skus.intersection(skus_named(state, words[at]))
   }
 
   look_up(state, skus.keys())
@@ -119,8 +142,4 @@ fn look_up(state: State, skus: [Text]) -> List<Item> {
   }
 
   skus.filter_map(sku => Item { sku, product: try state.products.get(sku) })
-}
-
-fn skus_with(state: State, start: Str) -> Set<Text> {
-  Set.of(state.products.all_by(it => it.word).with_prefix(start).keys())
 }

@@ -8,6 +8,7 @@ import server/verbs { Verbs }
 import ./attributes { Label }
 import ./facets { Facet }
 import ./filters { Choice, Filters, passes_all }
+import ./matching
 import ./numbers
 import ./paging { PageSize }
 import ./product_routes { ProductView }
@@ -67,7 +68,7 @@ fn answer(state: State, wanted: Wanted) -> Results {
       and scope.are_found_by(items, state, wanted.category, searched.words)
       and result.total == matches.size
       and is_page_of(result.products, matches, wanted)
-      and is_cut_from(result.products, by_name(matches), wanted.offset)
+      and is_cut_from(result.products, in_order(state, matches, searched), wanted.offset)
       and are_true_subcategories(result.subcategories, state, wanted.category, matches)
       and are_true_facets(result.facets, state, items, chosen)
       and fills_its_room(
@@ -93,7 +94,7 @@ fn answer(state: State, wanted: Wanted) -> Results {
     } else {
       []
     },
-    products: page_of(state, matches, wanted),
+    products: page_of(state, matches, searched, wanted),
   }
 }
 
@@ -145,21 +146,34 @@ fn bad_filter(at: Int, reason: Literal) -> error.Error {
   error.with_field(error.bad_request("{reason}"), "filter[{at}]")
 }
 
-fn page_of(state: State, take matches: List<Item>, wanted: Wanted) -> List<ProductView> {
+fn page_of(
+  state: State,
+  take matches: List<Item>,
+  searched: Scope,
+  wanted: Wanted,
+) -> List<ProductView> {
   claim if scope.are_stored(old matches, state) { is_page_of(result, old matches, wanted) }
-  claim is_cut_from(result, by_name(old matches), wanted.offset)
+  claim is_cut_from(result, in_order(state, old matches, searched), wanted.offset)
 
   if wanted.offset >= matches.size { return [] }
-  sorted = by_name(matches)
+  sorted = in_order(state, matches, searched)
   page = sorted[wanted.offset..].first_items(wanted.limit)
   page.map(item => product_routes.view(state, item.sku, item.product))
 }
 
-// Which order it gives is only tested.
-fn by_name(take items: List<Item>) -> List<Item> {
+// Those whose name and SKU match the most words come first. Which order it gives is only tested.
+fn in_order(state: State, take items: List<Item>, searched: Scope) -> List<Item> {
   claim is_permutation(result, old items)
 
-  items.sort_by(item => (words.without_case_or_accents(item.product.name), item.sku[..]))
+  var named = Map<Text, Int>()
+  for word in searched.words {
+    for sku in matching.skus_named(state, word) { named.increment(sku) }
+  }
+
+  items.sort_by(item => {
+    (-(named.get(item.sku) else 0), words.without_case_or_accents(item.product.name), item.sku[..])
+  })
+
   items
 }
 

@@ -61,7 +61,7 @@ test "a category includes those below it, and results are in pages by name" {
   })
 }
 
-test "each word has to begin a word of the name or the SKU" {
+test "a word matches the beginning of a word of the name or the SKU" {
   with_stock(() => {
     expect skus("q=hammer") == "T1 D2" and skus("q=ammer") == ""
     expect skus("q=DRI+ham") == "D2"

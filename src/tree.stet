@@ -3,6 +3,7 @@ part proofs/tree
 
 import server/store
 import ./attributes { Label }
+import ./words
 
 pub const max_depth = 20
 
@@ -16,7 +17,11 @@ pub data Category { name: Label, parent: Text?, attached: Schema = Map() }
 
 pub type Categories = store.Table<Text, Category, store.InMemory, CategoryIndexes>
 
-pub data CategoryIndexes { parent: store.Index<Text>, attribute: store.Index<Text> }
+pub data CategoryIndexes {
+  parent: store.Index<Text>,
+  attribute: store.Index<Text>,
+  word: store.Index<Text>,
+}
 
 pub CategoryIndexes is store.Indexes<Text, Category> {
   fn add_keys(edit self, _key: Text, category: Category) {
@@ -28,6 +33,7 @@ pub CategoryIndexes is store.Indexes<Text, Category> {
       @attribute.has(key) == ((old @attribute).has(key) or category.attached.has(key))
     }
 
+    for word in words.of_name(category.name) { @word.add(word) }
     @parent.add(category.parent else "")  // No category has the key "", so it stands for none.
     for attribute, _ in category.attached { @attribute.add(attribute) }
   }

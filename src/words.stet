@@ -96,6 +96,14 @@ pub fn of_query(query: Str) -> Set<Text> { of(without_apostrophes(query)) }
 
 expect of_query("Men’s 80's 'n' roll").keys() == ["mens", "80", "s", "n", "roll"]
 
+// Splits the name of a category as a product's is.
+pub fn of_name(name: Str) -> Set<Text> {
+  joined = without_apostrophes(name)
+  if joined == name { of(name) } else { of("{name} {joined}") }
+}
+
+expect of_name("Gardener's shed").keys() == ["gardener", "s", "shed", "gardeners"]
+
 // The name and the SKU each count both in pieces and joined up.
 pub fn of_product(name: Str, sku: Str) -> Set<Text> {
   of("{name} {without_apostrophes(name)} {sku} {sku.replace("-", "").replace("_", "")}")
