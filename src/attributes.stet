@@ -2,6 +2,8 @@
 // once for the whole catalog, so its key means the same in every category that it's attached to.
 import json { Json }
 import unicode
+import server/store
+import ./words
 
 const slug_bytes = ascii_set("abcdefghijklmnopqrstuvwxyz0123456789-_")
 
@@ -35,6 +37,26 @@ pub data ChoiceKind { options: Options, multiple: Bool = false }
 pub data NumberKind { unit: Label? }
 
 pub data Attribute { label: Label, kind: Kind }
+
+pub type Attributes = store.Table<Text, Frozen<Attribute>, store.InMemory, AttributeIndexes>
+
+// The words that can find an attribute's products.
+pub data AttributeIndexes {
+  option_word: store.Index<(Text, Int)>,  // with the option's position
+  yes_word: store.Index<Text>,            // from the label of a yes/no attribute
+}
+
+pub AttributeIndexes is store.Indexes<Text, Frozen<Attribute>> {
+  fn add_keys(edit self, _key: Text, attribute: Frozen<Attribute>) {
+    match attribute.kind {
+      :choice(choice) => for at, option in choice.options {
+        for word in words.of_name(option) { @option_word.add((word, at)) }
+      }
+      :yes_no => for word in words.of_name(attribute.label) { @yes_word.add(word) }
+      :number(_) => {}
+    }
+  }
+}
 
 // The rules below are for what staff send. They aren't part of Label and Options, because an older
 // release may have saved what they refuse, and that still has to open.

@@ -108,6 +108,7 @@ fn force(edit state: State, edit catalog: Catalog, change: Change) {
   match change {
     :define(feature, shape) =>
       state.attributes.put(feature.name, Frozen.of(Attribute { label: "A", kind: kind_of(shape) }))
+    :relabel(_, _) => {}  // No rule goes by a label.
     :delete_attribute(feature) => state.attributes.remove(feature.name)
     :place(place, _) | :rename(place, _) | :attach(place, _, _) | :detach(place, _) =>
       state.categories.put(place.name, category_of(catalog.shelves[place.name]))

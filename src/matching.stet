@@ -1,24 +1,82 @@
 // Which products one word of a search matches. A product's index has only its name and SKU, and the
 // rest is looked up for each search, so a manager's change leaves nothing out of date.
+import ./attributes { Attribute, Label }
 import ./products { Product }
 import ./state { State }
 import ./tree
+import ./values { Value }
 
 // Returns the products whose name or SKU has a word that begins with this one.
 pub fn skus_named(state: State, word: Str) -> Set<Text> {
   Set.of(state.products.all_by(it => it.word).with_prefix(word).keys())
 }
 
-// What a word stands for in the tree.
-pub type Meaning { categories: Set<Text> }
+// What a word stands for in the tree and the attributes.
+pub type Meaning { categories: Set<Text>, values: Map<Text, Values> }
+
+// The values of one attribute that a word matches.
+type Values = options(SomeOptions) | yes
+
+// A word may match every option in the catalog, so they aren't copied. `positions` is in the order
+// of the options' texts.
+data SomeOptions { attribute: Frozen<Attribute>, positions: List<Int> }
 
 pub fn meaning_of(state: State, word: Str) -> Meaning {
-  Meaning { categories: categories_called(state, word) }
+  var values = Map<Text, Values>()
+  for key, options in options_called(state, word) { values[key] = :options(options) }
+  for key in state.attributes.all_by(it => it.yes_word).with_prefix(word).keys() {
+    values[key] = :yes
+  }
+
+  Meaning { categories: categories_called(state, word), values }
 }
 
-pub fn Meaning.is_empty(self) -> Bool { @categories.is_empty() }
+pub fn Meaning.is_empty(self) -> Bool { @categories.is_empty() and @values.is_empty() }
 
-fn Meaning.describes(self, product: Product) -> Bool { @categories.has(product.category) }
+fn Meaning.describes(self, product: Product) -> Bool {
+  if @categories.has(product.category) { return true }
+
+  // Either may have many attributes, so this goes through the one that has fewer.
+  if @values.size < product.values.size {
+    @values.any((key, meant) => product.values.get(key) is some(value) and meant.has(value))
+  } else {
+    product.values.any((key, value) => @values.get(key) is some(meant) and meant.has(value))
+  }
+}
+
+fn Values.has(self, value: Value) -> Bool {
+  match self {
+    :options(options) => value is :terms(terms) and terms.any(term => options.has(term))
+    :yes => value is :terms(terms) and terms.has("true")
+  }
+}
+
+fn SomeOptions.has(self, term: Str) -> Bool {
+  all = options_of(@attribute)
+  @positions.get(@positions.partition_point(at => all[at] < term)) is some(at) and all[at] == term
+}
+
+fn options_of(attribute: Attribute) -> [Label] {
+  :choice(choice) = attribute.kind else panic("only a choice is indexed by its options")
+  choice.options
+}
+
+// Returns the options that the word matches, by their attribute's key.
+fn options_called(state: State, word: Str) -> Map<Text, SomeOptions> {
+  var found = Map<Text, SomeOptions>()
+  for row in state.attributes.all_by(it => it.option_word).with_prefix(word) {
+    edit options =
+      found.get_or_insert_by(row.key(), () => SomeOptions { attribute: row.value(), positions: [] })
+    options.positions.push(row.walk_key().1)
+  }
+
+  for _, edit options in found {
+    all = options_of(options.attribute)
+    options.positions.sort_by(at => all[at][..])
+  }
+
+  found
+}
 
 // Returns each category whose name the word matches, and all below those.
 fn categories_called(state: State, word: Str) -> Set<Text> {

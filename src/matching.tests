@@ -1,5 +1,5 @@
 import server/scenarios { Reply, anonymous, kill, start }
-import ./shop { add_product, manager, move_category, try_attach, with_server }
+import ./shop { add_product, clerk, manager, move_category, try_attach, with_server }
 
 with scenarios
 
@@ -81,5 +81,61 @@ test "words follow a category that's renamed or moved" {
 
     expect move_category("tools", none).status() == 200
     expect found_by("gardeners") == ""
+  })
+}
+
+test "a product is found by the options that it has, and by the label of what's true of it" {
+  with_tools_and_curtains(() => {
+    expect found_by("makita drill") == "D3 D1" and found_by("decker") == "S1"
+    expect found_by("navy curtain") == "C1" and found_by("white") == "C1"
+    expect found_by("cordless drill") == "D3 D1" and found_by("b") == "S1 D2"
+    for typed in ["brand", "color", "voltage", "true", "false", "navy grey"] {
+      expect found_by(typed) == ""
+    }
+  })
+}
+
+test "facets and subcategories are about the products that words find, and none is selected" {
+  with_tools_and_curtains(() => {
+    expect found_by("cordless", "filter=brand:Makita") == "D1 D3"
+    reply = ask("cordless", "filter=brand:Makita")
+    expect reply.json_at("facets.0.values")
+      == `[{"value":"Makita","count":2,"selected":true},{"value":"Black+Decker","count":1,"selected":false}]`
+    expect reply.json_at("subcategories") == `[{"key":"tools","name":"Power tools","count":2}]`
+    expect not ask("b").contains(`"selected":true`)
+  })
+}
+
+fn redefine(key: Str, label: Str, kind: Str) {
+  body = `{"label":"LABEL","kind":KIND}`.replace("LABEL", label).replace("KIND", kind)
+  expect manager().put("/attributes/{key}", body).status() == 200
+}
+
+test "words follow a new label, a new order of options and a revised product" {
+  with_tools_and_curtains(() => {
+    redefine("cordless", "Battery run", `{"type":"yes_no"}`)
+    redefine(
+      "brand",
+      "Brand",
+      `{"type":"choice","options":["Ryobi","Black+Decker","Makita","Bosch"]}`,
+    )
+    grey = `{"name":"Velvet drape","category":"curtains","attributes":{"color":["grey"]}}`
+    expect clerk().put("/products/C1", grey).status() == 200
+    maybe_restart()
+    expect found_by("battery") == "S1 D1 D3" and found_by("cordless") == ""
+    expect found_by("bosch") == "D2" and found_by("ryobi") == ""
+    expect found_by("grey") == "C2 C1" and found_by("navy") == ""
+  })
+}
+
+// Products keep the same terms through this change.
+test "true is a word only while it's an option, and the label only while it's a yes" {
+  with_tools_and_curtains(() => {
+    redefine("cordless", "Cordless", `{"type":"choice","options":["true","false"]}`)
+    expect found_by("true") == "S1 D1 D3" and found_by("false") == "D2"
+    expect found_by("cordless") == ""
+
+    redefine("cordless", "Cordless", `{"type":"yes_no"}`)
+    expect found_by("true") == "" and found_by("cordless") == "S1 D1 D3"
   })
 }

@@ -1,7 +1,7 @@
 // Keeps a running server in step with the plain catalog.
 import json { Json }
 import server/scenarios { Reply, TestClient, anonymous }
-import ./plain { Catalog, Change, Draft, Feature, Held, Place, Shape, Stocked }
+import ./plain { Catalog, Change, Draft, Feature, Held, Name, Place, Shape, Stocked }
 import ./shop { clerk, manager }
 
 fn list_json(terms: [Text]) -> Text { "[{terms.map(term => json.quote(term)).join(",")}]" }
@@ -14,6 +14,11 @@ fn kind_json(shape: Shape) -> Text {
       .replace("MULTIPLE", "{shape is :some_of(_)}")
       .replace("OPTIONS", list_json(shape.terms()))
   }
+}
+
+// The members of an attribute's JSON, other than its key.
+fn definition(label: Name?, shape: Shape) -> Text {
+  "\"label\":\"{label?.text else "A"}\",\"kind\":{kind_json(shape)}"
 }
 
 fn value_json(held: Held, shape: Shape?) -> Text {
@@ -50,8 +55,12 @@ pub fn send(catalog: Catalog, change: Change, key: Str? = none) -> Reply {
   if key is some(it) { client = client.with_header("idempotency-key", it) }
   match change {
     :define(feature, shape) => {
-      members = "\"label\":\"A\",\"kind\":{kind_json(shape)}"
+      members = definition(catalog.labels.get(feature.name), shape)
       save(client, "/attributes", "key", feature.name, members, catalog.shapes.has(feature.name))
+    }
+    :relabel(feature, label) => {
+      members = definition(label, catalog.shapes.get(feature.name) else :number)
+      client.put("/attributes/{feature.name}", "\{{members}}")
     }
     :delete_attribute(feature) => client.delete("/attributes/{feature.name}")
     :place(place, parent) => if catalog.shelves.has(place.name) {
@@ -142,7 +151,8 @@ fn shows_category(catalog: Catalog, key: Str) -> Bool {
 fn shows_attribute(catalog: Catalog, key: Str) -> Bool {
   reply = anonymous().get("/attributes/{key}")
   shape = catalog.shapes.get(key) else return reply.status() == 404
-  reply.status() == 200 and reply.json_at("kind") == kind_json(shape)
+  reply.status() == 200
+    and reply.body == "\{\"key\":\"{key}\",{definition(catalog.labels.get(key), shape)}}"
 }
 
 fn shows_product(catalog: Catalog, sku: Str) -> Bool {

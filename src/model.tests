@@ -3,7 +3,7 @@
 import json { Json }
 import server/scenarios { anonymous, kill, start }
 import ./mirror { make, open_store, stock_up }
-import ./plain { Amount, Catalog, Change, Draft, Feature, Guess, Name, Place, Stocked, Term }
+import ./plain { Amount, Catalog, Change, Draft, Feature, Guess, Held, Name, Place, Stocked, Term }
 import ./shop { with_server }
 
 with scenarios
@@ -18,6 +18,9 @@ table Word | text: Str | plain: Str {
   sku      | "p1"      | "p1"
   middle   | "ammer"   | "ammer"
   key      | "tools"   | "tools"
+  option   | "NAV"     | "nav"
+  letter   | "a"       | "a"
+  yes      | "true"    | "true"
 }
 
 data Search {
@@ -58,6 +61,16 @@ fn Word.matches(self, catalog: Catalog, sku: Str) -> Bool {
   lineage = catalog.lineage(product.place.name) else panic("the model's catalog is sound")
   @names(catalog, sku)
     or lineage.any(key => @begins_one_of(catalog.shelves[key].name?.plain else "c"))
+    or product.values.any((key, held) => @describes(catalog, key, held))
+}
+
+fn Word.describes(self, catalog: Catalog, attribute: Str, held: Held) -> Bool {
+  match held {
+    :number(_) => false
+    :terms(terms) if catalog.shapes[attribute] is :yes_no =>
+      terms[0] == "true" and @begins_one_of(catalog.labels.get(attribute)?.plain else "a")
+    :terms(terms) => Term.all.any(term => terms.has(term.text) and @begins_one_of(term.plain))
+  }
 }
 
 fn Search.finds(self, catalog: Catalog, sku: Str) -> Bool {
@@ -284,12 +297,16 @@ type Changes = List<Change> where it.size <= 4
 data Round { changes: Changes, restarts: Bool, visit: Visit }
 type Rounds = List<Round> where 1 <= it.size <= 8
 
-// What the categories are called at first.
-data Wording { names: [Name?; 5] }
+// What the categories and the attributes are called at first.
+data Wording { names: [Name?; 5], labels: [Name?; 5] }
 
 fn reword(edit catalog: Catalog, wording: Wording) {
   for place in Place.all {
     if wording.names[Int(place)] is some(name) { make(edit catalog, :rename(place, name)) }
+  }
+
+  for feature in Feature.all {
+    if wording.labels[Int(feature)] is some(label) { make(edit catalog, :relabel(feature, label)) }
   }
 }
 
@@ -328,6 +345,8 @@ test "a search follows a revision, a renaming, a move, a deletion and a restart"
       :enter(1, plain.full_draft(:curtain, :curtains)),
       :enter(2, plain.full_draft(:drape, :curtains)),
       :enter(1, plain.full_draft(:vise, :tools)),
+      :relabel(:cordless, :curtain),
+      :relabel(:cordless, :drape),
       :rename(:curtains, :hammer),
       :place(:tools, :curtains),
       :rename(:curtains, :curtain),

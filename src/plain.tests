@@ -5,10 +5,11 @@
 pub type Place = shop | tools | drills | curtains | saws
 pub type Feature = price | color | voltage | cordless | fabric
 
-pub table Term | text: Str {
-  red          | "red"
-  navy         | "Navy, é"
-  odd          | "1..2: a+b&c=%"
+// `plain` is the option's words, without case or accents.
+pub table Term | text: Str       | plain: Str {
+  red          | "red"           | "red"
+  navy         | "Navy, é"       | "navy e"
+  odd          | "1..2: a+b&c=%" | "1 2 a b c"
 }
 
 pub type Shape = number | yes_no | one_of(lacks: Term?) | some_of(lacks: Term?)
@@ -54,6 +55,7 @@ pub data Shelf { parent: Place?, attached: Map<Text, Bool> = Map(), name: Name? 
 
 pub data Catalog {
   shapes: Map<Text, Shape> = Map(),
+  labels: Map<Text, Name> = Map(),  // An attribute that isn't here has the label "A".
   shelves: Map<Text, Shelf> = Map(),
   stock: Map<Text, Stocked> = Map(),
 }
@@ -132,6 +134,7 @@ pub type Serial = Int where 0 <= it <= 3
 
 pub type Change =
   | define(Feature, Shape)
+  | relabel(Feature, Name)
   | delete_attribute(Feature)
   | place(Place, parent: Place?)
   | rename(Place, Name)
@@ -145,7 +148,14 @@ pub type Change =
 pub fn Catalog.apply(edit self, change: Change) -> Bool {
   match change {
     :define(feature, shape) => @shapes[feature.name] = shape
-    :delete_attribute(feature) => return @shapes.swap_remove(feature.name) is not none
+    :relabel(feature, label) => {
+      if not @shapes.has(feature.name) { return false }
+      @labels[feature.name] = label
+    }
+    :delete_attribute(feature) => {
+      _ = @labels.swap_remove(feature.name)
+      return @shapes.swap_remove(feature.name) is not none
+    }
     :place(place, parent) => @shelves.get_or_insert(place.name, Shelf { parent }).parent = parent
     :rename(place, name) => {
       edit shelf = @shelves.get(place.name) else return false

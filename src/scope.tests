@@ -1,4 +1,7 @@
 // The proofs stop at the index of words, so this compares it with reading every name.
+import unicode
+import ./attributes { Attribute, ChoiceKind, Label }
+import ./tree { Category }
 import ./words
 
 // Pieces of names and queries. `plain` is how a shopper would spell one, with a space for a break.
@@ -95,6 +98,50 @@ test "every name of three pieces is found by just the right selections of them" 
         }
       }
     }
+  }
+}
+
+// Each text is that of a category, an option and a label, each of which one product has. No
+// piece spells the products' own name or SKUs.
+fn described_by(texts: [Label]) -> State {
+  var state = State {}
+  options = Attribute { label: "Z", kind: :choice(ChoiceKind { options: copy texts }) }
+  state.attributes.put("options", Frozen.of(options))
+  for at, text in texts {
+    key = "z{at}"
+    state.categories.put(key, Category { name: text, parent: none })
+    state.attributes.put(key, Frozen.of(Attribute { label: text, kind: :yes_no }))
+    products: List<Product> = [
+      Product { name: "Z", category: key, values: Map() },
+      Product { name: "Z", category: "z", values: Map.of_pairs([("options", :terms([text]))]) },
+      Product { name: "Z", category: "z", values: Map.of_pairs([(key, :terms(["true"]))]) },
+    ]
+
+    for way, product in products { state.products.put("Z{way}X{at}", Frozen.of(product)) }
+  }
+
+  state
+}
+
+test "a category's name, an option and a label are split as a name is" (
+  drawn: List<Pieces>,
+  query: Pieces,
+) {
+  var names: List<Pieces> = [query]
+  for name in drawn.first_items(20) {
+    if names.all(it => unicode.name_key(text_of(it)) != unicode.name_key(text_of(name))) {
+      names.push(name)
+    }
+  }
+
+  state = described_by(names.map<Label>(name => text_of(name)))
+  for from in 0..query.size {
+    var expected = List<Text>()
+    for at, name in names {
+      if should_find(query[from..], name, "Z") { expected += ["Z0X{at}", "Z1X{at}", "Z2X{at}"] }
+    }
+
+    expect state.found_by(text_of(query[from..])).sorted() == expected.sorted()
   }
 }
 

@@ -66,7 +66,7 @@ test "a word matches the beginning of a word of the name or the SKU" {
     expect skus("q=hammer") == "T1 D2" and skus("q=ammer") == ""
     expect skus("q=DRI+ham") == "D2"
     expect skus("q=cafe") == "C1" and skus("q=c2") == "C2"
-    expect skus("q=c") == "C2 C1 T1 D1"
+    expect skus("q=c") == "C2 C1 T1 D1 D2"  // D2 is last, since it's only cordless.
     expect skus("q=hammer&category=drills") == "D2"
     expect skus("q=drill&filter=color:red") == "D1 D3"
     expect skus("q=") == skus("")

@@ -1,7 +1,7 @@
 // The stored data, and the rules that it follows.
 import server/saved_state { Tx }
 import server/store
-import ./attributes { Attribute, has_no_controls }
+import ./attributes { Attribute, Attributes, has_no_controls }
 import ./fitting
 import ./products { Field, Form, Products }
 import ./required
@@ -15,7 +15,7 @@ const max_categories = 10_000
 
 // Attributes and products are Frozen, so that a search can read many without copying them.
 pub type State {
-  pub attributes: store.Table<Text, Frozen<Attribute>> = store.Table(),
+  pub attributes: Attributes = store.Table(),
   pub categories: Categories = store.Table(),
   pub products: Products = store.Table(),
 }

@@ -96,7 +96,7 @@ pub fn of_query(query: Str) -> Set<Text> { of(without_apostrophes(query)) }
 
 expect of_query("Men’s 80's 'n' roll").keys() == ["mens", "80", "s", "n", "roll"]
 
-// Splits the name of a category as a product's is.
+// Splits a category's name, a label or an option as a product's name is split.
 pub fn of_name(name: Str) -> Set<Text> {
   joined = without_apostrophes(name)
   if joined == name { of(name) } else { of("{name} {joined}") }
