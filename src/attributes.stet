@@ -44,6 +44,7 @@ pub type Attributes = store.Table<Text, Frozen<Attribute>, store.InMemory, Attri
 pub data AttributeIndexes {
   option_word: store.Index<(Text, Int)>,  // with the option's position
   yes_word: store.Index<Text>,            // from the label of a yes/no attribute
+  unit_word: store.Index<Text>,
 }
 
 pub AttributeIndexes is store.Indexes<Text, Frozen<Attribute>> {
@@ -53,7 +54,9 @@ pub AttributeIndexes is store.Indexes<Text, Frozen<Attribute>> {
         for word in words.of_name(option) { @option_word.add((word, at)) }
       }
       :yes_no => for word in words.of_name(attribute.label) { @yes_word.add(word) }
-      :number(_) => {}
+      :number(number) => if number.unit is some(unit) and words.only_one(unit) is some(word) {
+        @unit_word.add(word)
+      }
     }
   }
 }

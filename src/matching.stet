@@ -1,6 +1,8 @@
 // Which products one word of a search matches. A product's index has only its name and SKU, and the
 // rest is looked up for each search, so a manager's change leaves nothing out of date.
 import ./attributes { Attribute, Label }
+import ./filters { Range }
+import ./numbers
 import ./products { Product }
 import ./state { State }
 import ./tree
@@ -15,7 +17,7 @@ pub fn skus_named(state: State, word: Str) -> Set<Text> {
 pub type Meaning { categories: Set<Text>, values: Map<Text, Values> }
 
 // The values of one attribute that a word matches.
-type Values = options(SomeOptions) | yes
+type Values = options(SomeOptions) | yes | numbers(List<Range>)
 
 // A word may match every option in the catalog, so they aren't copied. `positions` is in the order
 // of the options' texts.
@@ -26,6 +28,11 @@ pub fn meaning_of(state: State, word: Str) -> Meaning {
   for key, options in options_called(state, word) { values[key] = :options(options) }
   for key in state.attributes.all_by(it => it.yes_word).with_prefix(word).keys() {
     values[key] = :yes
+  }
+
+  for row in state.attributes.all_by(it => it.unit_word) {
+    ranges = numbers_called(word, row.walk_key())
+    if not ranges.is_empty() { values[row.key()] = :numbers(ranges) }
   }
 
   Meaning { categories: categories_called(state, word), values }
@@ -48,6 +55,7 @@ fn Values.has(self, value: Value) -> Bool {
   match self {
     :options(options) => value is :terms(terms) and terms.any(term => options.has(term))
     :yes => value is :terms(terms) and terms.has("true")
+    :numbers(ranges) => value is :number(number) and ranges.any(range => range.holds(number))
   }
 }
 
@@ -98,4 +106,13 @@ pub fn Matcher.new(state: State, word: Str) -> Matcher {
 
 pub fn Matcher.accepts(self, sku: Str, product: Product) -> Bool {
   @named.has(sku) or @meaning.describes(product)
+}
+
+// Returns the numbers of this unit that give the word, as 18 V gives 18, v and 18v.
+fn numbers_called(word: Str, unit: Str) -> List<Range> {
+  if word == unit { return [Range { from: 0, below: numbers.limit }] }
+  [word, word.trim_suffix(unit)].filter_map(written => {
+    number = try numbers.read(written)  // It isn't negative, since no word has a minus sign.
+    if numbers.text(number) == written { filters.exactly(number) } else { none }
+  })
 }

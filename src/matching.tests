@@ -139,3 +139,46 @@ test "true is a word only while it's an option, and the label only while it's a 
     expect found_by("true") == "" and found_by("cordless") == "S1 D1 D3"
   })
 }
+
+test "a number is found by itself, by its unit or by both, and never by a beginning" {
+  with_tools_and_curtains(() => {
+    for typed in ["18v", "18 V", "18"] { expect found_by(typed) == "S1 D1" }
+    expect found_by("10.8v") == "D3" and found_by("230") == "D2"
+    expect found_by("v") == "C1 S1 D1 D2 D3"
+    for typed in ["23", "10v", "10", "18vv", "18.0", "018", "10.80v", "23e1"] {
+      expect found_by(typed) == ""
+    }
+  })
+}
+
+test "zero and the extremes give words, and a negative number gives none" {
+  with_tools_and_curtains(() => {
+    add_product("X1", "X", "tools", `{"voltage":0}`)
+    add_product("X2", "X", "tools", `{"voltage":1e-6}`)
+    add_product("X3", "X", "tools", `{"voltage":999999999.999999}`)
+    add_product("X4", "X", "tools", `{"voltage":-18}`)
+    add_product("X5", "X", "tools", `{"voltage":-0.000001}`)
+    expect found_by("0v") == "X1" and found_by("0.000001") == "X2"
+    expect found_by("999999999.999999v") == "X3" and found_by("x v") == "X1 X2 X3"
+    expect found_by("x 18") == "" and found_by("x -18v") == ""
+  })
+}
+
+test "words follow a new unit, and there are none unless it's one word" {
+  with_tools_and_curtains(() => {
+    redefine("voltage", "Voltage", `{"type":"number","unit":"volt"}`)
+    maybe_restart()
+    expect found_by("18volt") == "S1 D1" and found_by("volt") == "S1 D1 D2 D3"
+    for typed in ["18v", "18vol", "vol"] { expect found_by(typed) == "" }
+
+    for unit in ["null", `"%"`, `"volt AC"`, `"volt/volt"`] {
+      redefine("voltage", "Voltage", `{"type":"number","unit":UNIT}`.replace("UNIT", unit))
+      for typed in ["18", "volt", "18volt"] { expect found_by(typed) == "" }
+    }
+
+    // Then 230 is both one number, and another with its unit.
+    redefine("voltage", "Voltage", `{"type":"number","unit":"0"}`)
+    add_product("X1", "X", "tools", `{"voltage":23}`)
+    expect found_by("230") == "D2 X1"
+  })
+}

@@ -1,13 +1,14 @@
 // Keeps a running server in step with the plain catalog.
 import json { Json }
 import server/scenarios { Reply, TestClient, anonymous }
-import ./plain { Catalog, Change, Draft, Feature, Held, Name, Place, Shape, Stocked }
+import ./plain { Caption, Catalog, Change, Draft, Feature, Held, Place, Shape, Stocked, Unit }
 import ./shop { clerk, manager }
 
 fn list_json(terms: [Text]) -> Text { "[{terms.map(term => json.quote(term)).join(",")}]" }
 
-fn kind_json(shape: Shape) -> Text {
+fn kind_json(shape: Shape, unit: Unit?) -> Text {
   match shape {
+    :number if unit is some(it) => `{"type":"number","unit":"UNIT"}`.replace("UNIT", it.text)
     :number => `{"type":"number"}`
     :yes_no => `{"type":"yes_no"}`
     :one_of(_) | :some_of(_) => `{"type":"choice","options":OPTIONS,"multiple":MULTIPLE}`
@@ -17,8 +18,8 @@ fn kind_json(shape: Shape) -> Text {
 }
 
 // The members of an attribute's JSON, other than its key.
-fn definition(label: Name?, shape: Shape) -> Text {
-  "\"label\":\"{label?.text else "A"}\",\"kind\":{kind_json(shape)}"
+fn definition(caption: Caption?, shape: Shape) -> Text {
+  "\"label\":\"{caption?.label.text else "A"}\",\"kind\":{kind_json(shape, caption?.unit)}"
 }
 
 fn value_json(held: Held, shape: Shape?) -> Text {
@@ -55,11 +56,11 @@ pub fn send(catalog: Catalog, change: Change, key: Str? = none) -> Reply {
   if key is some(it) { client = client.with_header("idempotency-key", it) }
   match change {
     :define(feature, shape) => {
-      members = definition(catalog.labels.get(feature.name), shape)
+      members = definition(catalog.captions.get(feature.name), shape)
       save(client, "/attributes", "key", feature.name, members, catalog.shapes.has(feature.name))
     }
-    :relabel(feature, label) => {
-      members = definition(label, catalog.shapes.get(feature.name) else :number)
+    :relabel(feature, caption) => {
+      members = definition(caption, catalog.shapes.get(feature.name) else :number)
       client.put("/attributes/{feature.name}", "\{{members}}")
     }
     :delete_attribute(feature) => client.delete("/attributes/{feature.name}")
@@ -152,7 +153,7 @@ fn shows_attribute(catalog: Catalog, key: Str) -> Bool {
   reply = anonymous().get("/attributes/{key}")
   shape = catalog.shapes.get(key) else return reply.status() == 404
   reply.status() == 200
-    and reply.body == "\{\"key\":\"{key}\",{definition(catalog.labels.get(key), shape)}}"
+    and reply.body == "\{\"key\":\"{key}\",{definition(catalog.captions.get(key), shape)}}"
 }
 
 fn shows_product(catalog: Catalog, sku: Str) -> Bool {

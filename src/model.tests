@@ -3,7 +3,9 @@
 import json { Json }
 import server/scenarios { anonymous, kill, start }
 import ./mirror { make, open_store, stock_up }
-import ./plain { Amount, Catalog, Change, Draft, Feature, Guess, Held, Name, Place, Stocked, Term }
+import ./plain {
+  Amount, Caption, Catalog, Change, Draft, Feature, Guess, Held, Name, Place, Stocked, Term,
+}
 import ./shop { with_server }
 
 with scenarios
@@ -19,6 +21,11 @@ table Word | text: Str | plain: Str {
   middle   | "ammer"   | "ammer"
   key      | "tools"   | "tools"
   option   | "NAV"     | "nav"
+  unit     | "V"       | "v"
+  zero     | "0"       | "0"
+  whole    | "1"       | "1"
+  number   | "1.5"     | "1.5"
+  measure  | "1.5V"    | "1.5v"
   letter   | "a"       | "a"
   yes      | "true"    | "true"
 }
@@ -65,10 +72,13 @@ fn Word.matches(self, catalog: Catalog, sku: Str) -> Bool {
 }
 
 fn Word.describes(self, catalog: Catalog, attribute: Str, held: Held) -> Bool {
+  caption = catalog.captions.get(attribute)
   match held {
-    :number(_) => false
+    :number(text) => not text.starts_with("-")
+      and caption?.unit?.word is some(unit)
+      and (@plain == text or @plain == unit or @plain == "{text}{unit}")
     :terms(terms) if catalog.shapes[attribute] is :yes_no =>
-      terms[0] == "true" and @begins_one_of(catalog.labels.get(attribute)?.plain else "a")
+      terms[0] == "true" and @begins_one_of(caption?.label.plain else "a")
     :terms(terms) => Term.all.any(term => terms.has(term.text) and @begins_one_of(term.plain))
   }
 }
@@ -298,7 +308,7 @@ data Round { changes: Changes, restarts: Bool, visit: Visit }
 type Rounds = List<Round> where 1 <= it.size <= 8
 
 // What the categories and the attributes are called at first.
-data Wording { names: [Name?; 5], labels: [Name?; 5] }
+data Wording { names: [Name?; 5], captions: [Caption?; 5] }
 
 fn reword(edit catalog: Catalog, wording: Wording) {
   for place in Place.all {
@@ -306,7 +316,9 @@ fn reword(edit catalog: Catalog, wording: Wording) {
   }
 
   for feature in Feature.all {
-    if wording.labels[Int(feature)] is some(label) { make(edit catalog, :relabel(feature, label)) }
+    if wording.captions[Int(feature)] is some(caption) {
+      make(edit catalog, :relabel(feature, caption))
+    }
   }
 }
 
@@ -345,8 +357,10 @@ test "a search follows a revision, a renaming, a move, a deletion and a restart"
       :enter(1, plain.full_draft(:curtain, :curtains)),
       :enter(2, plain.full_draft(:drape, :curtains)),
       :enter(1, plain.full_draft(:vise, :tools)),
-      :relabel(:cordless, :curtain),
-      :relabel(:cordless, :drape),
+      :relabel(:cordless, Caption { label: :curtain, unit: none }),
+      :relabel(:cordless, Caption { label: :drape, unit: none }),
+      :relabel(:voltage, Caption { label: :curtain, unit: :volt }),
+      :relabel(:voltage, Caption { label: :curtain, unit: :ratio }),
       :rename(:curtains, :hammer),
       :place(:tools, :curtains),
       :rename(:curtains, :curtain),

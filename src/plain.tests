@@ -47,6 +47,17 @@ pub table Name | text: Str      | plain: Str {
   vise         | "Étau (drill)" | "etau (drill)"
 }
 
+// `word` is none unless the unit is exactly one.
+pub table Unit | text: Str | word: Str? {
+  volt         | "V"       | "v"
+  degree       | "°C"      | "c"
+  ratio        | "V/V"     | none
+  percent      | "%"       | none
+}
+
+// The unit is only sent while the attribute is a number.
+pub data Caption { label: Name, unit: Unit? }
+
 pub type Held = number(Text) | terms(List<Text>)
 pub data Stocked { name: Name, place: Place, values: Map<Text, Held> }
 
@@ -55,7 +66,7 @@ pub data Shelf { parent: Place?, attached: Map<Text, Bool> = Map(), name: Name? 
 
 pub data Catalog {
   shapes: Map<Text, Shape> = Map(),
-  labels: Map<Text, Name> = Map(),  // An attribute that isn't here has the label "A".
+  captions: Map<Text, Caption> = Map(),  // An attribute that isn't here has the label "A".
   shelves: Map<Text, Shelf> = Map(),
   stock: Map<Text, Stocked> = Map(),
 }
@@ -134,7 +145,7 @@ pub type Serial = Int where 0 <= it <= 3
 
 pub type Change =
   | define(Feature, Shape)
-  | relabel(Feature, Name)
+  | relabel(Feature, Caption)
   | delete_attribute(Feature)
   | place(Place, parent: Place?)
   | rename(Place, Name)
@@ -148,12 +159,12 @@ pub type Change =
 pub fn Catalog.apply(edit self, change: Change) -> Bool {
   match change {
     :define(feature, shape) => @shapes[feature.name] = shape
-    :relabel(feature, label) => {
+    :relabel(feature, caption) => {
       if not @shapes.has(feature.name) { return false }
-      @labels[feature.name] = label
+      @captions[feature.name] = caption
     }
     :delete_attribute(feature) => {
-      _ = @labels.swap_remove(feature.name)
+      _ = @captions.swap_remove(feature.name)
       return @shapes.swap_remove(feature.name) is not none
     }
     :place(place, parent) => @shelves.get_or_insert(place.name, Shelf { parent }).parent = parent

@@ -77,11 +77,13 @@ fn spelled_plainly(text: Str) -> Text {
 }
 
 // All punctuation parts these words, except a point between two digits.
-fn of(text: Str) -> Set<Text> {
+fn in_order(text: Str) -> List<Text> {
   plain =
     split_between(text, ['.', '．'], unicode.is_digit).map(run => spelled_plainly(run)).join(".")
-  Set.of(plain.words().map<Text>(word => word))
+  plain.words().map<Text>(word => word)
 }
+
+fn of(text: Str) -> Set<Text> { Set.of(in_order(text)) }
 
 expect of("  Café-CURTAIN, café (2 m)").keys() == ["cafe", "curtain", "2", "m"]
 expect of("Дрель Straße").keys() == ["дрель", "strasse"]
@@ -103,6 +105,15 @@ pub fn of_name(name: Str) -> Set<Text> {
 }
 
 expect of_name("Gardener's shed").keys() == ["gardener", "s", "shed", "gardeners"]
+
+// Returns none unless the text is exactly one word.
+pub fn only_one(text: Str) -> Text? {
+  [word] = in_order(text) else return none
+  word
+}
+
+expect only_one("°C") == "c" and only_one("m²") == "m2"
+expect only_one(each("%", "km/h", "m/m", "fl oz", "o'clock")) is none
 
 // The name and the SKU each count both in pieces and joined up.
 pub fn of_product(name: Str, sku: Str) -> Set<Text> {
