@@ -1,5 +1,7 @@
+import json
 import server/scenarios { Reply, anonymous, kill, start }
 import ./shop { add_product, clerk, manager, move_category, try_attach, with_server }
+import ./suggestions { Suggestion }
 
 with scenarios
 
@@ -180,5 +182,51 @@ test "words follow a new unit, and there are none unless it's one word" {
     redefine("voltage", "Voltage", `{"type":"number","unit":"0"}`)
     add_product("X1", "X", "tools", `{"voltage":23}`)
     expect found_by("230") == "D2 X1"
+  })
+}
+
+fn advice(typed: Str, rest: Str = "") -> Text { ask(typed, rest).json_at("suggestions") }
+
+// Lists each suggestion as the words and the filters to drop, and then how many results that gives.
+fn blamed(typed: Str, rest: Str = "") -> Text {
+  suggestions = json.decode<List<Suggestion>>(advice(typed, rest))
+  suggestions
+    .map(it => "{((it.drop_words else []) + it.drop_filters).join("+")}={it.total}")
+    .join(" ")
+}
+
+test "only the words that are to blame are dropped" {
+  with_tools_and_curtains(() => {
+    expect advice("Makita drll")
+      == `[{"drop_filters":[],"drop_category":false,"drop_q":false,"drop_words":["drll"],"q":"makita","total":2}]`
+    expect advice("xyzzy")
+      == `[{"drop_filters":[],"drop_category":false,"drop_q":true,"drop_words":["xyzzy"],"q":"","total":6}]`
+    expect advice("Zéd POWER drll zed Makita power")
+      == `[{"drop_filters":[],"drop_category":false,"drop_q":false,"drop_words":["zed","drll"],"q":"power makita","total":2}]`
+    expect blamed("navy drill") == "navy=3 drill=1"
+  })
+}
+
+test "a word outweighs any filters, and the category is kept if it has a product" {
+  with_tools_and_curtains(() => {
+    expect advice("bosch drll", "filter=cordless:true")
+      == `[{"drop_filters":["cordless"],"drop_category":false,"drop_q":false,"drop_words":["drll"],"q":"bosch","total":1}]`
+    expect advice("navy", "category=drills")
+      == `[{"drop_filters":[],"drop_category":true,"drop_q":false,"total":1}]`
+    expect advice("navy makita", "category=drills")
+      == `[{"drop_filters":[],"drop_category":false,"drop_q":false,"drop_words":["navy"],"q":"makita","total":2}]`
+    expect blamed("navy drill", "filter=color:navy") == "drill=1"
+
+    create("/categories", `{"key":"empty","name":"Empty"}`)
+    expect advice("navy drll", "category=empty")
+      == `[{"drop_filters":[],"drop_category":true,"drop_q":false,"drop_words":["drll"],"q":"navy","total":1}]`
+  })
+}
+
+test "of suggestions that tie, the first three go by their sorted words and then their filters" {
+  with_tools_and_curtains(() => {
+    expect blamed("velvet saw linen hammer")
+      == "saw+linen+hammer=1 velvet+linen+hammer=1 velvet+saw+hammer=1"
+    expect blamed("drll", "filter=voltage:10.8&filter=brand:Bosch") == "drll+brand=1 drll+voltage=1"
   })
 }

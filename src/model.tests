@@ -101,7 +101,16 @@ fn Search.results(self, catalog: Catalog) -> List<Text> {
 
 data Listed { value: Text, count: Int, selected: Bool }
 data Facet { attribute: Text, values: List<Listed> }
-data Advice { drop_filters: List<Text>, drop_category: Bool, drop_q: Bool, total: Int }
+
+data Advice {
+  drop_filters: List<Text>,
+  drop_category: Bool,
+  drop_q: Bool,
+  drop_words: List<Text>?,
+  q: Text?,
+  total: Int,
+}
+
 data Child { key: Text, count: Int }
 
 data Answer is Json {
@@ -177,36 +186,71 @@ fn check_facets(catalog: Catalog, search: Search, facets: [Facet], clicked: Size
   for facet in facets { check_facet(catalog, search, facet, clicked) }
 }
 
+// A shopper sends a suggestion's `q` as it is, so this reads it back into the model's words.
 fn Search.following(self, advice: Advice) -> Search {
   Search {
     ..@without(advice.drop_filters),
     place: if advice.drop_category { none } else { @place },
-    words: if advice.drop_q { [] } else { copy @words },
+    words: if advice.q is some(q) { words_in(q) } else { copy @words },
   }
 }
 
-// Tries every set of filters that could be dropped, and returns the best three of the smallest.
-fn best_advice(catalog: Catalog, search: Search) -> List<Advice> {
+fn words_in(q: Str) -> List<Word> {
+  q.words().map(text => Word.all.first_where(it => it.plain == text) else panic("it wasn't typed"))
+}
+
+fn subsets_of(texts: [Text]) -> List<List<Text>> {
   var subsets: List<List<Text>> = [[]]
-  for attribute in Set.of(search.filters.map(it => copy it.attribute)) {
-    subsets += subsets.map(subset => subset + [attribute])
+  for text in Set.of(texts) { subsets += subsets.map(subset => subset + [text]) }
+  subsets
+}
+
+fn Search.dropping(self, drop_filters: [Text], drop_category: Bool, words: [Text]) -> Advice {
+  advice = Advice {
+    drop_filters: copy drop_filters,
+    drop_category,
+    drop_q: false,
+    drop_words: none,
+    q: none,
+    total: 0,
   }
 
-  for (drop_category, drop_q) in [(false, false), (true, false), (false, true), (true, true)] {
-    helpful = subsets.filter_map(drop_filters => {
-      advice = Advice { drop_filters, drop_category, drop_q, total: 0 }
+  if words.is_empty() { return advice }
+  left = Set.of(@words.map(word => "{word.plain}")).keys().filter(word => not words.has(word))
+  Advice { ..advice, drop_q: left.is_empty(), drop_words: copy words, q: left.join(" ") }
+}
+
+fn Advice.loss(self) -> (Int, Int) { (@drop_words?.size else 0, @drop_filters.size) }
+
+// Tries every set of words and filters that could be dropped, and returns the best three of the
+// smallest.
+fn best_advice(catalog: Catalog, search: Search) -> List<Advice> {
+  bare = Search { place: none, words: [], filters: [] }
+  drops_words = Search { ..bare, words: search.words }.results(catalog).is_empty()
+  wanted = Search {
+    ..bare,
+    place: search.place,
+    words: if drops_words { [] } else { copy search.words },
+  }
+
+  drop_category = wanted.results(catalog).is_empty()
+
+  var helpful = List<Advice>()
+  for words in subsets_of(if drops_words { search.words.map(word => "{word.plain}") } else { [] }) {
+    for drop_filters in subsets_of(search.filters.map(it => copy it.attribute)) {
+      advice = search.dropping(drop_filters, drop_category, words)
       total = search.following(advice).results(catalog).size
-      if total > 0 { Advice { ..advice, total } } else { none }
-    })
-
-    fewest = helpful.map(advice => advice.drop_filters.size).min() else continue
-    var best = helpful.filter(advice => advice.drop_filters.size == fewest)
-    best.sort_by(advice => (-advice.total, advice.drop_filters[..]))
-    best.truncate(3)
-    return best
+      if total > 0 { helpful.push(Advice { ..advice, total }) }
+    }
   }
 
-  []
+  least = helpful.map(advice => advice.loss()).min() else return []
+  var best = helpful.filter(advice => advice.loss() == least)
+  best.sort_by(
+    advice => (-advice.total, (advice.drop_words else []).sorted(), advice.drop_filters[..])
+  )
+  best.truncate(3)
+  best
 }
 
 fn check_search(catalog: Catalog, search: Search, clicked: Size) {
@@ -250,7 +294,7 @@ fn Pick.filter(self, catalog: Catalog) -> Filter? {
 }
 
 type Picks = List<Pick> where it.size <= 6
-type Words = List<Word> where it.size <= 2
+type Words = List<Word> where it.size <= 4
 type Small = Int where 0 <= it <= 7
 
 data Visit {

@@ -10,13 +10,13 @@ pub data Item { sku: Text, product: Frozen<Product> }
 // to match each of `words`.
 pub data Scope { category: Text?, words: List<Text> }
 
-pub fn Scope.without(self, drop_category: Bool, drop_words: Bool) -> Scope {
+pub fn Scope.without(self, drop_category: Bool, drop_words: [Text]) -> Scope {
   claim result.category == if drop_category { none } else { @category }
-  claim if drop_words { result.words.is_empty() } else { result.words == @words }
+  claim result.words == @words.filter(word => not drop_words.has(word))
 
   Scope {
     category: if drop_category { none } else { @category },
-    words: if drop_words { [] } else { copy @words },
+    words: @words.filter(word => not drop_words.has(word)),
   }
 }
 

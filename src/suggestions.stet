@@ -1,47 +1,83 @@
 // What to drop from a search that matches nothing.
 import json { Json }
 import ./filters { Filters, passes_without }
+import ./matching { Matcher }
 import ./scope { Item, Scope }
 import ./state { State }
 
 const max_suggestions = 3
 
-// Dropping the filters on these attributes leaves `total` results.
-pub data Relaxed { dropped: List<Text>, total: Int }
+// `matches` says whether the product matches each of the words that may be dropped.
+data Candidate { item: Item, matches: List<Bool> }
 
-// Returns the ways to get results by dropping as few facets as possible, with the most results
-// first.
-pub fn relax(items: [Item], chosen: Filters) -> List<Relaxed> {
-  claim result.is_empty() == items.is_empty()
-  claim every relaxed in result {
-    relaxed.total > 0
-      and relaxed.total
-        == items.count(item => passes_without(item.product, chosen, relaxed.dropped))
-  }
-
-  // Each product shows one way, which is to drop just the facets that it misses.
-  var ways = Map<List<Text>, Int>(), fewest = Int.max_value()
-  for at, item in items {
-    invariant ways.is_empty() == (at == 0) and (at > 0 or fewest == Int.max_value())
-    invariant every way, _ in ways { items.any(it => passes_without(it.product, chosen, way)) }
-
-    dropped = filters.missed(item.product, chosen)
-    if dropped.size < fewest {
-      ways.clear()
-      fewest = dropped.size
+fn candidates_of(state: State, take items: List<Item>, words: [Text]) -> List<Candidate> {
+  var candidates = List<Candidate>()
+  for item in take items { candidates.push(Candidate { item, matches: [] }) }
+  for word in words {
+    matcher = Matcher(state, word)
+    for edit it in candidates {
+      it.matches.push(matcher.accepts(it.item.sku, it.item.product))
     }
-
-    if dropped.size == fewest { ways.increment(dropped) }
   }
 
-  ranked = ways.keys().sorted_by(dropped => (-ways[dropped], dropped[..]))
-  ranked.first_items(max_suggestions).map(dropped => Relaxed {
-    dropped,
-    total: items.count(item => filters.passes_but(item.product, chosen, dropped)),
-  })
+  candidates
 }
 
-pub data Suggestion { drop_filters: List<Text>, drop_category: Bool, drop_q: Bool, total: Int }
+// One way to get results. It says whether each word is kept, and which attributes lose their
+// filters.
+data Way { keeps: List<Bool>, dropped_filters: List<Text> }
+
+fn Way.dropped_words(self, words: [Text]) -> List<Text> {
+  var dropped = List<Text>()
+  for at, word in words {
+    if not @keeps[at] { dropped.push(word) }
+  }
+
+  dropped
+}
+
+fn Way.finds(self, candidate: Candidate, chosen: Filters) -> Bool {
+  for at, is_kept in @keeps {
+    if is_kept and not candidate.matches[at] { return false }
+  }
+
+  filters.passes_but(candidate.item.product, chosen, @dropped_filters)
+}
+
+// Returns the ways that drop as few words as possible, and then as few facets, with the most
+// results first.
+fn best_ways(candidates: [Candidate], words: [Text], chosen: Filters) -> List<Way> {
+  // Each product shows one way, which is to drop just the words and the facets that it misses.
+  var ways = Map<Way, Int>(), fewest = (Int.max_value(), 0)
+  for candidate in candidates {
+    missed = filters.missed(candidate.item.product, chosen)
+    loss = (candidate.matches.count(is_matched => not is_matched), missed.size)
+    if loss < fewest {
+      ways.clear()
+      fewest = loss
+    }
+
+    if loss == fewest {
+      ways.increment(Way { keeps: candidate.matches, dropped_filters: missed })
+    }
+  }
+
+  var ranked = ways.keys()
+  ranked.sort_by(way => (-ways[way], way.dropped_words(words).sorted(), way.dropped_filters[..]))
+  ranked.truncate(max_suggestions)
+  ranked
+}
+
+// `drop_words` and `q` are only there if it drops a word. `drop_q` says that it drops them all.
+pub data Suggestion {
+  drop_filters: List<Text>,
+  drop_category: Bool,
+  drop_q: Bool,
+  drop_words: List<Text>?,
+  q: Text?,
+  total: Int,
+}
+
 pub Suggestion is Json
 
 // A search that follows the suggestion gets the total that it states, which isn't 0.
@@ -51,10 +87,33 @@ pub spec fn keeps_its_word(
   searched: Scope,
   chosen: Filters,
 ) -> Bool {
-  items = searched.without(suggestion.drop_category, suggestion.drop_q).items(state)
+  items = searched.without(suggestion.drop_category, suggestion.drop_words else []).items(state)
   suggestion.total > 0
     and suggestion.total
       == items.count(item => passes_without(item.product, chosen, suggestion.drop_filters))
+}
+
+// Returns the best ways to get results, if any words of `doubted` may be dropped.
+fn relax(
+  state: State,
+  searched: Scope,
+  chosen: Filters,
+  drop_category: Bool,
+  doubted: [Text],
+) -> List<Suggestion> {
+  candidates = candidates_of(state, searched.without(drop_category, doubted).items(state), doubted)
+  best_ways(candidates, doubted, chosen).map(way => {
+    dropped = way.dropped_words(doubted)
+    left = searched.without(drop_category, dropped).words
+    Suggestion {
+      drop_filters: way.dropped_filters,
+      drop_category,
+      drop_q: not dropped.is_empty() and left.is_empty(),
+      drop_words: if dropped.is_empty() { none } else { dropped },
+      q: if dropped.is_empty() { none } else { left.join(" ") },
+      total: candidates.count(candidate => way.finds(candidate, chosen)),
+    }
+  })
 }
 
 // The category and the words say what the shopper came for, so they're only dropped if they find
@@ -66,28 +125,31 @@ pub fn for_search(state: State, searched: Scope, chosen: Filters) -> List<Sugges
   }
 
   claim every suggestion in result {
-    if suggestion.drop_category or suggestion.drop_q {
-      searched.without(false, false).items(state).is_empty()
+    if suggestion.drop_category or suggestion.drop_words is not none {
+      searched.without(false, []).items(state).is_empty()
     }
   }
 
   claim every suggestion in result {
-    if suggestion.drop_q { searched.without(true, false).items(state).is_empty() }
+    if suggestion.drop_words is not none { searched.without(true, []).items(state).is_empty() }
   }
 
   claim every suggestion in result {
-    if suggestion.drop_category and suggestion.drop_q {
-      searched.without(false, true).items(state).is_empty()
+    if suggestion.drop_category and suggestion.drop_words is not none {
+      searched.without(false, searched.words).items(state).is_empty()
     }
   }
 
-  for (drop_category, drop_q) in [(false, false), (true, false), (false, true), (true, true)] {
-    ways = relax(searched.without(drop_category, drop_q).items(state), chosen)
-    if not ways.is_empty() {
-      return ways.map(way => {
-        Suggestion { drop_filters: way.dropped, drop_category, drop_q, total: way.total }
-      })
-    }
+  for (drop_category, may_drop_words) in [
+    (false, false),
+    (true, false),
+    (false, true),
+    (true, true),
+  ] {
+    if drop_category and searched.category is none { continue }
+    doubted = if may_drop_words { copy searched.words } else { [] }
+    found = relax(state, searched, chosen, drop_category, doubted)
+    if not found.is_empty() { return found }
   }
 
   []
