@@ -230,3 +230,24 @@ test "of suggestions that tie, the first three go by their sorted words and then
     expect blamed("drll", "filter=voltage:10.8&filter=brand:Bosch") == "drll+brand=1 drll+voltage=1"
   })
 }
+
+// The first two are over 200 bytes once they're spelled out, and the last has marks out of order.
+test "a suggestion's q can be sent back, however it's spelled" {
+  name = each("한글".repeat(20), "Ⅷ".repeat(60), "ל\u{5b7}\u{200d}\u{5b4}ם")
+  with_tools_and_curtains(() => {
+    add_product("X1", name, "tools", `{}`)
+    reply = ask("{name} drll")
+    expect reply.int_at("suggestions.0.total") == 1
+    expect found_by(reply.text_at("suggestions.0.q")) == "X1"
+  })
+}
+
+test "any other q may have 200 bytes" {
+  with_tools_and_curtains(() => {
+    expect ask("a".repeat(200)).status() == 200
+    for typed in ["a".repeat(201), "drill ".repeat(34), "a".repeat(2201)] {
+      expect ask(typed).body
+        == `{"error":"bad_request","message":"q: it must be at most 200 bytes","field":"q"}`
+    }
+  })
+}

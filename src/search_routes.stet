@@ -26,7 +26,10 @@ pub fn add_routes(edit router: http.Router<Text>) {
   router.with(http.Options { cpu: 60s }, group => group.read("GET /search", search))
 }
 
-type Phrase = Text where it.size <= 200, "must be at most 200 bytes"
+const max_typed = 200
+
+// Only a suggestion's `q` may be longer than what's typed (see read_scope).
+type Phrase = Text where it.size <= max_typed * words.max_growth, "must be at most 200 bytes"
 type FilterTexts = List<Text> where it.size <= 100, "may be given at most 100 times"
 
 // This reads ?q=hammer&category=drills&filter=color:red&filter=color:blue&filter=price:50..100.
@@ -99,11 +102,22 @@ fn answer(state: State, wanted: Wanted) -> Results {
 }
 
 fn read_scope(state: State, wanted: Wanted) -> Scope {
+  if wanted.q.size > max_typed and not could_be_suggested(state, wanted.q) {
+    fail error.with_field(error.bad_request("it must be at most 200 bytes"), "q")
+  }
+
   if wanted.category is some(key) and not state.categories.has(key) {
     fail error.with_field(error.bad_request("isn't a category"), "category")
   }
 
   Scope { category: wanted.category, words: words.of_query(wanted.q).keys() }
+}
+
+// A suggestion spells its words out, which can make them longer, and it has to be possible to
+// follow.
+fn could_be_suggested(state: State, q: Str) -> Bool {
+  everywhere = Scope { category: none, words: words.of_query(q).keys() }
+  words.as_query(everywhere.words) == q and not everywhere.items(state).is_empty()
 }
 
 fn read_filters(state: State, texts: [Text]) -> Filters {

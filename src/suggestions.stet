@@ -4,6 +4,7 @@ import ./filters { Filters, passes_without }
 import ./matching { Matcher }
 import ./scope { Item, Scope }
 import ./state { State }
+import ./words { as_query }
 
 const max_suggestions = 3
 
@@ -110,7 +111,7 @@ fn relax(
       drop_category,
       drop_q: not dropped.is_empty() and left.is_empty(),
       drop_words: if dropped.is_empty() { none } else { dropped },
-      q: if dropped.is_empty() { none } else { left.join(" ") },
+      q: if dropped.is_empty() { none } else { as_query(left) },
       total: candidates.count(candidate => way.finds(candidate, chosen)),
     }
   })

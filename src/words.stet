@@ -98,6 +98,23 @@ pub fn of_query(query: Str) -> Set<Text> { of(without_apostrophes(query)) }
 
 expect of_query("Men’s 80's 'n' roll").keys() == ["mens", "80", "s", "n", "roll"]
 
+// Writes some of a query's words as a query that has just those.
+pub fn as_query(words: [Text]) -> Text {
+  var query = "", last: Char = ' '
+  for char in words.join(" ").chars {
+    // Two marks that something invisible kept out of their usual order have to be kept so again.
+    pair = "{last}{char}"
+    if unicode.nfkd(pair) != pair { query.push_char('\u{2060}') }
+    query.push_char(char)
+    last = char
+  }
+
+  query
+}
+
+// Spelling a text out makes it at most this many times as long, as it does ﷺ.
+pub const max_growth = 11
+
 // Splits a category's name, a label or an option as a product's name is split.
 pub fn of_name(name: Str) -> Set<Text> {
   joined = without_apostrophes(name)

@@ -51,3 +51,26 @@ test "an accent or an invisible character makes no difference to an apostrophe o
 test "a point beside a fraction or a power isn't part of a number" {
   expect of("3.½ m².5").keys() == ["3", "1", "2", "m2", "5"]
 }
+
+// A suggestion's `q` has to be read as the words that were counted, and not be refused for its
+// size.
+fn reads_back(typed: Str) -> Bool {
+  words = of_query(typed).keys()
+  of_query(as_query(words)).keys() == words and as_query(words).size <= typed.size * max_growth
+}
+
+test "a query's words are written so that they read back, whatever its characters" {
+  set_time_limit(120s)
+  for char in every_char() {
+    expect reads_back("{char}") and reads_back("1{char}.{char}'a")
+  }
+}
+
+const awkward =
+  "a1.' Σ½ŉ한\u{ad}\u{34f}\u{200b}\u{301}\u{345}\u{5b4}\u{5b7}\u{93e}\u{ff9e}".char_list()
+
+test "so are those with marks, signs and invisible characters side by side" (drawn: List<u8>) {
+  var typed = ""
+  for at in drawn { typed.push_char(awkward[Int(at) % awkward.size]) }
+  expect reads_back(typed)
+}
