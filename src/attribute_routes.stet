@@ -14,10 +14,13 @@ import ./tree
 pub fn add_routes(edit router: http.Router<Text>) {
   router.read("GET /attributes", list)
   router.read("GET /attributes/:key", show)
-  router.write("DELETE /attributes/:key", delete)
+
+  // Each word of each option is indexed, and there may be 100,000 of them.
+  indexing = http.Options { cpu: 5s }
+  router.with(indexing, group => group.write("DELETE /attributes/:key", delete))
 
   // There's room for 1,000 options of 200 bytes, even if JSON writes each byte as six.
-  router.with(http.Options { max_body: 2 << 20 }, large => {
+  router.with(http.Options { ..indexing, max_body: 2 << 20 }, large => {
     large.write("POST /attributes", create)
 
     // This looks at a product for every option.

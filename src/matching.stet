@@ -13,8 +13,12 @@ pub fn skus_named(state: State, word: Str) -> Set<Text> {
   Set.of(state.products.all_by(it => it.word).with_prefix(word).keys())
 }
 
-// What a word stands for in the tree and the attributes.
-pub type Meaning { categories: Set<Text>, values: Map<Text, Values> }
+// All that a word stands for. It can be as large as the catalog, so a search holds one at a time.
+pub type Matcher {
+  skus: Set<Text>,  // of the products that match by name or SKU
+  categories: Set<Text>,
+  values: Map<Text, Values>,  // by the attribute's key
+}
 
 // The values of one attribute that a word matches.
 type Values = options(SomeOptions) | yes | numbers(List<Range>)
@@ -23,7 +27,7 @@ type Values = options(SomeOptions) | yes | numbers(List<Range>)
 // of the options' texts.
 data SomeOptions { attribute: Frozen<Attribute>, positions: List<Int> }
 
-pub fn meaning_of(state: State, word: Str) -> Meaning {
+pub fn Matcher.new(state: State, word: Str) -> Matcher {
   var values = Map<Text, Values>()
   for key, options in options_called(state, word) { values[key] = :options(options) }
   for key in state.attributes.all_by(it => it.yes_word).with_prefix(word).keys() {
@@ -35,13 +39,16 @@ pub fn meaning_of(state: State, word: Str) -> Meaning {
     if not ranges.is_empty() { values[row.key()] = :numbers(ranges) }
   }
 
-  Meaning { categories: categories_called(state, word), values }
+  Matcher { skus: skus_named(state, word), categories: categories_called(state, word), values }
 }
 
-pub fn Meaning.is_empty(self) -> Bool { @categories.is_empty() and @values.is_empty() }
+// Returns all that it accepts, unless the word also matches a category or a value.
+pub fn Matcher.only_skus(self) -> List<Text>? {
+  if @categories.is_empty() and @values.is_empty() { @skus.keys() } else { none }
+}
 
-fn Meaning.describes(self, product: Product) -> Bool {
-  if @categories.has(product.category) { return true }
+pub fn Matcher.accepts(self, sku: Str, product: Product) -> Bool {
+  if @categories.has(product.category) or @skus.has(sku) { return true }
 
   // Either may have many attributes, so this goes through the one that has fewer.
   if @values.size < product.values.size {
@@ -95,17 +102,6 @@ fn categories_called(state: State, word: Str) -> Set<Text> {
   }
 
   keys
-}
-
-// This can be as large as the catalog, so a search holds one at a time.
-pub type Matcher { named: Set<Text>, meaning: Meaning }
-
-pub fn Matcher.new(state: State, word: Str) -> Matcher {
-  Matcher { named: skus_named(state, word), meaning: meaning_of(state, word) }
-}
-
-pub fn Matcher.accepts(self, sku: Str, product: Product) -> Bool {
-  @named.has(sku) or @meaning.describes(product)
 }
 
 // Returns the numbers of this unit that give the word, as 18 V gives 18, v and 18v.

@@ -1,5 +1,5 @@
 // The products that a search looks at, before any filter.
-import ./matching { Matcher, skus_named }
+import ./matching { Matcher }
 import ./products { Product }
 import ./state { State }
 import ./tree
@@ -29,10 +29,6 @@ pub spec fn has_words(state: State, sku: Text, product: Product, words: [Text]) 
   every word in words { Matcher(state, word).accepts(sku, product) }
 }
 
-spec fn is_named(state: State, sku: Text, words: [Text]) -> Bool {
-  every word in words { skus_named(state, word).has(sku) }
-}
-
 // Each item is a product as it's now stored, and none comes twice.
 pub spec fn are_stored(items: [Item], state: State) -> Bool {
   (every item in items { identical(state.products.row(item.sku), some(item.product)) })
@@ -58,28 +54,36 @@ pub spec fn are_found_by(items: [Item], state: State, top: Text?, words: [Text])
 pub fn Scope.items(self, state: State) -> List<Item> {
   claim if is_known(state, @category) { are_found_by(result, state, @category, @words) }
 
-  // If a word can only match a name or a SKU, there's no need to look at every product.
-  only_names = @words.filter(word => matching.meaning_of(state, word).is_empty())
-  var found = named_in(state, @category, only_names)
-  for word in @words {
-    if found.is_empty() or only_names.has(word) { continue }
-    matcher = Matcher(state, word)
+  if @words.is_empty() { return in_category(state, @category) }
+  var found = with_word(state, @category, @words[0])
+  for at in 1..@words.size {
+    if found.is_empty() { break }
+    matcher = Matcher(state, @words[at])
     found.retain(item => matcher.accepts(item.sku, item.product))
   }
 
   found
 }
 
-// Returns the category's products whose name and SKU match all the words.
-fn named_in(state: State, top: Text?, words: [Text]) -> List<Item> {
-  if words.is_empty() { return in_category(state, top) }
-  var found = named(state, words)
+fn with_word(state: State, top: Text?, word: Text) -> List<Item> {
+  claim if is_known(state, top) { are_found_by(result, state, top, [word]) }
+
+  matcher = Matcher(state, word)
+
+  // If the word can only match a name or a SKU, there's no need to look at every product.
+  if matcher.only_skus() is some(skus) { return within(state, top, look_up(state, skus)) }
+  var found = in_category(state, top)
+  found.retain(item => matcher.accepts(item.sku, item.product))
+  found
+}
+
+fn within(state: State, top: Text?, take items: List<Item>) -> List<Item> {
   if top is some(key) {
     categories = Set.of(tree.subtree(state.categories, key))
-    found.retain(item => categories.has(item.product.category))
+    items.retain(item => categories.has(item.product.category))
   }
 
-  found
+  items
 }
 
 fn in_category(state: State, top: Text?) -> List<Item> {
@@ -117,22 +121,6 @@ fn directly_in(state: State, category: Text) -> List<Item> {
 
   rows = state.products.all_with_key(it => it.category, category)
   rows.map(row => Item { sku: row.key(), product: row.value() })
-}
-
-fn named(state: State, words: [Text]) -> List<Item> {
-  claim are_stored(result, state)
-  claim every sku: Text {
-    has_sku(result, sku) == (is_named(state, sku, words) and state.products.row(sku) is not none)
-  }
-
-  var skus = skus_named(state, words[0])
-  for at in 1..words.size {
-    invariant every sku: Text { skus.has(sku) == is_named(state, sku, words[..at]) }
-
-    skus = skus.intersection(skus_named(state, words[at]))
-  }
-
-  look_up(state, skus.keys())
 }
 
 fn look_up(state: State, skus: [Text]) -> List<Item> {

@@ -93,7 +93,7 @@ fn answer(state: State, wanted: Wanted) -> Results {
     subcategories: subcategories_of(state, searched.category, matches),
     facets: facets_of(state, items, chosen, matches.size, wanted.facets),
     suggestions: if matches.is_empty() {
-      suggestions.for_search(state, searched, chosen)
+      suggestions.for_search(state, searched, items, chosen)
     } else {
       []
     },

@@ -94,18 +94,18 @@ pub spec fn keeps_its_word(
       == items.count(item => passes_without(item.product, chosen, suggestion.drop_filters))
 }
 
-// Returns the best ways to get results, if any words of `doubted` may be dropped.
+// Returns the best ways to get some of the items, by dropping filters and any of `words`.
 fn relax(
   state: State,
-  searched: Scope,
+  take items: List<Item>,
+  words: [Text],
   chosen: Filters,
   drop_category: Bool,
-  doubted: [Text],
 ) -> List<Suggestion> {
-  candidates = candidates_of(state, searched.without(drop_category, doubted).items(state), doubted)
-  best_ways(candidates, doubted, chosen).map(way => {
-    dropped = way.dropped_words(doubted)
-    left = searched.without(drop_category, dropped).words
+  candidates = candidates_of(state, items, words)
+  best_ways(candidates, words, chosen).map(way => {
+    dropped = way.dropped_words(words)
+    left = words.filter(word => not dropped.has(word))
     Suggestion {
       drop_filters: way.dropped_filters,
       drop_category,
@@ -118,8 +118,14 @@ fn relax(
 }
 
 // The category and the words say what the shopper came for, so they're only dropped if they find
-// nothing even with no filters. The words are the last to go.
-pub fn for_search(state: State, searched: Scope, chosen: Filters) -> List<Suggestion> {
+// nothing even with no filters. The words are the last to go. `items` is what the scope has.
+pub fn for_search(
+  state: State,
+  searched: Scope,
+  take items: List<Item>,
+  chosen: Filters,
+) -> List<Suggestion> {
+  proved require identical(items, searched.items(state))
   claim every suggestion in result { keeps_its_word(suggestion, state, searched, chosen) }
   claim if scope.is_known(state, searched.category) {
     result.is_empty() == every sku: Text { state.products.row(sku) is none }
@@ -127,7 +133,7 @@ pub fn for_search(state: State, searched: Scope, chosen: Filters) -> List<Sugges
 
   claim every suggestion in result {
     if suggestion.drop_category or suggestion.drop_words is not none {
-      searched.without(false, []).items(state).is_empty()
+      searched.items(state).is_empty()
     }
   }
 
@@ -141,17 +147,19 @@ pub fn for_search(state: State, searched: Scope, chosen: Filters) -> List<Sugges
     }
   }
 
-  for (drop_category, may_drop_words) in [
-    (false, false),
-    (true, false),
-    (false, true),
-    (true, true),
-  ] {
-    if drop_category and searched.category is none { continue }
-    doubted = if may_drop_words { copy searched.words } else { [] }
-    found = relax(state, searched, chosen, drop_category, doubted)
-    if not found.is_empty() { return found }
+  if not items.is_empty() { return relax(state, items, [], chosen, drop_category: false) }
+  if searched.category is not none {
+    elsewhere = searched.without(true, []).items(state)
+    if not elsewhere.is_empty() {
+      return relax(state, elsewhere, [], chosen, drop_category: true)
+    }
   }
 
-  []
+  nearby = searched.without(false, searched.words).items(state)
+  if not nearby.is_empty() {
+    return relax(state, nearby, searched.words, chosen, drop_category: false)
+  }
+
+  everything = searched.without(true, searched.words).items(state)
+  relax(state, everything, searched.words, chosen, drop_category: true)
 }

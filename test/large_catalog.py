@@ -5,6 +5,7 @@ PRODUCTS sets the catalog's size. It prints how long each kind of request takes.
 """
 import os
 import random
+import string
 import subprocess
 from urllib.parse import urlencode
 
@@ -24,7 +25,8 @@ def build_tree():
         # A chain of 15, and then ten children each, which at most makes 20 levels.
         parent = "all" if i == 0 else f"c{i - 1}" if i < 15 else f"c{14 + (i - 15) // 10}"
         call("POST", "/categories", {"key": f"c{i}", "name": f"C{i}", "parent": parent}, 201)
-    kinds = {key: {"type": "number"} for key in ["price", *SPECS]}
+    kinds = {key: {"type": "number", "unit": "mm"} for key in SPECS}
+    kinds["price"] = {"type": "number"}
     kinds["brand"] = {"type": "choice", "options": BRANDS}
     kinds["color"] = {"type": "choice", "options": COLORS, "multiple": True}
     kinds["cordless"] = {"type": "yes_no"}
@@ -57,6 +59,42 @@ def check_counts(products):
         low, high = band["value"].split("..")
         low, high = float(low or "-inf"), float(high or "inf")
         assert band["count"] == sum(low <= a["price"] < high for a in red), band
+
+
+def check_words(products):
+    """A search by a few words should take under a second, even with 100,000 products."""
+    def found(q, *params):
+        return timed(f"search for {q}", lambda: search(("q", q), *params))
+
+    def count(test):
+        return sum(test(p["attributes"]) for p in products)
+
+    assert found(products[-1]["sku"])["total"] == 1
+    assert found("all c0 mm brand")["total"] == len(products)
+    assert found("7mm")["total"] == count(lambda a: any(a[key] == 7 for key in SPECS))
+    red_cordless = count(lambda a: a["cordless"] and "red" in a["color"])
+    assert found("red cordless")["total"] == red_cordless
+    [advice] = found("red cordless drll")["suggestions"]
+    assert advice["q"] == "red cordless" and advice["total"] == red_cordless
+    [advice] = found("all heavy mm brand drll", ("category", "c0"))["suggestions"]
+    assert advice["drop_words"] == ["drll"] and advice["total"] == len(products)
+    assert len(found("brand c0 red green blue", ("category", "c0"))["suggestions"]) == 3
+    assert found("brand c0 mm", ("filter", "price:-1"))["suggestions"][0]["total"] == len(products)
+
+    most = " ".join([*string.ascii_lowercase, *map(str, range(52))])
+    [advice, *_] = timed("search by the most words", lambda: search(("q", most)))["suggestions"]
+    assert search(("q", advice["q"]))["total"] == advice["total"]
+
+
+def change_words(products):
+    timed("rename a category", lambda: call("PATCH", "/categories/all", {"name": "Stock"}))
+    battery = {"label": "Battery", "kind": {"type": "yes_no"}}
+    timed("change a label", lambda: call("PUT", "/attributes/cordless", battery))
+    in_cm = {"label": "Size", "kind": {"type": "number", "unit": "cm"}}
+    timed("change a unit", lambda: call("PUT", "/attributes/spec-0", in_cm))
+    cordless = sum(p["attributes"]["cordless"] for p in products)
+    assert search(("q", "stock battery cm"))["total"] == cordless
+    assert search(("q", "all"))["total"] == search(("q", "cordless"))["total"] == 0
 
 
 def exercise(products):
@@ -113,6 +151,8 @@ def main():
         server.wait()
         server = timed("restart", start)
         check_counts(products)
+        check_words(products)
+        change_words(products)
         enter_largest_product()
     finally:
         server.kill()

@@ -1,7 +1,9 @@
 #!/usr/bin/env python3
 """Sends the longest body that the quotas allow to each route that takes text, and reads it back."""
+import itertools
 import json
 import re
+import string
 
 from harness import call, start, timed
 
@@ -14,7 +16,7 @@ TOP, SHELF, SKU = "t" * 64, "s" * 64, "P" * 64
 def at_full_length(body):
     """A client may write any character of a string as an escape, which takes six bytes."""
     escapes = {code: f"\\u{code:04x}" for code in range(128) if chr(code) != '"'}
-    return re.sub('"[^"]*"', lambda string: string[0].translate(escapes), json.dumps(body))
+    return re.sub('"[^"]*"', lambda text: text[0].translate(escapes), json.dumps(body))
 
 
 def create_and_change(path, id_field, key, fields, change):
@@ -40,9 +42,21 @@ def send_all():
     create_and_change("/products", "sku", SKU, product, "PUT")
 
 
+def send_most_words():
+    """Each word of each option is indexed, and these have 50 different ones each."""
+    words = ["".join(letters) for letters in itertools.product(string.ascii_lowercase, repeat=3)]
+    options = [" ".join(words[(i * 17 + at) % len(words)] for at in range(50)) for i in range(1000)]
+    definition = {"label": NAME, "kind": {"type": "choice", "options": options, "multiple": True}}
+    create_and_change("/attributes", "key", "wordy", definition, "PUT")
+    definition["kind"]["options"] = [option.replace(" ", "'")[::-1] for option in options]
+    timed("replace every option", lambda: call("PUT", "/attributes/wordy", definition))
+    timed("delete the attribute", lambda: call("DELETE", "/attributes/wordy", status=204))
+
+
 server = start()
 try:
     send_all()
+    send_most_words()
 finally:
     server.kill()
     server.wait()
