@@ -42,6 +42,9 @@ test "its products are found by the new rules for words" {
       ("ab123", "AB-123"),
       ("3.5", "AB-123"),
       ("5", ""),
+      ("hats", "H2 AB-123"),
+      ("red", "AB-123"),
+      ("bl\u{81}ue", "H2"),
       ("Kid\u{92}s cap", "H2"),
     ] {
       found = get("/search?q={typed.percent_encode()}")

@@ -2,7 +2,7 @@
 import tasks
 import server/scenarios { anonymous, kill, power_loss, start }
 import ./mirror { make, open_store, outcome, send, server_has }
-import ./plain { Catalog, Change, full_draft }
+import ./plain { Caption, Catalog, Change, full_draft }
 import ./shop { with_server }
 
 with scenarios
@@ -102,8 +102,8 @@ test "of two writes at once that would clash, just one is saved" {
   })
 }
 
-fn search_tools() -> Text {
-  anonymous().get("/search?category=tools&q=drill&filter=color:red").body
+fn search_tools(q: Str) -> Text {
+  anonymous().get("/search?category=tools&q={q}&filter=color:red").body
 }
 
 const disturbances: List<Change> = [
@@ -114,15 +114,29 @@ const disturbances: List<Change> = [
 
 test "a search during a write sees all of it or none of it" {
   set_time_limit(120s)
-  change = disturbances[each(0..disturbances.size)]
+  check_search_during(disturbances[each(0..disturbances.size)], "drill")
+}
+
+const rewordings: List<Change> = [
+  :rename(:shop, :curtain),
+  :relabel(:cordless, Caption { label: :curtain, unit: none }),
+  :relabel(:voltage, Caption { label: :drape, unit: :volt }),
+]
+
+test "a search while a name, a label or a unit changes goes by the old one or the new" {
+  set_time_limit(120s)
+  check_search_during(rewordings[each(0..rewordings.size)], "drill+curtain+1.5v")
+}
+
+fn check_search_during(change: Change, q: Str) {
   with_server(() => {
     catalog = store_with_room()
-    before = search_tools()
+    before = search_tools(q)
     bodies = simulate(only: [], () => tasks.map_index(3, i => {
-      if i == 0 { send(catalog, change).body } else { search_tools() }
+      if i == 0 { send(catalog, change).body } else { search_tools(q) }
     }))
 
-    after = search_tools()
+    after = search_tools(q)
     expect after != before
     for body in bodies[1..] { expect body == before or body == after }
   })
