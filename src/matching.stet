@@ -28,6 +28,11 @@ type Values = options(SomeOptions) | yes | numbers(List<Range>)
 data SomeOptions { attribute: Frozen<Attribute>, positions: List<Int> }
 
 pub fn Matcher.new(state: State, word: Str) -> Matcher {
+  // Whatever else the word stands for, it never loses a product that has it in its name or SKU.
+  claim every sku: Text, product: Product {
+    if skus_named(state, word).has(sku) { result.accepts(sku, product) }
+  }
+
   var values = Map<Text, Values>()
   for key, options in options_called(state, word) { values[key] = :options(options) }
   for key in state.attributes.all_by(it => it.yes_word).with_prefix(word).keys() {

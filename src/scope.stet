@@ -25,8 +25,12 @@ spec fn is_placed_in(state: State, product: Product, top: Text?) -> Bool {
 }
 
 // What a Matcher finds in the indexes of words is only tested.
+pub spec fn has_word(state: State, sku: Text, product: Product, word: Text) -> Bool {
+  Matcher(state, word).accepts(sku, product)
+}
+
 pub spec fn has_words(state: State, sku: Text, product: Product, words: [Text]) -> Bool {
-  every word in words { Matcher(state, word).accepts(sku, product) }
+  every word in words { has_word(state, sku, product, word) }
 }
 
 // Each item is a product as it's now stored, and none comes twice.
@@ -35,7 +39,7 @@ pub spec fn are_stored(items: [Item], state: State) -> Bool {
     and every i in 0..items.size, j in 0..i { items[j].sku != items[i].sku }
 }
 
-spec fn has_sku(items: [Item], sku: Text) -> Bool { items.any(item => item.sku == sku) }
+pub spec fn has_sku(items: [Item], sku: Text) -> Bool { items.any(item => item.sku == sku) }
 
 pub spec fn is_known(state: State, top: Text?) -> Bool {
   tree.is_tree(state.categories) and if top is some(key) { state.categories.has(key) } else { true }

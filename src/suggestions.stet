@@ -1,8 +1,10 @@
 // What to drop from a search that matches nothing.
+part proofs/suggestions
+
 import json { Json }
 import ./filters { Filters, passes_without }
 import ./matching { Matcher }
-import ./scope { Item, Scope }
+import ./scope { Item, Scope, are_found_by, are_stored, has_sku, has_word, has_words }
 import ./state { State }
 import ./words { as_query }
 
@@ -11,13 +13,35 @@ const max_suggestions = 3
 // `matches` says whether the product matches each of the words that may be dropped.
 data Candidate { item: Item, matches: List<Bool> }
 
-fn candidates_of(state: State, take items: List<Item>, words: [Text]) -> List<Candidate> {
-  var candidates = List<Candidate>()
-  for item in take items { candidates.push(Candidate { item, matches: [] }) }
-  for word in words {
+spec fn is_marked(candidate: Candidate, item: Item, state: State, words: [Text]) -> Bool {
+  identical(candidate.item, item)
+    and candidate.matches.size == words.size
+    and every i, word in words {
+      candidate.matches[i] == has_word(state, item.sku, item.product, word)
+    }
+}
+
+spec fn are_marked(candidates: [Candidate], items: [Item], state: State, words: [Text]) -> Bool {
+  candidates.size == items.size
+    and every i, item in items { is_marked(candidates[i], item, state, words) }
+}
+
+fn candidates_of(state: State, items: [Item], words: [Text]) -> List<Candidate> {
+  claim are_marked(result, items, state, words)
+
+  var candidates = items.map(item => Candidate { item, matches: [] })
+  for done, word in words {
+    invariant are_marked(candidates, items, state, words[..done])
+
     matcher = Matcher(state, word)
-    for edit it in candidates {
-      it.matches.push(matcher.accepts(it.item.sku, it.item.product))
+    for at, item in items {
+      invariant candidates.size == items.size
+      invariant every i in 0..at { is_marked(candidates[i], items[i], state, words[..done + 1]) }
+      invariant every i in at..items.size {
+        is_marked(candidates[i], items[i], state, words[..done])
+      }
+
+      candidates[at].matches.push(matcher.accepts(item.sku, item.product))
     }
   }
 
@@ -29,15 +53,30 @@ fn candidates_of(state: State, take items: List<Item>, words: [Text]) -> List<Ca
 data Way { keeps: List<Bool>, dropped_filters: List<Text> }
 
 fn Way.dropped_words(self, words: [Text]) -> List<Text> {
+  claim every word: Text {
+    result.has(word) == any i in 0..words.size { words[i] == word and not @keeps[i] }
+  }
+
   var dropped = List<Text>()
   for at, word in words {
+    invariant every other: Text {
+      dropped.has(other) == any i in 0..at { words[i] == other and not @keeps[i] }
+    }
+
     if not @keeps[at] { dropped.push(word) }
   }
 
   dropped
 }
 
+spec fn lets_in(way: Way, candidate: Candidate, chosen: Filters) -> Bool {
+  (every i, is_kept in way.keeps { not is_kept or candidate.matches.get(i) == true })
+    and passes_without(candidate.item.product, chosen, way.dropped_filters)
+}
+
 fn Way.finds(self, candidate: Candidate, chosen: Filters) -> Bool {
+  claim result == lets_in(self, candidate, chosen)
+
   for at, is_kept in @keeps {
     if is_kept and not candidate.matches[at] { return false }
   }
@@ -45,12 +84,23 @@ fn Way.finds(self, candidate: Candidate, chosen: Filters) -> Bool {
   filters.passes_but(candidate.item.product, chosen, @dropped_filters)
 }
 
+spec fn is_shown_by(way: Way, candidate: Candidate, chosen: Filters) -> Bool {
+  way.keeps == candidate.matches
+    and passes_without(candidate.item.product, chosen, way.dropped_filters)
+}
+
 // Returns the ways that drop as few words as possible, and then as few facets, with the most
 // results first.
 fn best_ways(candidates: [Candidate], words: [Text], chosen: Filters) -> List<Way> {
+  claim result.is_empty() == candidates.is_empty()
+  claim every way in result { candidates.any(it => is_shown_by(way, it, chosen)) }
+
   // Each product shows one way, which is to drop just the words and the facets that it misses.
   var ways = Map<Way, Int>(), fewest = (Int.max_value(), 0)
-  for candidate in candidates {
+  for at, candidate in candidates {
+    invariant ways.is_empty() == (at == 0) and (at > 0 or fewest.0 == Int.max_value())
+    invariant every way, _ in ways { candidates.any(it => is_shown_by(way, it, chosen)) }
+
     missed = filters.missed(candidate.item.product, chosen)
     loss = (candidate.matches.count(is_matched => not is_matched), missed.size)
     if loss < fewest {
@@ -88,33 +138,99 @@ pub spec fn keeps_its_word(
   searched: Scope,
   chosen: Filters,
 ) -> Bool {
-  items = searched.without(suggestion.drop_category, suggestion.drop_words else []).items(state)
+  next = searched.without(suggestion.drop_category, suggestion.drop_words else [])
   suggestion.total > 0
-    and suggestion.total
-      == items.count(item => passes_without(item.product, chosen, suggestion.drop_filters))
+    and suggestion.q
+      == (if suggestion.drop_words is none { none } else { some(as_query(next.words)) })
+    and suggestion.drop_q == (suggestion.drop_words is not none and next.words.is_empty())
+    and every found: List<Item> {
+      if are_found_by(found, state, next.category, next.words) {
+        suggestion.total
+          == found.count(item => passes_without(item.product, chosen, suggestion.drop_filters))
+      }
+    }
 }
 
-// Returns the best ways to get some of the items, by dropping filters and any of `words`.
+// What a round of advice gives up. `words` is those that it may drop, which is all of them or none.
+data Leeway { drop_category: Bool, words: List<Text> }
+
+// The items are those that the search finds with all of that given up.
+spec fn are_within(items: [Item], state: State, searched: Scope, leeway: Leeway) -> Bool {
+  top = if leeway.drop_category { none } else { searched.category }
+  scope.is_known(state, top)
+    and if leeway.words.is_empty() {
+      are_found_by(items, state, top, searched.words)
+    } else {
+      leeway.words == searched.words and are_found_by(items, state, top, [])
+    }
+}
+
+fn suggest(way: Way, searched: Scope, leeway: Leeway, total: Int) -> Suggestion {
+  dropped = way.dropped_words(leeway.words)
+  left = searched.without(leeway.drop_category, dropped).words
+  Suggestion {
+    drop_filters: way.dropped_filters,
+    drop_category: leeway.drop_category,
+    drop_q: not dropped.is_empty() and left.is_empty(),
+    drop_words: if dropped.is_empty() { none } else { dropped },
+    q: if dropped.is_empty() { none } else { as_query(left) },
+    total,
+  }
+}
+
+// Returns the best ways to get some of the items.
 fn relax(
   state: State,
-  take items: List<Item>,
-  words: [Text],
+  searched: Scope,
   chosen: Filters,
-  drop_category: Bool,
+  items: [Item],
+  leeway: Leeway,
 ) -> List<Suggestion> {
-  candidates = candidates_of(state, items, words)
-  best_ways(candidates, words, chosen).map(way => {
-    dropped = way.dropped_words(words)
-    left = words.filter(word => not dropped.has(word))
-    Suggestion {
-      drop_filters: way.dropped_filters,
-      drop_category,
-      drop_q: not dropped.is_empty() and left.is_empty(),
-      drop_words: if dropped.is_empty() { none } else { dropped },
-      q: if dropped.is_empty() { none } else { as_query(left) },
-      total: candidates.count(candidate => way.finds(candidate, chosen)),
+  claim result.is_empty() == items.is_empty()
+  claim every suggestion in result {
+    suggestion.drop_category == leeway.drop_category
+      and (suggestion.drop_words is none or not leeway.words.is_empty())
+  }
+
+  claim if are_within(items, state, searched, leeway) {
+    every suggestion in result { keeps_its_word(suggestion, state, searched, chosen) }
+  }
+
+  candidates = candidates_of(state, items, leeway.words)
+  var given = List<Suggestion>()
+  for at, way in best_ways(candidates, leeway.words, chosen) {
+    invariant given.size == at
+    invariant every it in given {
+      it.drop_category == leeway.drop_category
+        and (it.drop_words is none or not leeway.words.is_empty())
     }
-  })
+
+    invariant if are_within(items, state, searched, leeway) {
+      every it in given { keeps_its_word(it, state, searched, chosen) }
+    }
+
+    total = candidates.count(candidate => way.finds(candidate, chosen))
+    prove total > 0 by { some_are_found(way, candidates, chosen) }
+    suggestion = suggest(way, searched, leeway, total)
+    prove if are_within(items, state, searched, leeway) {
+      keeps_its_word(suggestion, state, searched, chosen)
+    } by {
+      next = searched.without(leeway.drop_category, suggestion.drop_words else [])
+      prove every found: List<Item> {
+        if are_found_by(found, state, next.category, next.words) {
+          total == found.count(item => passes_without(item.product, chosen, way.dropped_filters))
+        }
+      } by {
+        if are_found_by(found, state, next.category, next.words) {
+          total_is_true(way, candidates, items, found, state, searched, next, leeway, chosen)
+        }
+      }
+    }
+
+    given.push(suggestion)
+  }
+
+  given
 }
 
 // The category and the words say what the shopper came for, so they're only dropped if they find
@@ -122,11 +238,14 @@ fn relax(
 pub fn for_search(
   state: State,
   searched: Scope,
-  take items: List<Item>,
+  items: [Item],
   chosen: Filters,
 ) -> List<Suggestion> {
   proved require identical(items, searched.items(state))
-  claim every suggestion in result { keeps_its_word(suggestion, state, searched, chosen) }
+  claim if scope.is_known(state, searched.category) {
+    every suggestion in result { keeps_its_word(suggestion, state, searched, chosen) }
+  }
+
   claim if scope.is_known(state, searched.category) {
     result.is_empty() == every sku: Text { state.products.row(sku) is none }
   }
@@ -147,19 +266,27 @@ pub fn for_search(
     }
   }
 
-  if not items.is_empty() { return relax(state, items, [], chosen, drop_category: false) }
-  if searched.category is not none {
-    elsewhere = searched.without(true, []).items(state)
-    if not elsewhere.is_empty() {
-      return relax(state, elsewhere, [], chosen, drop_category: true)
-    }
+  if not items.is_empty() {
+    return relax(state, searched, chosen, items, Leeway { drop_category: false, words: [] })
+  }
+
+  elsewhere = if searched.category is none { [] } else { searched.without(true, []).items(state) }
+  if not elsewhere.is_empty() {
+    return relax(state, searched, chosen, elsewhere, Leeway { drop_category: true, words: [] })
   }
 
   nearby = searched.without(false, searched.words).items(state)
   if not nearby.is_empty() {
-    return relax(state, nearby, searched.words, chosen, drop_category: false)
+    return relax(state, searched, chosen, nearby, Leeway {
+      drop_category: false,
+      words: searched.words,
+    })
   }
 
   everything = searched.without(true, searched.words).items(state)
-  relax(state, everything, searched.words, chosen, drop_category: true)
+  prove if scope.is_known(state, searched.category) and everything.size > 0 {
+    state.products.row(everything[0].sku) is not none
+  }
+
+  relax(state, searched, chosen, everything, Leeway { drop_category: true, words: searched.words })
 }
