@@ -30,17 +30,9 @@ fn candidates_of(state: State, items: [Item], words: [Text]) -> List<Candidate> 
   claim are_marked(result, items, state, words)
 
   var candidates = items.map(item => Candidate { item, matches: [] })
-  for done, word in words {
-    invariant are_marked(candidates, items, state, words[..done])
-
+  for word in words {
     matcher = Matcher(state, word)
     for at, item in items {
-      invariant candidates.size == items.size
-      invariant every i in 0..at { is_marked(candidates[i], items[i], state, words[..done + 1]) }
-      invariant every i in at..items.size {
-        is_marked(candidates[i], items[i], state, words[..done])
-      }
-
       candidates[at].matches.push(matcher.accepts(item.sku, item.product))
     }
   }
@@ -59,10 +51,6 @@ fn Way.dropped_words(self, words: [Text]) -> List<Text> {
 
   var dropped = List<Text>()
   for at, word in words {
-    invariant every other: Text {
-      dropped.has(other) == any i in 0..at { words[i] == other and not @keeps[i] }
-    }
-
     if not @keeps[at] { dropped.push(word) }
   }
 

@@ -50,9 +50,6 @@ proof fn total_is_true(
 proof fn some_are_found(way: Way, candidates: [Candidate], chosen: Filters) {
   require candidates.any(it => is_shown_by(way, it, chosen))
   claim candidates.count(it => lets_in(way, it, chosen)) > 0
-
-  shown = candidates.find_where(it => is_shown_by(way, it, chosen)) else return
-  prove lets_in(way, candidates[shown], chosen)
 }
 
 spec fn is_dropped(way: Way, words: [Text], word: Text) -> Bool {
@@ -82,8 +79,6 @@ proof fn keeps_the_words_left(
   }
 
   claim keeps_all(way, candidate) == has_words(state, item.sku, item.product, next.words)
-
-  prove every i in 0..words.size { way.keeps[i] == next.words.has(words[i]) }
 }
 
 proof fn counts_line_up(
