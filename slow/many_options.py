@@ -1,7 +1,7 @@
 #!/usr/bin/env python3
-"""Searches 100,000 products by words, with as many options as the quotas allow, and prints the times.
+"""Times searches by words of 100,000 products, with as many options as the quotas allow.
 
-It takes about three minutes. Run it in an empty folder, with PROGRAM and PORT set.
+It takes about two minutes. Run it in an empty folder, with PROGRAM and PORT set.
 """
 import random
 import sys
@@ -25,7 +25,8 @@ def definition(attribute, label):
 
 def make_product(i, rng):
     shelf = i % SHELVES
-    values = {f"a{n}": option(n, rng.randrange(OPTIONS)) for n in range(shelf * EACH, (shelf + 1) * EACH)}
+    attached = range(shelf * EACH, (shelf + 1) * EACH)
+    values = {f"a{n}": option(n, rng.randrange(OPTIONS)) for n in attached}
     return {"sku": f"P{i}", "name": "Thing", "category": f"s{shelf}", "attributes": values}
 
 
