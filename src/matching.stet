@@ -49,6 +49,11 @@ pub fn Matcher.new(state: State, word: Str) -> Matcher {
 
 // Returns all that it accepts, unless the word also matches a category or a value.
 pub fn Matcher.only_skus(self) -> List<Text>? {
+  claim if result is some(skus) {
+    tree.has_no_repeats(skus)
+      and every sku: Text, product: Product { skus.has(sku) == @accepts(sku, product) }
+  }
+
   if @categories.is_empty() and @values.is_empty() { @skus.keys() } else { none }
 }
 

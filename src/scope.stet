@@ -82,6 +82,14 @@ fn with_word(state: State, top: Text?, word: Text) -> List<Item> {
 }
 
 fn within(state: State, top: Text?, take items: List<Item>) -> List<Item> {
+  claim if is_known(state, top) and are_stored(old items, state) {
+    are_stored(result, state) and every sku: Text {
+      if state.products.row(sku) is some(product) {
+        has_sku(result, sku) == (has_sku(old items, sku) and is_placed_in(state, product, top))
+      }
+    }
+  }
+
   if top is some(key) {
     categories = Set.of(tree.subtree(state.categories, key))
     items.retain(item => categories.has(item.product.category))
