@@ -1,7 +1,9 @@
 # Notes
 
 ## Open questions about the spec
-None.
+- Should a manager's bands be allowed to overlap, or to leave gaps? The ticket on bands forbids
+  neither, but listing just such bands would break rule 3, which is the spec's. So bands that overlap
+  get 400. Gaps are accepted, and the facet lists a gap as one more band when a product is in it.
 
 ## Rules that must always hold
 1. Another choice in the same facet never loses me a product, and a choice in a new facet never adds
@@ -22,6 +24,8 @@ None.
     or category that no longer describes it, or missed for one that does.
 11. Products whose name and SKU alone match every word are all found, and come first, by name and
     then SKU.
+12. Setting, changing or removing bands never changes which products a search finds, or their order.
+13. A number without `bands` is cut by the service, also in a catalog saved before there were any.
 
 ## Other rules
 - Each manager and clerk has a token that the operator sets, and shoppers need none. A manager may
@@ -58,10 +62,12 @@ None.
 - Facets that are in use come first. The rest are ranked by how many results one choice is likely to
   rule out, and one that can't narrow the results is left out.
 - A value with a count of 0 is listed only if it's selected. Options are listed by count.
-- Up to 8 different numbers get a band each. More are cut at round numbers into up to 5 bands of
-  similar counts, and the first and last are open-ended.
+- Where a manager has set no bands, up to 8 different numbers get a band each. More are cut at round
+  numbers into up to 5 bands of similar counts, and the first and last are open-ended.
+- A manager's bands are 1 to 20 texts, so the JSON number 18 gets 400 where "18" is a band. The same
+  band twice is an overlap. `"bands":null` on a number is the same as leaving it out.
 - A range that the shopper chose stays as a band, and chosen ranges that overlap are split where
-  either ends.
+  either ends. That's so among a manager's bands too, which keep only what's outside those ranges.
 - A filter on an attribute or an option that doesn't exist gets 400. One that no product in the
   category has just matches nothing.
 - Up to 3 suggestions are given, each of which drops the fewest words that it can, and then the
