@@ -3,6 +3,7 @@
 import json { Json }
 import unicode
 import server/store
+import ./bands { Bands }
 import ./words
 
 const slug_bytes = ascii_set("abcdefghijklmnopqrstuvwxyz0123456789-_")
@@ -34,7 +35,7 @@ pub Kind is Json { tag = :member("type") }
 
 // With `multiple`, a product may have several of the options.
 pub data ChoiceKind { options: Options, multiple: Bool = false }
-pub data NumberKind { unit: Label? }
+pub data NumberKind { unit: Label?, bands: Bands? = none }
 
 pub data Attribute { label: Label, kind: Kind }
 
@@ -90,7 +91,8 @@ pub fn Attribute.flaw(self, was: Kind?) -> Flaw? {
   if not has_no_controls(@label) { return control_in("label") }
   match @kind {
     :choice(choice) => flaw_in_options(choice.options, was)
-    :number(NumberKind { unit: some(unit) }) if not has_no_controls(unit) => control_in("kind.unit")
+    :number(NumberKind { unit: some(unit), .. }) if not has_no_controls(unit) =>
+      control_in("kind.unit")
     :number(_) | :yes_no => none
   }
 }

@@ -7,6 +7,29 @@ pub spec fn ascend_apart(bands: [Range]) -> Bool {
   every i in 0..bands.size, j in 0..i { bands[j].below <= bands[i].from }
 }
 
+// The bands that a manager chose for a number. They may leave gaps.
+pub type Bands { pub readonly ranges: BandList }
+  claim ascend_apart(@ranges)
+  claim every range in @ranges { range.from < range.below }
+
+pub type BandList = List<Range> where 1 <= it.size <= 20, "must be 1 to 20 bands"
+
+// They're read as a list in any order.
+pub Bands is StandIn {
+  rejection = "must not overlap"
+  fn stand_in(self) -> BandList { @ranges }
+  fn from_stand_in(take sent: BandList) -> Bands? {
+    ranges = sent.sorted_by(range => range.from)
+    for at, range in ranges {
+      if range.below <= range.from or ranges[..at].any(lower => range.from < lower.below) {
+        return none
+      }
+    }
+
+    Bands { ranges }
+  }
+}
+
 pub spec fn is_inside_or_outside(band: Range, range: Range) -> Bool {
   range.includes(band) or band.below <= range.from or range.below <= band.from
 }

@@ -10,6 +10,19 @@ pub type Edge = Int where -numbers.limit <= it <= numbers.limit
 // It includes `from` and not `below`, so neighbors share an edge and no number.
 pub data Range { from: Edge, below: Edge }
 
+// JSON has it as a filter does.
+pub Range is Shown, FromText {
+  misfit = "must be a number or a range, as in a filter"
+  fn text(self) -> Text { Choice.range(self).text() }
+  fn read(text: Str) -> Range? { read_range(text) }
+}
+
+// It's saved as its edges, so that what's saved doesn't depend on how filters are written.
+pub Range is StandIn {
+  fn stand_in(self) -> (Edge, Edge) { (@from, @below) }
+  fn from_stand_in(take edges: (Edge, Edge)) -> Range? { Range { from: edges.0, below: edges.1 } }
+}
+
 pub type Choice = term(Text) | range(Range)
 
 // The choices in each facet, by the attribute's key.

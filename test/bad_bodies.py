@@ -9,7 +9,7 @@ KINDS = {
     "one": {"type": "choice", "options": ["a"], "multiple": False},
     "several": {"type": "choice", "options": ["a"], "multiple": True},
 }
-ITEMS = ["0", '""', '"a"', "null", "[]", "{}", "[0]", '{"a":0}']
+ITEMS = ["0", '""', '"a"', '"0"', "null", "[]", "{}", "[0]", '{"a":0}']
 
 PRODUCT = '"name":"Z","category":"c"'
 PRODUCT_PLACES = [
@@ -22,6 +22,8 @@ PRODUCT_PLACES = [
 ATTRIBUTE_PLACES = [
     '"label":"Z","kind":{"type":"choice","options":@}',
     '"label":"Z","kind":{"options":@,"type":"choice"}',
+    '"label":"Z","kind":{"type":"number","bands":@}',
+    '"label":"Z","kind":{"bands":@,"type":"number"}',
     '"label":"Z","kind":@',
 ]
 

@@ -1,0 +1,138 @@
+// The bands that a manager chooses.
+import json
+import server/scenarios { Reply, anonymous, kill, start }
+import ./shop { add_category, add_product, manager, try_attach, with_server }
+
+with scenarios
+
+fn price_kind(bands: Str) -> Text {
+  `{"type":"number","unit":"USD","bands":BANDS}`.replace("BANDS", bands)
+}
+
+const plain_price = `{"type":"number","unit":"USD"}`
+const brand_kind = `{"type":"choice","options":["Makita","Bosch"]}`
+
+fn try_create(key: Str, label: Str, kind: Str) -> Reply {
+  manager().post("/attributes", "\{\"key\":\"{key}\",\"label\":\"{label}\",\"kind\":{kind}}")
+}
+
+fn try_redefine(key: Str, kind: Str) -> Reply {
+  manager().put("/attributes/{key}", "\{\"label\":\"Label\",\"kind\":{kind}}")
+}
+
+fn set_bands(bands: Str) {
+  expect try_redefine("price", price_kind(bands)).status() == 200
+}
+
+fn saved_price() -> Text { anonymous().get("/attributes/price").json_at("kind") }
+
+fn with_tools(scene: fn()) {
+  with_server(() => {
+    expect try_create("brand", "Brand", brand_kind).status() == 201
+    kind = price_kind(`["50..100","..25","100..","25.0..50.00"]`)
+    expect try_create("price", "Price", kind).status() == 201
+    add_category("tools", none)
+    for key in ["brand", "price"] { expect try_attach("tools", key).status() == 204 }
+    add_product("P1", "Bit set", "tools", `{"brand":"Makita","price":9.99}`)
+    add_product("P2", "Chisel", "tools", `{"brand":"Bosch","price":25}`)
+    add_product("P3", "Drill", "tools", `{"brand":"Makita","price":49.99}`)
+    add_product("P4", "Grinder", "tools", `{"brand":"Bosch","price":100}`)
+    add_product("P5", "Saw", "tools", `{"brand":"Makita","price":240}`)
+    add_product("P6", "Vise", "tools", `{"brand":"Bosch"}`)
+    scene()
+  })
+}
+
+test "every reply shows the bands lowest first, and written as a facet would" {
+  with_tools(() => {
+    kind = price_kind(`["..25","25..50","50..100","100.."]`)
+    expect saved_price() == kind
+    expect anonymous().get("/attributes").json_at("attributes.1.kind") == kind
+    expect anonymous().get("/categories/tools").json_at("attributes.1.kind") == kind
+
+    sent = price_kind(`["1e2..","18..18.000001","-0..9.50","-10..-2"]`)
+    shown = price_kind(`["-10..-2","0..9.5","18","100.."]`)
+    expect try_create("cost", "Cost", sent).json_at("kind") == shown
+    expect try_redefine("price", sent).json_at("kind") == shown
+    kill()
+    start([])
+    expect saved_price() == shown
+  })
+}
+
+test "a kind without bands has no such field" {
+  with_tools(() => {
+    expect try_redefine("price", each("{plain_price}", price_kind("null"))).json_at("kind")
+      == plain_price
+    expect saved_price() == plain_price
+    expect anonymous().get("/categories/tools").json_at("attributes.1.kind") == plain_price
+  })
+}
+
+// Returns ..1, 1..2 and so on, the last of which is open-ended.
+fn steps(count: Size) -> Text {
+  json.encode(List.filled_by(count, i => {
+    "{if i == 0 { "" } else { "{i}" }}..{if i == count - 1 { "" } else { "{i + 1}" }}"
+  }))
+}
+
+fn expect_refusal(bands: Str, field: Str) {
+  before = saved_price()
+  kind = price_kind(bands)
+  for reply in [try_create("cost", "Cost", kind), try_redefine("price", kind)] {
+    expect reply.status() == 400 and reply.text_at("field") == field
+  }
+
+  expect saved_price() == before and anonymous().get("/attributes/cost").status() == 404
+}
+
+test "there are 1 to 20 bands, each of which a filter would accept" {
+  with_tools(() => {
+    for bands in ["[]", steps(21), `"..25"`] { expect_refusal(bands, "kind.bands") }
+    expect_refusal(`["50..25"]`, "kind.bands[0]")
+    for entry in [
+      `"cheap"`,
+      `""`,
+      `"30..30"`,
+      `" 30"`,
+      `"1e9.."`,
+      `"30.0000001"`,
+      "30",
+      "[30,40]",
+    ] {
+      expect_refusal("[\"..25\",{entry}]", "kind.bands[1]")
+    }
+
+    for bands in [steps(1), steps(20)] {
+      set_bands(bands)
+      expect saved_price() == price_kind(bands)
+    }
+  })
+}
+
+test "bands that overlap are refused" {
+  with_tools(() => {
+    for bands in [
+      `["..50","25.."]`,
+      `["..50","..100"]`,
+      `["25..50","25.0..50.00"]`,
+      `["18","30..","10..20"]`,
+      `["..25.000001","25.."]`,
+    ] {
+      expect_refusal(bands, "kind.bands")
+    }
+  })
+}
+
+test "only a number has bands" {
+  kind = each(
+    `{"type":"choice","options":["Makita","Bosch"],"bands":[".."]}`,
+    `{"type":"yes_no","bands":[".."]}`,
+    `{"bands":[".."],"type":"yes_no"}`,
+  )
+
+  with_tools(() => {
+    expect try_create("other", "Other", kind).status() == 400
+    expect try_redefine("brand", kind).status() == 400
+  })
+}
