@@ -37,6 +37,10 @@ pub Kind is Json { tag = :member("type") }
 pub data ChoiceKind { options: Options, multiple: Bool = false }
 pub data NumberKind { unit: Label?, bands: Bands? = none }
 
+pub fn Kind.bands(self) -> Bands? {
+  if self is :number(number) { number.bands } else { none }
+}
+
 pub data Attribute { label: Label, kind: Kind }
 
 pub type Attributes = store.Table<Text, Frozen<Attribute>, store.InMemory, AttributeIndexes>

@@ -34,9 +34,10 @@ pub spec fn is_inside_or_outside(band: Range, range: Range) -> Bool {
   range.includes(band) or band.below <= range.from or range.below <= band.from
 }
 
-// The shopper's own ranges stay as bands, however the other filters change the numbers. If two of
-// them overlap, they're split where either ends.
-pub fn of(found: [Number], selected: [Range]) -> List<Range> {
+// Cuts at the edges of the manager's `fixed` bands, if there are any, so a gap between those is a
+// band too. The shopper's own ranges stay as bands, however the other filters change the numbers.
+// If two of them overlap, they're split where either ends.
+pub fn of(found: [Number], selected: [Range], fixed: Bands?) -> List<Range> {
   claim ascend_apart(result)
   claim every number in found {
     any band in result { band.from <= number < band.below }
@@ -53,16 +54,21 @@ pub fn of(found: [Number], selected: [Range]) -> List<Range> {
       and (selected.any(range => range.includes(band)) or found.any(number => band.holds(number)))
   }
 
-  between(edges_for(found, selected)).filter(band => {
+  between(edges_for(found, selected, fixed)).filter(band => {
     selected.any(range => range.includes(band)) or found.any(number => band.holds(number))
   })
 }
 
-fn edges_for(found: [Number], selected: [Range]) -> List<Edge> {
+fn edges_for(found: [Number], selected: [Range], fixed: Bands?) -> List<Edge> {
   claim result.is_sorted()
   claim every range in selected { result.has(range.from) and result.has(range.below) }
 
-  var edges = cuts.propose(found).filter(cut => not selected.any(range => range.holds(cut)))
+  proposed = match fixed {
+    some(own) => own.ranges.flat_map<Edge>(band => [band.from, band.below])
+    none => cuts.propose(found)
+  }
+
+  var edges = proposed.filter(cut => not selected.any(range => range.holds(cut)))
   for range in selected { edges.extend([range.from, range.below]) }
   edges.sorted()
 }

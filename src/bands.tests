@@ -1,7 +1,9 @@
 // The bands that a manager chooses.
 import json
 import server/scenarios { Reply, anonymous, kill, start }
-import ./shop { add_category, add_product, manager, try_attach, with_server }
+import ./shop {
+  add_category, add_product, ask, facet, facet_keys, manager, skus, try_attach, with_server,
+}
 
 with scenarios
 
@@ -134,5 +136,96 @@ test "only a number has bands" {
   with_tools(() => {
     expect try_create("other", "Other", kind).status() == 400
     expect try_redefine("brand", kind).status() == 400
+  })
+}
+
+fn prices(query: Str) -> Text? { facet(query, "price") }
+
+test "a facet lists the manager's bands, and an empty one only if it's selected" {
+  with_tools(() => {
+    expect ask("").int_at("total") == 6 and prices("") == "..25=1 25..50=2 100..=2"
+    bosch = "filter=brand:Bosch"
+    expect ask(bosch).int_at("total") == 3 and prices(bosch) == "25..50=1 100..=1"
+
+    middle = "filter=price:25..50&filter=price:50..100"
+    expect skus(middle) == "P2 P3" and prices(middle) == "..25=1 25..50=2* 50..100=0* 100..=2"
+
+    add_category("files", "tools")
+    add_product("F1", "File", "files", `{"price":3}`)
+    add_product("F2", "Rasp", "files", `{"price":70}`)
+    expect prices("category=files") == "..25=1 50..100=1"
+  })
+}
+
+test "new bands are used by the next search, and outlast a restart and a refusal" {
+  with_tools(() => {
+    set_bands(`["..50","50.."]`)
+    expect prices("") == "..50=3 50..=2"
+    kill()
+    start([])
+    expect prices("") == "..50=3 50..=2"
+
+    for bands in ["[]", `["..25","cheap"]`, `["50..25"]`, steps(21)] {
+      expect try_redefine("price", price_kind(bands)).status() == 400
+    }
+
+    expect try_redefine("brand", brand_kind.replace("}", `,"bands":[".."]}`)).status() == 400
+    expect prices("") == "..50=3 50..=2"
+  })
+}
+
+test "a facet is ranked, or left out, by the bands that it lists" {
+  with_tools(() => {
+    expect facet_keys("") == "price brand"
+    set_bands(`["..500","500.."]`)
+    expect facet_keys("") == "brand price"
+    expect skus("filter=brand:Makita") == "P1 P3 P5" and prices("filter=brand:Makita") is none
+  })
+}
+
+test "a number that's redefined without bands is cut by the service again" {
+  with_tools(() => {
+    expect try_redefine("price", plain_price).status() == 200
+    expect prices("") == "9.99=1 25=1 49.99=1 100=1 240=1"
+  })
+}
+
+test "a gap in the bands is listed when a product is in it" {
+  with_tools(() => {
+    set_bands(`["..25","25..50"]`)
+    expect prices("") == "..25=1 25..50=2 50..=2"
+    expect skus("filter=price:50..") == "P4 P5"
+    set_bands(`["20..30","240"]`)
+    expect prices("") == "..20=1 20..30=1 30..240=2 240=1"
+    set_bands(`["0..50","100..500"]`)
+    expect prices("") == "0..50=3 100..500=2"
+  })
+}
+
+test "a shopper's own range stays as a band, and the manager's keep what's outside it" {
+  with_tools(() => {
+    expect skus("filter=price:10..30") == "P2"
+    expect prices("filter=price:10..30") == "..10=1 10..30=1* 30..50=1 100..=2"
+    expect prices("filter=price:..100") == "..100=3* 100..=2"
+    expect prices("filter=price:240") == "..25=1 25..50=2 100..240=1 240=1*"
+  })
+}
+
+// All of a reply but its facets.
+fn findings(query: Str) -> List<Text> {
+  reply = ask(query)
+  ["total", "products", "subcategories", "suggestions"].map(field => reply.json_at(field))
+}
+
+test "setting, changing or removing bands never changes what a search finds" {
+  queries = [
+    "", "q=25", "q=50", "q=usd+s", "filter=price:10..200", "filter=price:25", "filter=price:60..70",
+  ]
+  with_tools(() => {
+    before = queries.map(query => findings(query))
+    for bands in ["null", `["30..40"]`, `[".."]`, steps(20)] {
+      set_bands(bands)
+      expect queries.map(query => findings(query)) == before
+    }
   })
 }

@@ -2,10 +2,11 @@
 part proofs/facets
 
 import ./attributes { Kind }
-import ./bands
+import ./bands { Bands }
 import ./filters { Choice, Filters, Range, can_choose, passes_others }
 import ./numbers { Number }
 import ./scope { Item }
+import ./state { State }
 import ./tally { Column, Columns, count_in, true_count }
 import ./values { is_allowed }
 
@@ -88,7 +89,7 @@ pub spec fn keys_differ(facets: [Facet]) -> Bool {
 }
 
 // Returns a facet for each attribute that has anything to list.
-pub fn all_of(items: [Item], chosen: Filters) -> List<Facet> {
+pub fn all_of(state: State, items: [Item], chosen: Filters) -> List<Facet> {
   claim every facet in result { is_accurate(facet, items, chosen) }
   claim keys_differ(result)
 
@@ -119,10 +120,12 @@ pub fn all_of(items: [Item], chosen: Filters) -> List<Facet> {
     columns_are_there(columns, items, chosen, item)
   }
 
-  columns.map((key, column) => facet_of(key, column, chosen, items))
+  columns.map((key, column) => {
+    facet_of(key, column, state.attribute(key).kind.bands(), chosen, items)
+  })
 }
 
-fn facet_of(key: Text, column: Column, chosen: Filters, items: [Item]) -> Facet {
+fn facet_of(key: Text, column: Column, fixed: Bands?, chosen: Filters, items: [Item]) -> Facet {
   proved require every choice: Choice {
     column.count(choice) == true_count(items, chosen, key, choice)
   }
@@ -138,10 +141,10 @@ fn facet_of(key: Text, column: Column, chosen: Filters, items: [Item]) -> Facet 
     number_is_kept(column, items, chosen, key, item)
   }
 
-  Facet { key, entries: entries_of(column, chosen.get(key) else []) }
+  Facet { key, entries: entries_of(column, chosen.get(key) else [], fixed) }
 }
 
-fn entries_of(column: Column, selected: [Choice]) -> List<Entry> {
+fn entries_of(column: Column, selected: [Choice], fixed: Bands?) -> List<Entry> {
   claim every entry in result { entry.count == column.count(entry.choice) }
   claim bands_are_apart(result) and lists_each_once(result)
   claim shows_selection(result, selected)
@@ -149,7 +152,7 @@ fn entries_of(column: Column, selected: [Choice]) -> List<Entry> {
 
   claim every number in column.numbers { has_band_for(result, number) }
 
-  term_entries(column, selected) + band_entries(column, selected)
+  term_entries(column, selected) + band_entries(column, selected, fixed)
 }
 
 // Terms are listed with the commonest first.
@@ -169,7 +172,7 @@ fn term_entries(column: Column, selected: [Choice]) -> List<Entry> {
 }
 
 // Bands are listed with the lowest first.
-fn band_entries(column: Column, selected: [Choice]) -> List<Entry> {
+fn band_entries(column: Column, selected: [Choice], fixed: Bands?) -> List<Entry> {
   claim every entry in result {
     entry.choice is :range(_)
       and entry.count == column.count(entry.choice)
@@ -184,7 +187,7 @@ fn band_entries(column: Column, selected: [Choice]) -> List<Entry> {
     }
   }
 
-  bands.of(column.numbers, ranges_in(selected))
+  bands.of(column.numbers, ranges_in(selected), fixed)
     .map(band => entry_for(:range(band), column, selected))
 }
 

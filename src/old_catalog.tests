@@ -5,7 +5,10 @@
 //   top, which requires r1 to r60, and its child mid, which requires r61 to r102
 import json
 import server/scenarios { Reply, anonymous, kill, start }
-import ./shop { add_category, clerk, manager, move_category, try_attach, try_product, with_server }
+import ./shop {
+  add_category, add_product, clerk, facet, manager, move_category, try_attach, try_product,
+  with_server,
+}
 
 with scenarios
 
@@ -101,5 +104,20 @@ test "a manager can mend its category that requires 102 attributes, one at a tim
 
     flags = Map.of(List.filled_by(100, i => i + 1), i => ("r{i}", true))
     expect try_product("M1", "M", "mid", json.encode(flags)).status() == 201
+  })
+}
+
+test "its number is cut by the service until a manager gives it bands" {
+  with_old_catalog(() => {
+    expect try_attach("hats", "size").status() == 204
+    for i in 1..=10 { add_product("S{i}", "Hat", "hats", "\{\"size\":{i * 7}}") }
+    expect not get("/attributes/size").contains("bands")
+    expect facet("", "size") == "..20=2 20..30=2 30..50=3 50..60=1 60..=2"
+
+    banded = `{"label":"Size","kind":{"type":"number","bands":["..25","25.."]}}`
+    expect manager().put("/attributes/size", banded).status() == 200
+    kill()
+    start([])
+    expect facet("", "size") == "..25=3 25..=7"
   })
 }

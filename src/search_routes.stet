@@ -76,7 +76,7 @@ fn answer(state: State, wanted: Wanted) -> Results {
       and are_true_facets(result.facets, state, items, chosen)
       and fills_its_room(
         result.facets,
-        facets.all_of(items, chosen),
+        facets.all_of(state, items, chosen),
         chosen,
         result.total,
         wanted.facets,
@@ -274,9 +274,9 @@ fn facets_of(
     are_true_facets(result, state, items, chosen)
   }
 
-  claim fills_its_room(result, facets.all_of(items, chosen), chosen, total, wanted)
+  claim fills_its_room(result, facets.all_of(state, items, chosen), chosen, total, wanted)
 
-  shown = ranking.best(facets.all_of(items, chosen), chosen, total, wanted)
+  shown = ranking.best(facets.all_of(state, items, chosen), chosen, total, wanted)
   views = facet_views(state, shown)
   prove views.count(view => not chosen.has(view.attribute))
     == shown.count(facet => not chosen.has(facet.key))

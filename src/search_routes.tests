@@ -1,6 +1,6 @@
 import json
-import server/scenarios { Reply, anonymous, kill, start }
-import ./shop { add_category, add_product, build_store, with_server }
+import server/scenarios { kill, start }
+import ./shop { add_category, add_product, ask, build_store, facet, facet_keys, skus, with_server }
 
 with scenarios
 
@@ -40,13 +40,6 @@ fn with_stock(scene: fn()) {
     )
     scene()
   })
-}
-
-fn ask(query: Str) -> Reply { anonymous().get("/search?{query}") }
-
-fn skus(query: Str) -> Text {
-  reply = ask(query)
-  List.filled_by(reply.int_at("products.size"), i => reply.text_at("products.{i}.sku")).join(" ")
 }
 
 test "a category includes those below it, and results are in pages by name" {
@@ -153,20 +146,6 @@ test "a search that makes no sense is refused" {
   })
 }
 
-// Lists a facet's values as VALUE=COUNT, with * after one that's selected.
-fn facet(query: Str, attribute: Str) -> Text? {
-  reply = json.parse(ask(query).body)
-  found =
-    try reply.at("facets").items().first_where(it => it.at("attribute").as_text() == attribute)
-  var listed = List<Text>()
-  for entry in found.at("values").items() {
-    star = if entry.at("selected").bool() { "*" } else { "" }
-    listed.push("{entry.at("value").text()}={entry.at("count").int()}{star}")
-  }
-
-  listed.join(" ")
-}
-
 test "a count heeds the other facets' filters, and not its own facet's" {
   with_stock(() => {
     expect facet("", "color") == "red=3 blue=1 green=1"
@@ -214,11 +193,6 @@ test "a shopper's own ranges stay as bands, and are split if they overlap" {
     expect facet("filter=voltage:..20&filter=voltage:15..", "voltage")
       == "..15=1* 15..20=1* 20..=1*"
   })
-}
-
-fn facet_keys(query: Str) -> Text {
-  reply = ask(query)
-  List.filled_by(reply.int_at("facets.size"), i => reply.text_at("facets.{i}.attribute")).join(" ")
 }
 
 test "the facets that are shown follow the results" {

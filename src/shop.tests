@@ -1,6 +1,6 @@
 // Helpers for the tests that run the real server on a simulated network, disk and clock.
 import json
-import server/scenarios { Reply, TestClient, as_user }
+import server/scenarios { Reply, TestClient, anonymous, as_user }
 import ./main
 
 pub fn with_server(files: [(Str, [u8])] = [], scene: fn()) {
@@ -82,4 +82,30 @@ pub fn try_product(sku: Str, name: Str, category: Str, attributes: Str) -> Reply
 
 pub fn add_product(sku: Str, name: Str, category: Str, attributes: Str) {
   expect try_product(sku, name, category, attributes).status() == 201
+}
+
+pub fn ask(query: Str) -> Reply { anonymous().get("/search?{query}") }
+
+pub fn skus(query: Str) -> Text {
+  reply = ask(query)
+  List.filled_by(reply.int_at("products.size"), i => reply.text_at("products.{i}.sku")).join(" ")
+}
+
+// Lists a facet's values as VALUE=COUNT, with * after one that's selected.
+pub fn facet(query: Str, attribute: Str) -> Text? {
+  reply = json.parse(ask(query).body)
+  found =
+    try reply.at("facets").items().first_where(it => it.at("attribute").as_text() == attribute)
+  var listed = List<Text>()
+  for entry in found.at("values").items() {
+    star = if entry.at("selected").bool() { "*" } else { "" }
+    listed.push("{entry.at("value").text()}={entry.at("count").int()}{star}")
+  }
+
+  listed.join(" ")
+}
+
+pub fn facet_keys(query: Str) -> Text {
+  reply = ask(query)
+  List.filled_by(reply.int_at("facets.size"), i => reply.text_at("facets.{i}.attribute")).join(" ")
 }
