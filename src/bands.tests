@@ -1,5 +1,6 @@
 // The bands that a manager chooses.
 import json
+import tasks
 import server/scenarios { Reply, anonymous, kill, start }
 import ./shop {
   add_category, add_product, ask, facet, facet_keys, manager, skus, try_attach, with_server,
@@ -226,6 +227,20 @@ test "setting, changing or removing bands never changes what a search finds" {
     for bands in ["null", `["30..40"]`, `[".."]`, steps(20)] {
       set_bands(bands)
       expect queries.map(query => findings(query)) == before
+    }
+  })
+}
+
+test "a search while the bands change goes by the old ones or the new" {
+  with_tools(() => {
+    seen = simulate(only: [], () => tasks.map_index(3, i => {
+      if i == 0 { set_bands(`["..50","50.."]`) }
+      prices("") else "no facet"
+    }))
+
+    expect seen[0] == "..50=3 50..=2"
+    for listed in seen {
+      expect listed == seen[0] or listed == "..25=1 25..50=2 100..=2"
     }
   })
 }

@@ -104,11 +104,12 @@ fn category_of(shelf: Shelf) -> Category {
 // Makes a change in the model, and copies its row to the tables with no check, as a faulty route
 // might.
 fn force(edit state: State, edit catalog: Catalog, change: Change) {
-  if not catalog.apply(change) { return }
+  // Bad bands are ruled out by their type, so there's no forcing them.
+  if change is :set_bands(_, _) or not catalog.apply(change) { return }
   match change {
     :define(feature, shape) =>
       state.attributes.put(feature.name, Frozen.of(Attribute { label: "A", kind: kind_of(shape) }))
-    :relabel(_, _) => {}  // No rule goes by a label.
+    :relabel(_, _) | :set_bands(_, _) => {}  // No rule goes by a label or a band.
     :delete_attribute(feature) => state.attributes.remove(feature.name)
     :place(place, _) | :rename(place, _) | :attach(place, _, _) | :detach(place, _) =>
       state.categories.put(place.name, category_of(catalog.shelves[place.name]))

@@ -1,7 +1,7 @@
 // Keeps a running server in step with the plain catalog.
 import json { Json }
 import server/scenarios { Reply, TestClient, anonymous }
-import ./plain { Caption, Catalog, Change, Draft, Feature, Held, Place, Shape, Stocked, Unit }
+import ./plain { Caption, Catalog, Change, Draft, Feature, Held, Place, Shape, Span, Stocked, Unit }
 import ./shop { clerk, manager }
 
 fn list_json(terms: [Text]) -> Text { "[{terms.map(term => json.quote(term)).join(",")}]" }
@@ -18,8 +18,13 @@ fn kind_json(shape: Shape, unit: Unit?) -> Text {
 }
 
 // The members of an attribute's JSON, other than its key.
-fn definition(caption: Caption?, shape: Shape) -> Text {
-  "\"label\":\"{caption?.label.text else "A"}\",\"kind\":{kind_json(shape, caption?.unit)}"
+fn definition(caption: Caption?, shape: Shape, spans: [Span]) -> Text {
+  var kind = kind_json(shape, caption?.unit)
+  if not spans.is_empty() {
+    kind = kind.replace("}", ",\"bands\":{list_json(spans.map(span => span.text()))}}")
+  }
+
+  "\"label\":\"{caption?.label.text else "A"}\",\"kind\":{kind}"
 }
 
 fn value_json(held: Held, shape: Shape?) -> Text {
@@ -56,11 +61,17 @@ pub fn send(catalog: Catalog, change: Change, key: Str? = none) -> Reply {
   if key is some(it) { client = client.with_header("idempotency-key", it) }
   match change {
     :define(feature, shape) => {
-      members = definition(catalog.captions.get(feature.name), shape)
+      members = definition(catalog.captions.get(feature.name), shape, [])
       save(client, "/attributes", "key", feature.name, members, catalog.shapes.has(feature.name))
     }
     :relabel(feature, caption) => {
-      members = definition(caption, catalog.shapes.get(feature.name) else :number)
+      shape = catalog.shapes.get(feature.name) else :number
+      members = definition(caption, shape, catalog.bands.get(feature.name) else [])
+      client.put("/attributes/{feature.name}", "\{{members}}")
+    }
+    :set_bands(feature, banding) => {
+      shape = catalog.shapes.get(feature.name) else :number
+      members = definition(catalog.captions.get(feature.name), shape, banding.spans())
       client.put("/attributes/{feature.name}", "\{{members}}")
     }
     :delete_attribute(feature) => client.delete("/attributes/{feature.name}")
@@ -152,8 +163,9 @@ fn shows_category(catalog: Catalog, key: Str) -> Bool {
 fn shows_attribute(catalog: Catalog, key: Str) -> Bool {
   reply = anonymous().get("/attributes/{key}")
   shape = catalog.shapes.get(key) else return reply.status() == 404
+  spans = plain.lowest_first(catalog.bands.get(key) else [])
   reply.status() == 200
-    and reply.body == "\{\"key\":\"{key}\",{definition(catalog.captions.get(key), shape)}}"
+    and reply.body == "\{\"key\":\"{key}\",{definition(catalog.captions.get(key), shape, spans)}}"
 }
 
 fn shows_product(catalog: Catalog, sku: Str) -> Bool {

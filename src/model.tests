@@ -4,7 +4,8 @@ import json { Json }
 import server/scenarios { anonymous, kill, start }
 import ./mirror { make, open_store, stock_up }
 import ./plain {
-  Amount, Caption, Catalog, Change, Draft, Feature, Guess, Held, Name, Place, Stocked, Term,
+  Amount, Banding, Caption, Catalog, Change, Draft, Feature, Guess, Held, Name, Place, Stocked,
+  Term,
 }
 import ./shop { with_server }
 
@@ -132,6 +133,34 @@ fn Search.ask(self) -> Answer {
   json.decode<Answer>(anonymous().get("/search?{parts.join("&")}").body)
 }
 
+const open_end = 1_000_000_000_000_000
+
+fn millionths(text: Str) -> Int? { (try text.to_float() * 1e6).round().to_int() }
+
+// Returns where a number or a range begins, and where what's above it begins.
+fn ends_of(value: Str) -> List<Int> {
+  (low, high) = value.cut_text("..")
+  from = millionths(low) else -open_end
+  [from, if high is some(text) { millionths(text) else open_end } else { from + 1 }]
+}
+
+// Returns the edges of the manager's bands, if there are any.
+fn fixed_edges(catalog: Catalog, attribute: Str) -> List<Int>? {
+  (try catalog.bands.get(attribute)).flat_map(span => ends_of(span.text()))
+}
+
+// Each band runs from one edge to the next, lowest first. Inside what the shopper chose, only their
+// own edges count.
+fn check_fixed_bands(values: [Listed], fixed: [Int], own: [Filter]) {
+  chosen = own.flat_map(filter => ends_of(filter.value))
+  expect values.flat_map(entry => ends_of(entry.value)).is_sorted()
+  for entry in values {
+    edges = if entry.selected { copy chosen } else { chosen + fixed + [-open_end, open_end] }
+    ends = ends_of(entry.value)
+    expect ends.all(end => edges.has(end)) and not edges.any(edge => ends[0] < edge < ends[1])
+  }
+}
+
 fn check_facet(catalog: Catalog, search: Search, facet: Facet, clicked: Size) {
   others = search.without([facet.attribute])
   counted = others.results(catalog).map(sku => catalog.stock[sku])
@@ -146,6 +175,10 @@ fn check_facet(catalog: Catalog, search: Search, facet: Facet, clicked: Size) {
     } else {
       expect own.has(listed[at]) == entry.selected
     }
+  }
+
+  if fixed_edges(catalog, facet.attribute) is some(fixed) {
+    check_fixed_bands(facet.values, fixed, own)
   }
 
   // Each product is in exactly one band, and each of its other values is listed once.
@@ -175,6 +208,9 @@ fn check_facets(catalog: Catalog, search: Search, facets: [Facet], clicked: Size
     is_in_use = search.filters.any(it => it.attribute == feature.name)
     held = matches.map(product => match product.values.get(feature.name) {
       some(:terms(terms)) => terms.sorted()
+      some(:number(text)) if fixed_edges(catalog, feature.name) is some(edges) => [
+        "above {edges.count(edge => edge <= ends_of(text)[0])} edges",
+      ]
       some(:number(text)) => [text]
       none => []
     })
@@ -370,6 +406,7 @@ test "searches agree with a plain model" (
   stock: List<Draft>,
   is_crowded: Bool,
   wording: Wording,
+  price_bands: Banding?,
   rounds: Rounds,
 ) {
   set_time_limit(120s)
@@ -380,6 +417,7 @@ test "searches agree with a plain model" (
     stock_up(edit catalog, stock[min(4, stock.size)..])
     if is_crowded { stock_up(edit catalog, crowd()) }
     reword(edit catalog, wording)
+    if price_bands is some(banding) { make(edit catalog, :set_bands(:price, banding)) }
     for round in rounds {
       for change in round.changes { make(edit catalog, change) }
       if round.restarts {
@@ -388,6 +426,30 @@ test "searches agree with a plain model" (
       }
 
       check_visit(catalog, round.visit)
+    }
+  })
+}
+
+type Spreads = List<(Amount?, Amount?, Bool)> where it.size <= 3
+
+// The test above seldom filters by a number that has bands.
+test "a manager's bands and a shopper's ranges agree with a plain model" (
+  banding: Banding,
+  ranges: Spreads,
+  clicked: Small,
+) {
+  set_time_limit(120s)
+  with_server(() => {
+    var catalog = open_store()
+    make(edit catalog, :place(:saws, :tools))
+    stock_up(edit catalog, crowd())
+    make(edit catalog, :set_bands(:price, Banding { ..banding, stray: none }))
+    filters = ranges.filter_map(((from, below, is_exact)) => {
+      Pick { feature: :price, term: :red, from, below, is_exact }.filter(catalog)
+    })
+
+    for place in [Place.shop, Place.drills] {
+      check_search(catalog, Search { place, words: [], filters }, clicked)
     }
   })
 }

@@ -58,6 +58,37 @@ pub table Unit | text: Str | word: Str? {
 // The unit is only sent while the attribute is a number.
 pub data Caption { label: Name, unit: Unit? }
 
+// A band, in which a missing end is open.
+pub data Span { from: Quarters?, below: Quarters? }
+
+fn Span.low(self) -> Int { @from.map(Int) else -999 }
+fn Span.high(self) -> Int { @below.map(Int) else 999 }
+
+pub fn Span.text(self) -> Text {
+  [@from, @below].map(end => end.map(count => Amount.quarters(count).text()) else "").join("..")
+}
+
+pub fn lowest_first(spans: [Span]) -> List<Span> { spans.sorted_by(span => span.low()) }
+
+type Cuts = List<Quarters> where it.size <= 6
+
+// Most drawn bands are fair, but a stray one is likely to be empty or to overlap another.
+pub data Banding { cuts: Cuts, gaps: List<u8>, stray: Span? }
+
+// The highest comes first.
+pub fn Banding.spans(self) -> List<Span> {
+  var spans = List<Span>(), from: Quarters? = none
+  for cut in Set.of(@cuts).keys().sorted() {
+    spans.push(Span { from, below: cut })
+    from = cut
+  }
+
+  spans.push(Span { from, below: none })
+  for gap in @gaps.first_items(min(2, spans.size - 1)) { _ = spans.remove(gap % spans.size) }
+  if @stray is some(span) { spans.push(span) }
+  spans.reversed()
+}
+
 pub type Held = number(Text) | terms(List<Text>)
 pub data Stocked { name: Name, place: Place, values: Map<Text, Held> }
 
@@ -67,6 +98,7 @@ pub data Shelf { parent: Place?, attached: Map<Text, Bool> = Map(), name: Name? 
 pub data Catalog {
   shapes: Map<Text, Shape> = Map(),
   captions: Map<Text, Caption> = Map(),  // An attribute that isn't here has the label "A".
+  bands: Map<Text, List<Span>> = Map(),
   shelves: Map<Text, Shelf> = Map(),
   stock: Map<Text, Stocked> = Map(),
 }
@@ -107,11 +139,18 @@ fn Catalog.fits(self, product: Stocked) -> Bool {
   })
 }
 
-// Whether rules 5 and 6 of NOTES.md hold.
+fn are_apart(spans: [Span]) -> Bool {
+  spans.all(span => span.low() < span.high()) and every quarter in -21..=120 {
+    spans.count(span => span.low() <= quarter < span.high()) <= 1
+  }
+}
+
+// Whether rules 5 and 6 of NOTES.md hold, and any bands are a number's and don't overlap.
 pub fn Catalog.is_sound(self) -> Bool {
   @shelves.all((key, _) => @lineage(key) is not none)
     and @shelves.all((_, shelf) => shelf.attached.all((attribute, _) => @shapes.has(attribute)))
     and @stock.all((_, product) => @fits(product))
+    and @bands.all((key, spans) => @shapes.get(key) is some(:number) and are_apart(spans))
 }
 
 // This can become a value of any shape, so that most drawn products fit.
@@ -146,6 +185,7 @@ pub type Serial = Int where 0 <= it <= 3
 pub type Change =
   | define(Feature, Shape)
   | relabel(Feature, Caption)
+  | set_bands(Feature, Banding)
   | delete_attribute(Feature)
   | place(Place, parent: Place?)
   | rename(Place, Name)
@@ -158,13 +198,18 @@ pub type Change =
 // Makes a change whether or not it's sound. Returns false if what it's about isn't there.
 pub fn Catalog.apply(edit self, change: Change) -> Bool {
   match change {
-    :define(feature, shape) => @shapes[feature.name] = shape
+    :define(feature, shape) => {
+      @shapes[feature.name] = shape
+      _ = @bands.swap_remove(feature.name)
+    }
+    :set_bands(feature, banding) => @bands[feature.name] = banding.spans()
     :relabel(feature, caption) => {
       if not @shapes.has(feature.name) { return false }
       @captions[feature.name] = caption
     }
     :delete_attribute(feature) => {
       _ = @captions.swap_remove(feature.name)
+      _ = @bands.swap_remove(feature.name)
       return @shapes.swap_remove(feature.name) is not none
     }
     :place(place, parent) => @shelves.get_or_insert(place.name, Shelf { parent }).parent = parent

@@ -2,7 +2,7 @@
 import tasks
 import server/scenarios { anonymous, kill, power_loss, start }
 import ./mirror { make, open_store, outcome, send, server_has }
-import ./plain { Caption, Catalog, Change, full_draft }
+import ./plain { Banding, Caption, Catalog, Change, full_draft }
 import ./shop { with_server }
 
 with scenarios
@@ -62,6 +62,10 @@ test "faults: creating an attribute" {
 }
 
 test "faults: redefining an attribute" { check_under_faults(:define(:color, :some_of(:odd))) }
+
+const two_bands = Banding { cuts: [8], gaps: [], stray: none }
+
+test "faults: setting bands" { check_under_faults(:set_bands(:price, two_bands)) }
 test "faults: deleting an attribute" { check_under_faults(:delete_attribute(:fabric)) }
 
 test "faults: creating a category" {
