@@ -30,8 +30,22 @@ pub Bands is StandIn {
   }
 }
 
+fn Bands.edges(self) -> List<Edge> {
+  claim every band in @ranges { result.has(band.from) and result.has(band.below) }
+  claim every band in @ranges, edge in result { edge <= band.from or band.below <= edge }
+
+  @ranges.map<Edge>(band => band.from) + @ranges.map<Edge>(band => band.below)
+}
+
 pub spec fn is_inside_or_outside(band: Range, range: Range) -> Bool {
   range.includes(band) or band.below <= range.from or range.below <= band.from
+}
+
+// The shopper chose nothing that overlaps the band, unless it's the band itself.
+pub spec fn is_left_whole(band: Range, selected: [Range]) -> Bool {
+  every range in selected {
+    range == band or band.below <= range.from < range.below or range.from < range.below <= band.from
+  }
 }
 
 // Cuts at the edges of the manager's `fixed` bands, if there are any, so a gap between those is a
@@ -54,6 +68,13 @@ pub fn of(found: [Number], selected: [Range], fixed: Bands?) -> List<Range> {
       and (selected.any(range => range.includes(band)) or found.any(number => band.holds(number)))
   }
 
+  // Each of the manager's bands that has a number is there, just as they wrote it.
+  claim if fixed is some(own) {
+    every band in own.ranges, number in found {
+      if band.holds(number) and is_left_whole(band, selected) { result.has(band) }
+    }
+  }
+
   between(edges_for(found, selected, fixed)).filter(band => {
     selected.any(range => range.includes(band)) or found.any(number => band.holds(number))
   })
@@ -62,14 +83,30 @@ pub fn of(found: [Number], selected: [Range], fixed: Bands?) -> List<Range> {
 fn edges_for(found: [Number], selected: [Range], fixed: Bands?) -> List<Edge> {
   claim result.is_sorted()
   claim every range in selected { result.has(range.from) and result.has(range.below) }
+  claim if fixed is some(own) {
+    every band in own.ranges {
+      if is_left_whole(band, selected) {
+        result.has(band.from)
+          and result.has(band.below)
+          and every edge in result { edge <= band.from or band.below <= edge }
+      }
+    }
+  }
 
   proposed = match fixed {
-    some(own) => own.ranges.flat_map<Edge>(band => [band.from, band.below])
+    some(own) => own.edges()
     none => cuts.propose(found)
   }
 
   var edges = proposed.filter(cut => not selected.any(range => range.holds(cut)))
-  for range in selected { edges.extend([range.from, range.below]) }
+  for range in selected {
+    invariant every edge in edges {
+      proposed.has(edge) or selected.any(it => edge == it.from or edge == it.below)
+    }
+
+    edges.extend([range.from, range.below])
+  }
+
   edges.sorted()
 }
 
@@ -81,6 +118,8 @@ fn between(edges: [Edge]) -> List<Range> {
   }
 
   claim every band in result { band.from < band.below }
+  claim every band in result { band.from == -numbers.limit or edges.has(band.from) }
+  claim every band in result { band.below == numbers.limit or edges.has(band.below) }
   claim if edges.is_sorted() {
     every band in result, edge in edges { edge <= band.from or band.below <= edge }
   }

@@ -31,6 +31,10 @@ spec fn lists_term(entries: [Entry], term: Text) -> Bool {
   entries.any(entry => entry.choice == :term(term))
 }
 
+spec fn lists_band(entries: [Entry], band: Range) -> Bool {
+  entries.any(entry => entry.choice == :range(band))
+}
+
 spec fn is_in_a_range(number: Int, selected: [Choice]) -> Bool {
   any choice in selected {
     choice is :range(range) and range.from <= number < range.below
@@ -82,6 +86,31 @@ pub spec fn is_accurate(facet: Facet, items: [Item], chosen: Filters) -> Bool {
     and shows_selection(facet.entries, chosen.get(facet.key) else [])
 }
 
+// Each of the manager's bands that has a product is listed, unless the shopper chose another range
+// that overlaps it.
+pub spec fn lists_fixed_bands(facet: Facet, state: State, items: [Item], chosen: Filters) -> Bool {
+  opaque
+  attribute = state.attributes.row(facet.key) else return true
+  :number(number) = attribute.kind else return true
+  own = number.bands else return true
+  every band in own.ranges {
+    if true_count(items, chosen, facet.key, :range(band)) > 0
+        and is_left_whole(band, chosen.get(facet.key) else []) {
+      lists_band(facet.entries, band)
+    }
+  }
+}
+
+spec fn is_left_whole(band: Range, selected: [Choice]) -> Bool {
+  every choice in selected {
+    if choice is :range(range) {
+      range == band
+        or band.below <= range.from < range.below
+        or range.from < range.below <= band.from
+    }
+  }
+}
+
 pub spec fn has_facet(facets: [Facet], key: Text) -> Bool { facets.any(facet => facet.key == key) }
 
 pub spec fn keys_differ(facets: [Facet]) -> Bool {
@@ -92,6 +121,7 @@ pub spec fn keys_differ(facets: [Facet]) -> Bool {
 pub fn all_of(state: State, items: [Item], chosen: Filters) -> List<Facet> {
   claim every facet in result { is_accurate(facet, items, chosen) }
   claim keys_differ(result)
+  claim every facet in result { lists_fixed_bands(facet, state, items, chosen) }
 
   // There's one for each filter in use, and for each attribute of a product that it would count.
   claim every key, _ in chosen { has_facet(result, key) }
@@ -120,17 +150,19 @@ pub fn all_of(state: State, items: [Item], chosen: Filters) -> List<Facet> {
     columns_are_there(columns, items, chosen, item)
   }
 
-  columns.map((key, column) => {
-    facet_of(key, column, state.attribute(key).kind.bands(), chosen, items)
-  })
+  all = columns.map((key, column) => facet_of(state, key, column, chosen, items))
+  prove every i, key in columns.keys() { all[i].key == key }
+  prove every key, _ in columns { has_facet(all, key) }
+  all
 }
 
-fn facet_of(key: Text, column: Column, fixed: Bands?, chosen: Filters, items: [Item]) -> Facet {
+fn facet_of(state: State, key: Text, column: Column, chosen: Filters, items: [Item]) -> Facet {
   proved require every choice: Choice {
     column.count(choice) == true_count(items, chosen, key, choice)
   }
 
   claim result.key == key and is_accurate(result, items, chosen)
+  claim lists_fixed_bands(result, state, items, chosen)
 
   prove every item in items {
     if passes_others(item.product, chosen, key)
@@ -141,6 +173,7 @@ fn facet_of(key: Text, column: Column, fixed: Bands?, chosen: Filters, items: [I
     number_is_kept(column, items, chosen, key, item)
   }
 
+  fixed = state.attribute(key).kind.bands()
   Facet { key, entries: entries_of(column, chosen.get(key) else [], fixed) }
 }
 
@@ -151,6 +184,13 @@ fn entries_of(column: Column, selected: [Choice], fixed: Bands?) -> List<Entry> 
   claim every term: Text { column.count(:term(term)) == 0 or lists_term(result, term) }
 
   claim every number in column.numbers { has_band_for(result, number) }
+  claim if fixed is some(own) {
+    every band in own.ranges {
+      if column.count(:range(band)) > 0 and is_left_whole(band, selected) {
+        lists_band(result, band)
+      }
+    }
+  }
 
   term_entries(column, selected) + band_entries(column, selected, fixed)
 }
@@ -184,6 +224,14 @@ fn band_entries(column: Column, selected: [Choice], fixed: Bands?) -> List<Entry
   claim every number: Number {
     if column.numbers.has(number) or is_in_a_range(number, selected) {
       has_band_for(result, number)
+    }
+  }
+
+  claim if fixed is some(own) {
+    every band in own.ranges {
+      if column.count(:range(band)) > 0 and is_left_whole(band, selected) {
+        lists_band(result, band)
+      }
     }
   }
 
