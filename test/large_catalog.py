@@ -120,6 +120,23 @@ def exercise(products):
     call("DELETE", "/categories/all/attributes/price", status=409)
 
 
+def set_most_bands(products):
+    """Every number gets 20 bands, with a gap on each side of each."""
+    before = search(("facets", 99), ("limit", 200))
+    bands = [f"{low}..{low + 5}" for low in range(5, 205, 10)]
+    for key in ["price", *SPECS]:
+        banded = {"label": key, "kind": {"type": "number", "bands": bands[::-1]}}
+        timed(f"set the bands of {key}", lambda: call("PUT", f"/attributes/{key}", banded))
+    after = timed("search everything, in bands", lambda: search(("facets", 99), ("limit", 200)))
+    assert after["total"] == before["total"] and after["products"] == before["products"]
+    [listed] = [f["values"] for f in after["facets"] if f["attribute"] == "spec-2"]
+    assert [band["value"] for band in listed[1::2]] == bands
+    assert sum(band["count"] for band in listed) == len(products)
+    check_counts(products)
+    ranges = [("filter", f"price:{i * 3}..{i * 3 + 2}") for i in range(100)]
+    timed("search with 100 ranges, in bands", lambda: search(*ranges))
+
+
 def enter_largest_product():
     """It has 100 attributes, each with 50 of its 1,000 options."""
     options = [f"{i:0200}" for i in range(1000)]
@@ -153,6 +170,7 @@ def main():
         check_counts(products)
         check_words(products)
         change_words(products)
+        set_most_bands(products)
         enter_largest_product()
     finally:
         server.kill()

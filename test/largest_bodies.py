@@ -53,10 +53,20 @@ def send_most_words():
     timed("delete the attribute", lambda: call("DELETE", "/attributes/wordy", status=204))
 
 
+def send_longest_bands():
+    """Zeros at the end of a fraction don't count toward its six places, so these fill the body."""
+    zeros = "0" * 50_000
+    bands = [f"{i}.{zeros}..{i + 1}.{zeros}" for i in range(20)]
+    body = {"key": "banded", "label": NAME, "kind": {"type": "number", "bands": bands}}
+    created = timed("the longest bands", lambda: call("POST", "/attributes", body, 201))
+    assert created["kind"]["bands"] == [f"{i}..{i + 1}" for i in range(20)]
+
+
 server = start()
 try:
     send_all()
     send_most_words()
+    send_longest_bands()
 finally:
     server.kill()
     server.wait()
