@@ -2,6 +2,7 @@
 import http.client
 import json
 import os
+import signal
 import subprocess
 import time
 from concurrent.futures import ThreadPoolExecutor
@@ -14,14 +15,18 @@ def connect():
     return http.client.HTTPConnection("127.0.0.1", int(os.environ["PORT"]), timeout=150)
 
 
-def call(method, path, body=None, status=200, connection=None):
+def send(method, path, body=None, connection=None):
     connection = connection or connect()
     headers = {"authorization": f"Bearer {TOKEN}", "content-type": "application/json"}
     payload = json.dumps(body) if isinstance(body, dict) else body
     connection.request(method, path, payload, {} if method == "GET" else headers)
     reply = connection.getresponse()
-    text = reply.read()
-    assert reply.status == status, (method, path[:100], reply.status, text[:300])
+    return reply.status, reply.read()
+
+
+def call(method, path, body=None, status=200, connection=None):
+    got, text = send(method, path, body, connection)
+    assert got == status, (method, path[:100], got, text[:300])
     return json.loads(text) if text.startswith(b"{") else None
 
 
@@ -40,6 +45,13 @@ def timed(name, action):
     result = action()
     print(f"{name}: {time.monotonic() - began:.3f} s", flush=True)
     return result
+
+
+def freeze(server, seconds):
+    """Makes whatever the server is doing take that much longer, however fast the machine is."""
+    server.send_signal(signal.SIGSTOP)
+    time.sleep(seconds)
+    server.send_signal(signal.SIGCONT)
 
 
 def start():

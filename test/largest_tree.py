@@ -1,29 +1,12 @@
 #!/usr/bin/env python3
 """Changes a tree that's as large as the quotas allow. None of that may be refused for its size."""
-from harness import call, create_all, start, timed
+import time
+from concurrent.futures import ThreadPoolExecutor
 
-CHAIN = [f"level-{level}" for level in range(1, 19)]
+from deep_tree import CHAIN, REQUIRED, build_tree
+from harness import call, freeze, start, timed
+
 SHELVES = [f"shelf-{i}" for i in range(10_000 - len(CHAIN) - 1)]
-REQUIRED = [f"department-{i}" for i in range(99)]  # A product has room for one more.
-
-
-def add_full_category(key, parent, required=()):
-    call("POST", "/categories", {"key": key, "name": "C", "parent": parent}, 201)
-    for attribute in [f"{key}-{i}" for i in range(100)]:
-        definition = {"key": attribute, "label": "A", "kind": {"type": "yes_no"}}
-        call("POST", "/attributes", definition, 201)
-        need = {"required": attribute in required}
-        call("PUT", f"/categories/{key}/attributes/{attribute}", need, 204)
-
-
-def build_tree():
-    """There's a chain of 18 categories, and beside it a department with a product on each shelf."""
-    for parent, key in zip([None, *CHAIN], CHAIN):
-        add_full_category(key, parent)
-    add_full_category("department", None, REQUIRED)
-    create_all("/categories", [{"key": key, "name": "S", "parent": "department"} for key in SHELVES])
-    product = {"name": "P", "attributes": {key: True for key in REQUIRED}}
-    create_all("/products", [dict(product, sku=key.upper(), category=key) for key in SHELVES])
 
 
 def change(name, method, path, body=None, status=200):
@@ -57,14 +40,25 @@ def change_tree():
     call("DELETE", f"/products/{last.upper()}", status=204)
     change("delete", "DELETE", last, status=204)
     call("POST", "/categories", {"key": last, "name": "S", "parent": "department"}, 201)
-    moved = change("move out", "PATCH", "department", {"parent": None})
-    assert moved["path"] == ["department"] and len(moved["attributes"]) == 100
+
+
+def move_while_a_clerk_waits():
+    product = {"sku": "LATE", "name": "P", "category": "level-1", "attributes": {REQUIRED[0]: True}}
+    with ThreadPoolExecutor() as staff:
+        move = staff.submit(change, "move out", "PATCH", "department", {"parent": None})
+        time.sleep(0.5)
+        post = staff.submit(call, "POST", "/products", product, 201)
+        time.sleep(0.5)
+        freeze(server, 11)
+    assert move.result()["path"] == ["department"] and len(move.result()["attributes"]) == 100
+    assert post.result() == product
 
 
 server = start()
 try:
-    timed("build", build_tree)
+    timed("build", lambda: build_tree(SHELVES))
     change_tree()
+    move_while_a_clerk_waits()
 finally:
     server.kill()
     server.wait()
