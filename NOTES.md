@@ -1,9 +1,7 @@
 # Notes
 
 ## Open questions about the spec
-- Should a manager's bands be allowed to overlap, or to leave gaps? The ticket on bands forbids
-  neither, but listing just such bands would break rule 3, which is the spec's. So bands that overlap
-  get 400. Gaps are accepted, and the facet lists a gap as one more band when a product is in it.
+None.
 
 ## Rules that must always hold
 1. Another choice in the same facet never loses me a product, and a choice in a new facet never adds
