@@ -24,6 +24,8 @@ None.
     then SKU.
 12. Setting, changing or removing bands never changes which products a search finds, or their order.
 13. A number without `bands` is cut by the service, also in a catalog saved before there were any.
+14. A manager's change that would be accepted alone is never refused just because other writes are
+    waiting for it.
 
 ## Other rules
 - Each manager and clerk has a token that the operator sets, and shoppers need none. A manager may
@@ -54,7 +56,7 @@ None.
 - A category can be deleted once it's empty, and an attribute once it's attached nowhere.
 - A product is in one category, which needn't be a leaf. A PUT replaces all of it, and of two PUTs
   the later wins.
-- Other writes wait while a manager's change is checked against the products. Searches don't.
+- Other writes wait while a manager's change is checked and saved, for up to a day. Searches don't.
 - A product that lacks an attribute fails any filter on it, and is in none of its bands.
 - A search offers any attribute that its results have, even one that's attached further down.
 - Facets that are in use come first. The rest are ranked by how many results one choice is likely to

@@ -10,11 +10,15 @@ import ./soundness { is_sound }
 import ./staff { Manager }
 import ./state { database, State }
 import ./tree
+import ./writing
 
 pub fn add_routes(edit router: http.Router<Text>) {
   router.read("GET /attributes", list)
   router.read("GET /attributes/:key", show)
+  router.with(writing.route_limits, group => add_writes(edit group))
+}
 
+fn add_writes(edit router: http.Router<Text>) {
   // Each word of each option is indexed, and there may be 100,000 of them.
   indexing = http.Options { cpu: 5s }
   router.with(indexing, group => group.write("DELETE /attributes/:key", delete))
@@ -88,7 +92,7 @@ fn remove(edit state: State, key: Str) {
 data NewAttribute is Json { key: Slug, label: Label, kind: Kind }
 
 fn create(manager: Manager, request: Request, new: NewAttribute) -> Response {
-  database.write(request, manager.caller, (state, _) => {
+  writing.by_manager(request, manager, (state, _) => {
     attribute = Attribute { label: new.label, kind: new.kind }
     add(edit state, new.key, attribute)
     Created(view(new.key, attribute)).respond()
@@ -98,7 +102,7 @@ fn create(manager: Manager, request: Request, new: NewAttribute) -> Response {
 data Definition is Json { label: Label, kind: Kind }
 
 fn redefine(manager: Manager, request: Request, key: Str, sent: Definition) -> Response {
-  database.write(request, manager.caller, (state, _) => {
+  writing.by_manager(request, manager, (state, _) => {
     attribute = Attribute { label: sent.label, kind: sent.kind }
     replace_definition(edit state, key, attribute)
     http.json_of(200, view(key, attribute))
@@ -106,7 +110,7 @@ fn redefine(manager: Manager, request: Request, key: Str, sent: Definition) -> R
 }
 
 fn delete(manager: Manager, request: Request, key: Str) -> Response {
-  database.write(request, manager.caller, (state, _) => {
+  writing.by_manager(request, manager, (state, _) => {
     remove(edit state, key)
     http.empty(204)
   })

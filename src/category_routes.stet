@@ -12,10 +12,15 @@ import ./soundness { is_sound }
 import ./staff { Manager }
 import ./state { database, State }
 import ./tree { Category }
+import ./writing
 
 pub fn add_routes(edit router: http.Router<Text>) {
   router.read("GET /categories", list)
   router.read("GET /categories/:key", show)
+  router.with(writing.route_limits, group => add_writes(edit group))
+}
+
+fn add_writes(edit router: http.Router<Text>) {
   router.write("POST /categories", create)
   router.write("DELETE /categories/:key", delete)
 
@@ -141,7 +146,7 @@ fn remove(edit state: State, key: Str) {
 data NewCategory is Json { key: Slug, name: NewLabel, parent: Slug? }
 
 fn create(manager: Manager, request: Request, new: NewCategory) -> Response {
-  database.write(request, manager.caller, (state, _) => {
+  writing.by_manager(request, manager, (state, _) => {
     if state.categories.has(new.key) {
       fail error.conflict("another category has that key", code: "taken")
     }
@@ -155,7 +160,7 @@ fn create(manager: Manager, request: Request, new: NewCategory) -> Response {
 data Changes is Json { name: NewLabel?, parent: Slug?? }
 
 fn change(manager: Manager, request: Request, key: Str, changes: Changes) -> Response {
-  database.write(request, manager.caller, (state, _) => {
+  writing.by_manager(request, manager, (state, _) => {
     var category = error.found(state.categories.get(key))
     if changes.name is some(name) { category.name = name }
     if changes.parent is some(parent) { category.parent = parent }
@@ -165,7 +170,7 @@ fn change(manager: Manager, request: Request, key: Str, changes: Changes) -> Res
 }
 
 fn delete(manager: Manager, request: Request, key: Str) -> Response {
-  database.write(request, manager.caller, (state, _) => {
+  writing.by_manager(request, manager, (state, _) => {
     remove(edit state, key)
     http.empty(204)
   })
@@ -180,7 +185,7 @@ fn attach(
   attribute: Str,
   sent: Attachment,
 ) -> Response {
-  database.write(request, manager.caller, (state, _) => {
+  writing.by_manager(request, manager, (state, _) => {
     var category = error.found(state.categories.get(key))
     if not state.attributes.has(attribute) { fail error.not_found() }
     category.attached[attribute] = if sent.required { :required } else { :optional }
@@ -190,7 +195,7 @@ fn attach(
 }
 
 fn detach(manager: Manager, request: Request, key: Str, attribute: Str) -> Response {
-  database.write(request, manager.caller, (state, _) => {
+  writing.by_manager(request, manager, (state, _) => {
     var category = error.found(state.categories.get(key))
     if not category.attached.has(attribute) { fail error.not_found() }
     category.attached.retain((each_key, _) => each_key != attribute)

@@ -12,9 +12,8 @@ import ./soundness
 import ./tree { Categories, Schema }
 import ./values { Value, is_allowed }
 
-// For the routes that make these checks, which can take many seconds at the quotas. Giving them a
-// time limit of their own lets their core serve shoppers meanwhile.
-pub const route_limits = http.Options { cpu: 60s, time_limit: 2m }
+// For the routes that make these checks, which can take many seconds at the quotas.
+pub const route_limits = http.Options { cpu: 60s }
 
 pub data Unfit { sku: Text, misfit: Misfit }
 

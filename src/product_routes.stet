@@ -9,9 +9,14 @@ import ./soundness
 import ./staff { Clerk }
 import ./state { database, State }
 import ./values { Value }
+import ./writing
 
 pub fn add_routes(edit router: http.Router<Text>) {
   router.read("GET /products/:sku", show)
+  router.with(writing.route_limits, group => add_writes(edit group))
+}
+
+fn add_writes(edit router: http.Router<Text>) {
   router.write("DELETE /products/:sku", delete)
 
   // There's room and time for 5,000 options of 200 bytes, even if JSON writes each byte as six.
@@ -70,7 +75,7 @@ data NewProduct is Json { sku: Sku, name: NewLabel, category: Slug, attributes: 
 
 fn create(clerk: Clerk, request: Request, new: NewProduct) -> Response {
   sent = Description { name: new.name, category: new.category, attributes: new.attributes }
-  database.write(request, clerk.caller, (state, _) => {
+  writing.by_clerk(request, clerk, (state, _) => {
     if state.products.has(new.sku) {
       fail error.conflict("another product has that SKU", code: "taken")
     }
@@ -82,7 +87,7 @@ fn create(clerk: Clerk, request: Request, new: NewProduct) -> Response {
 }
 
 fn revise(clerk: Clerk, request: Request, sku: Str, sent: Description) -> Response {
-  database.write(request, clerk.caller, (state, _) => {
+  writing.by_clerk(request, clerk, (state, _) => {
     if not state.products.has(sku) { fail error.not_found() }
     product = read_product(state, sent)
     state.products.put(sku, Frozen.of(product))
@@ -91,7 +96,7 @@ fn revise(clerk: Clerk, request: Request, sku: Str, sent: Description) -> Respon
 }
 
 fn delete(clerk: Clerk, request: Request, sku: Str) -> Response {
-  database.write(request, clerk.caller, (state, _) => {
+  writing.by_clerk(request, clerk, (state, _) => {
     if not state.products.has(sku) { fail error.not_found() }
     state.products.remove(sku)
     http.empty(204)
