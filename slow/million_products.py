@@ -51,11 +51,36 @@ def check_typo(words, total, **others):
     assert reply["total"] == 0 and reply["suggestions"] == [{**kept, **advice}], reply["suggestions"]
 
 
+# The words match by name and SKU, and then by category, by unit and by option too.
+PHRASES = [WORDS[:1], WORDS, [*WORDS, "shop", "aisle", "mm"], [*WORDS[:3], "red"]]
+
+# Each of these has the products that it leaves in.
+NARROWINGS = [
+    ({}, lambda n: True),
+    ({"category": "shop"}, lambda n: True),
+    ({"category": "aisle-7"}, lambda n: n % AISLES == 7),
+    ({"filter": "size-0:1.."}, lambda n: n % 1000 >= 1),
+]
+
+
+def check_every_kind():
+    """Makes each search as it is, with a typo, and with a filter that nothing passes."""
+    for words in PHRASES:
+        for others, keeps in NARROWINGS:
+            total = sum(keeps(n) for n in range(0, PRODUCTS, 3 if "red" in words else 1))
+            reply = search(words, **others, offset=total - 1)
+            assert reply["total"] == total and len(reply["products"]) == 1
+            check_typo(words, total, **others)
+        [advice] = search(words, filter="size-0:1000")["suggestions"]
+        assert advice["drop_filters"] == ["size-0"] and advice["total"] == search(words)["total"]
+
+
 server = start()
 try:
     timed("build", build)
     check_typo(WORDS[:2], PRODUCTS)
     check_typo(WORDS, PRODUCTS)
+    check_every_kind()
 finally:
     server.kill()
     server.wait()
