@@ -3,6 +3,7 @@ part search_claims
 
 import error
 import json { Json }
+import system
 import server/http { Anyone, Request }
 import server/verbs { Verbs }
 import ./attributes { Label }
@@ -22,8 +23,10 @@ import ./words
 
 pub fn add_routes(edit router: http.Router<Text>) {
   // A search that ends just at its CPU limit can get a 500, so that's beyond the 30 s that a
-  // request may last. `database.read` lets other requests go on meanwhile.
-  router.with(http.Options { cpu: 60s }, group => group.read("GET /search", search))
+  // request may last. `database.read` lets other requests go on meanwhile. A search takes memory
+  // for each product that it looks at, so only the server's own limit on memory applies.
+  limits = http.Options { cpu: 60s, memory: system.no_limit }
+  router.with(limits, group => group.read("GET /search", search))
 }
 
 const max_typed = 200
