@@ -14,19 +14,23 @@ import ./state { database, State }
 import ./tree { Category }
 import ./writing
 
+// For the routes that reply with a category, and so with every option that it inherits. A reply of
+// 120 MB can take half a second to make, and over twice its size in memory.
+const reply_limits = http.Options { cpu: 60s, memory: 1 << 30 }
+
 pub fn add_routes(edit router: http.Router<Text>) {
   router.read("GET /categories", list)
-  router.read("GET /categories/:key", show)
+  router.with(reply_limits, group => group.read("GET /categories/:key", show))
   router.with(writing.route_limits, group => add_writes(edit group))
 }
 
 fn add_writes(edit router: http.Router<Text>) {
-  router.write("POST /categories", create)
+  router.with(reply_limits, group => group.write("POST /categories", create))
   router.write("DELETE /categories/:key", delete)
 
   // These look at every category below the one that changes.
   router.with(fitting.route_limits, group => {
-    group.write("PATCH /categories/:key", change)
+    group.with(reply_limits, large => large.write("PATCH /categories/:key", change))
     group.write("PUT /categories/:key/attributes/:attribute", attach)
     group.write("DELETE /categories/:key/attributes/:attribute", detach)
   })
@@ -84,8 +88,9 @@ fn view(state: State, key: Str) -> CategoryView {
   }
 }
 
-fn show(_: Anyone, request: Request, key: Str) -> CategoryView {
-  database.read(request, state => view(state, key))
+// The JSON is written inside the read, so that other requests go on meanwhile.
+fn show(_: Anyone, request: Request, key: Str) -> Response {
+  database.read(request, state => http.json_of(200, view(state, key)))
 }
 
 // Saves a new or changed category, and fails if that would spoil the tree or a product.
