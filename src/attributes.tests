@@ -117,3 +117,37 @@ test "every control character is refused wherever it's sent, and no other invisi
     }
   })
 }
+
+test "a text with nothing to see is refused, and changes nothing" {
+  with_server(() => {
+    add_category("c", none)
+    before = listings()
+    for (path, field, body) in [
+      (
+        "/attributes",
+        "kind.options[1]",
+        `{"key":"a","label":"A","kind":{"type":"choice","options":["red","\u200b"]}}`,
+      ),
+      ("/attributes", "label", `{"key":"a","label":"\u00ad \u200d","kind":{"type":"yes_no"}}`),
+      (
+        "/attributes",
+        "kind.unit",
+        `{"key":"a","label":"A","kind":{"type":"number","unit":"\u200b"}}`,
+      ),
+      ("/categories", "name", `{"key":"d","name":"\u3164"}`),
+      ("/products", "name", `{"sku":"P","name":"\u200b","category":"c"}`),
+    ] {
+      reply = manager().post(path, body)
+      expect reply.status() == 400 and reply.text_at("field") == field
+      expect listings() == before
+    }
+
+    add_attribute("a", choice_of(["red", "dark\u{ad}blue"]))
+    add_product("P1", "\u{200b}Drill", "c", `{}`)
+    add_product("P2", "***", "c", `{}`)
+  })
+}
+
+fn listings() -> List<Text> {
+  ["/attributes", "/categories", "/search"].map(path => manager().get(path).body)
+}
