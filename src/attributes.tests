@@ -39,7 +39,9 @@ fn define(kind: Str) -> Reply {
 
 fn expect_judged_by_sight(one: [Piece], other: [Piece]) {
   reply = define(choice_of([option_of(one), "x", option_of(other)]))
-  if seen(one) == seen(other) {
+  if [seen(one), "x", seen(other)].find("") is some(at) {
+    expect reply.status() == 400 and reply.text_at("field") == "kind.options[{at}]"
+  } else if seen(one) == seen(other) {
     expect reply.status() == 400 and reply.text_at("field") == "kind.options"
   } else {
     expect reply.status() == 200
@@ -48,7 +50,10 @@ fn expect_judged_by_sight(one: [Piece], other: [Piece]) {
 
 type Pieces = List<Piece> where it.size <= 4
 
-test "two options are refused exactly if they look the same" (one: Pieces, other: Pieces) {
+test "two options are refused exactly if they look the same or one is blank" (
+  one: Pieces,
+  other: Pieces,
+) {
   with_server(() => {
     add_attribute("a", `{"type":"yes_no"}`)
     expect_judged_by_sight(one, other)
@@ -98,22 +103,77 @@ const places = [
   ("PUT", "/products/P", "name", `{"name":TEXT,"category":"c"}`),
 ]
 
-test "every control character is refused wherever it's sent, and no other invisible one is" {
+fn with_places(scene: fn()) {
   with_server(() => {
     add_attribute("a", `{"type":"yes_no"}`)
     add_category("c", none)
     add_product("P", "P", "c", `{}`)
+    scene()
+  })
+}
+
+fn expect_in_every_place(id: Int, text: Str, is_accepted: Bool) {
+  for (method, path, field, body) in places {
+    reply =
+      manager().call(method, path, body.replace("ID", "{id}").replace("TEXT", json.quote(text)))
+    if is_accepted {
+      expect reply.status() == if method == "POST" { 201 } else { 200 }
+    } else {
+      expect reply.status() == 400 and reply.text_at("field") == field
+    }
+  }
+}
+
+fn char_at(code: u32) -> Char { Char.of(code) else panic("these are characters") }
+
+test "every control character is refused wherever it's sent, and no other invisible one is" {
+  with_places(() => {
     allowed: List<u32> = [0x20, 0x7e, 0xa0, 0xad, 0x17f, 0x200b, 0x200c, 0x200d, 0x200f, 0xfe0f]
     for code in List.filled_by(0xa0, i => u32(i)).filter(it => it is not 0x20..=0x7e) + allowed {
-      text = json.quote("a{Char.of(code) else panic("these are characters")}b")
-      for (method, path, field, body) in places {
-        reply = manager().call(method, path, body.replace("ID", "{code}").replace("TEXT", text))
-        if allowed.has(code) {
-          expect reply.status() == if method == "POST" { 201 } else { 200 }
-        } else {
-          expect reply.status() == 400 and reply.text_at("field") == field
-        }
-      }
+      expect_in_every_place(code, "a{char_at(code)}b", is_accepted: allowed.has(code))
+    }
+  })
+}
+
+test "a text is accepted, wherever it's sent, exactly if it has something to see" (pieces: Pieces) {
+  with_places(() => expect_in_every_place(1, option_of(pieces), is_accepted: seen(pieces) != ""))
+}
+
+// Unicode's White_Space other than controls, and then its Default_Ignorable_Code_Point.
+const blank_ranges: List<(u32, u32)> = [
+  (0x20, 0x20),
+  (0xa0, 0xa0),
+  (0x1680, 0x1680),
+  (0x2000, 0x200a),
+  (0x2028, 0x2029),
+  (0x202f, 0x202f),
+  (0x205f, 0x205f),
+  (0x3000, 0x3000),
+  (0xad, 0xad),
+  (0x34f, 0x34f),
+  (0x61c, 0x61c),
+  (0x115f, 0x1160),
+  (0x17b4, 0x17b5),
+  (0x180b, 0x180f),
+  (0x200b, 0x200f),
+  (0x202a, 0x202e),
+  (0x2060, 0x206f),
+  (0x3164, 0x3164),
+  (0xfe00, 0xfe0f),
+  (0xfeff, 0xfeff),
+  (0xffa0, 0xffa0),
+  (0xfff0, 0xfff8),
+  (0x1bca0, 0x1bca3),
+  (0x1d173, 0x1d17a),
+  (0xe0000, 0xe0fff),
+]
+
+test "that goes for each range of spaces and invisible characters, and for none beside them" {
+  with_places(() => {
+    codes = blank_ranges.flat_map<u32>(((low, high)) => [low, high, high + 1])
+    for code in Set.of(codes) {
+      is_blank = blank_ranges.any(((low, high)) => low <= code <= high)
+      expect_in_every_place(code, "\u{200b} {char_at(code)}\u{200b}", is_accepted: not is_blank)
     }
   })
 }
