@@ -26,6 +26,7 @@ None.
 13. A number without `bands` is cut by the service, also in a catalog saved before there were any.
 14. A manager's change that would be accepted alone is never refused just because other writes are
     waiting for it.
+15. No accepted change brings in a name, label, unit or option with nothing to see in it.
 
 ## Other rules
 - Each manager and clerk has a token that the operator sets, and shoppers need none. A manager may
@@ -44,8 +45,9 @@ None.
   end are dropped. Accents make options different, and a clerk has to spell one exactly. Invisible
   means Unicode's default-ignorable characters, such as a zero-width space or a soft hyphen.
 - A name, a label, a unit or a new option gets 400 if it's sent with a control character: one below
-  the space, or from U+007F to U+009F. Other invisible characters are allowed. An option that was
-  saved with a control character may be kept and used, and may stand beside its mended spelling.
+  the space, or from U+007F to U+009F. So does a blank one, which has only spaces and invisible
+  characters. Beside a visible character, those are allowed. An option that was saved blank or with
+  a control character may be kept and used, and may stand beside its mended spelling.
 - A number has at most 9 digits before the point and 6 after. One with more is refused, not rounded.
 - Changing an attribute's unit doesn't convert its numbers.
 - An attribute may be attached again below where it's inherited, to require it there, but that can't

@@ -69,11 +69,19 @@ pub AttributeIndexes is store.Indexes<Text, Frozen<Attribute>> {
 // The rules below are for what staff send. They aren't part of Label and Options, because an older
 // release may have saved what they refuse, and that still has to open.
 
-pub fn has_no_controls(text: Str) -> Bool {
+fn has_no_controls(text: Str) -> Bool {
   text.chars.all(char => unicode.category(char) is not :control)
 }
 
-pub type NewLabel = Label where has_no_controls(it), "must have no control characters"
+fn is_visible(text: Str) -> Bool {
+  text.chars.any(char => not char.is_space() and not unicode.is_default_ignorable(char))
+}
+
+pub fn is_legible(text: Str) -> Bool { has_no_controls(text) and is_visible(text) }
+
+pub type NewLabel = Label
+  where has_no_controls(it), "must have no control characters",
+    is_visible(it), "must have a visible character"
 
 // Two options with the same look would split one value's count in two.
 fn look_of(option: Str) -> Text {
@@ -87,24 +95,30 @@ fn look_of(option: Str) -> Text {
 
 pub data Flaw { field: Text, reason: Literal }
 
-fn control_in(field: Str) -> Flaw { Flaw { field, reason: "must have no control characters" } }
+fn illegible(field: Str, text: Str) -> Flaw {
+  if has_no_controls(text) {
+    return Flaw { field, reason: "must have a visible character" }
+  }
+
+  Flaw { field, reason: "must have no control characters" }
+}
 
 // Returns one reason to refuse this definition, if there is any. It may keep an option of the kind
 // that it `was`, whatever that option's characters, since products may still have it.
 pub fn Attribute.flaw(self, was: Kind?) -> Flaw? {
-  if not has_no_controls(@label) { return control_in("label") }
+  if not is_legible(@label) { return illegible("label", @label) }
   match @kind {
     :choice(choice) => flaw_in_options(choice.options, was)
-    :number(NumberKind { unit: some(unit), .. }) if not has_no_controls(unit) =>
-      control_in("kind.unit")
+    :number(NumberKind { unit: some(unit), .. }) if not is_legible(unit) =>
+      illegible("kind.unit", unit)
     :number(_) | :yes_no => none
   }
 }
 
 fn flaw_in_options(options: [Label], was: Kind?) -> Flaw? {
   for at, option in options {
-    if not has_no_controls(option) and not (was is some(:choice(had)) and had.options.has(option)) {
-      return control_in("kind.options[{at}]")
+    if not is_legible(option) and not (was is some(:choice(had)) and had.options.has(option)) {
+      return illegible("kind.options[{at}]", option)
     }
   }
 

@@ -39,7 +39,10 @@ fn define(kind: Str) -> Reply {
 
 fn expect_judged_by_sight(one: [Piece], other: [Piece]) {
   reply = define(choice_of([option_of(one), "x", option_of(other)]))
-  if [seen(one), "x", seen(other)].find("") is some(at) {
+  if seen(one) == "" and seen(other) == "" {
+    // They're both blank and alike, and either fault may be named.
+    expect reply.status() == 400 and reply.text_at("field") is "kind.options" | "kind.options[0]"
+  } else if [seen(one), "x", seen(other)].find("") is some(at) {
     expect reply.status() == 400 and reply.text_at("field") == "kind.options[{at}]"
   } else if seen(one) == seen(other) {
     expect reply.status() == 400 and reply.text_at("field") == "kind.options"
@@ -199,6 +202,7 @@ test "a text with nothing to see is refused, and changes nothing" {
     ] {
       reply = manager().post(path, body)
       expect reply.status() == 400 and reply.text_at("field") == field
+      expect reply.contains("must have a visible character")
       expect listings() == before
     }
 

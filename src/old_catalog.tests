@@ -14,8 +14,10 @@ with scenarios
 
 const saved = embed "../test/old_catalog/"
 
-fn with_old_catalog(scene: fn()) {
-  files = saved.map(((name, bytes)) => ("data/{name}", copy bytes))
+fn with_old_catalog(scene: fn()) { with_data(saved, scene) }
+
+fn with_data(folder: [(Str, [u8])], scene: fn()) {
+  files = folder.map(((name, bytes)) => ("data/{name}", copy bytes))
   with_server(files: files.map(file => (file.0[..], file.1[..])), scene)
 }
 
@@ -119,5 +121,42 @@ test "its number is cut by the service until a manager gives it bands" {
     kill()
     start([])
     expect facet("", "size") == "..25=3 25..=7"
+  })
+}
+
+// The server wrote this at commit de9feba, when it still accepted a text with nothing to see. It
+// has the category hats, with the attribute color and the product H1, and the attribute size.
+const saved_with_blanks = embed "../test/blank_catalog/"
+
+test "a catalog with blank texts opens with nothing lost or altered" {
+  with_data(saved_with_blanks, () => {
+    color = get("/attributes/color")
+    expect color.text_at("label") == "\u{ad} \u{200d}"
+    expect color.json_at("kind.options") == json.encode(["red", "\u{200b}"])
+    expect get("/attributes/size").text_at("kind.unit") == "\u{200b}"
+    expect get("/categories/hats").text_at("name") == "\u{3164}"
+    expect get("/products/H1").text_at("name") == "\u{200b}"
+    expect facet("filter=color:%E2%80%8B", "color") == "\u{200b}=1*"
+  })
+}
+
+test "staff can keep, use and mend its blank texts" {
+  with_data(saved_with_blanks, () => {
+    expect move_category("hats", none).text_at("name") == "\u{3164}"
+    expect try_attach("hats", "size").status() == 204
+    expect try_product("H2", "Cap", "hats", `{"color":"\u200b","size":7}`).status() == 201
+    expect manager().patch("/categories/hats", `{"name":"\u3164"}`).status() == 400
+    expect manager().patch("/categories/hats", `{"name":"Hats"}`).status() == 200
+    in_cm = `{"label":"Size","kind":{"type":"number","unit":"cm"}}`
+    expect manager().put("/attributes/size", in_cm).status() == 200
+    expect revise_hat("H1", "\u{200b}", "\u{200b}") == 400
+    expect revise_hat("H1", "Hat", "\u{200b}") == 200
+
+    expect define_color(["red", "\u{200c}"]) == 400
+    expect define_color(["red"]) == 409
+    expect define_color(["red", "\u{200b}", "clear"]) == 200
+    for sku in ["H1", "H2"] { expect revise_hat(sku, "Hat", "clear") == 200 }
+    expect define_color(["red", "clear"]) == 200
+    expect define_color(["red", "\u{200b}", "clear"]) == 400
   })
 }

@@ -1,7 +1,7 @@
 // The stored data, and the rules that it follows.
 import server/saved_state { Tx }
 import server/store
-import ./attributes { Attribute, Attributes, has_no_controls }
+import ./attributes { Attribute, Attributes, is_legible }
 import ./fitting
 import ./products { Field, Form, Products }
 import ./required
@@ -94,15 +94,18 @@ pub State is saved_state.Stored {
     }
 
     // These leave alone what an older release saved, until it's changed.
-    are_names_clean = categories.all_new_values(before.categories, it => it.name, has_no_controls)
-      and products.all_new_values(before.products, it => it.name, has_no_controls)
-    tx.guard_rule("no new name has a control character", are_names_clean)
+    are_names_legible = categories.all_new_values(before.categories, it => it.name, is_legible)
+      and products.all_new_values(before.products, it => it.name, is_legible)
+    tx.guard_rule("no new name is blank or has a control character", are_names_legible)
 
     are_flawless = attributes.all_changes(before.attributes, (_, was, attribute) => {
       attribute?.flaw(was?.kind) is none
     })
 
-    tx.guard_rule("no new definition has a control character or look-alike options", are_flawless)
+    tx.guard_rule(
+      "no new definition has a blank text, a control character or look-alike options",
+      are_flawless,
+    )
 
     has_room = categories.all_new_values(
       before.categories,

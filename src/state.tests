@@ -103,16 +103,16 @@ test "every attached attribute is defined" {
   expect not is_allowed(state => state.attributes.remove("voltage"))
 }
 
-test "no new name has a control character" {
-  name: Label = each("ab", "a\u{7f}b")
+test "no new name is blank or has a control character" {
+  name: Label = each("ab", "a\u{7f}b", "\u{200b}")
   category = Category { name, parent: none }
   product = Product { name, category: "tools", values: Map() }
   expect is_allowed(state => state.categories.put("saws", category)) == (name == "ab")
   expect is_allowed(state => state.products.put("D1", Frozen.of(product))) == (name == "ab")
 }
 
-test "no new definition has a control character or look-alike options" {
-  other: Label = each("blue", "bl\u{7f}ue", "red\u{200b}")
+test "no new definition has a blank text, a control character or look-alike options" {
+  other: Label = each("blue", "bl\u{7f}ue", "red\u{200b}", "\u{200b}")
   kind: Kind = :choice(ChoiceKind { options: ["red", other] })
   expect is_allowed(state => state.define("color", kind)) == (other == "blue")
 }

@@ -1,0 +1,2 @@
+
+2756289914 2063 9 2 1698
