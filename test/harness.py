@@ -15,9 +15,11 @@ def connect():
     return http.client.HTTPConnection("127.0.0.1", int(os.environ["PORT"]), timeout=150)
 
 
-def send(method, path, body=None, connection=None):
+def send(method, path, body=None, connection=None, key=None):
     connection = connection or connect()
     headers = {"authorization": f"Bearer {TOKEN}", "content-type": "application/json"}
+    if key:
+        headers["idempotency-key"] = key
     payload = json.dumps(body) if isinstance(body, dict) else body
     connection.request(method, path, payload, {} if method == "GET" else headers)
     reply = connection.getresponse()
