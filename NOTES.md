@@ -1,7 +1,10 @@
 # Notes
 
 ## Open questions about the spec
-None.
+- Should a repeated write get its first reply even when memory is short? The ticket on faults asks
+  for any reply of up to 4 MiB. But while memory is over half full, the store keeps none of over
+  2,000 bytes, and has no setting for that. The repeat then gets 409, and nothing is written twice.
+  That's left as it is, since keeping more would soon leave no room for products.
 
 ## Rules that must always hold
 1. Another choice in the same facet never loses me a product, and a choice in a new facet never adds

@@ -30,7 +30,10 @@ pub fn main() {
   host = settings.host("HOST") else "127.0.0.1"
   port = settings.port("PORT") else 8080
   tokens = staff.read_tokens()
-  http_config = http.Config { max_body: 256 << 10 }  // Routes that need more ask for it.
+  http_config = http.Config {
+    max_body: 256 << 10,         // Routes that need more ask for it.
+    max_kept_response: 4 << 20,  // for a write that's repeated
+  }
 
   // Check the settings first, since opening the data may upgrade it, and that can't be undone.
   http_config.validate(host)
