@@ -8,6 +8,6 @@ limits src/main.stet
   may edit ($DATA or data) including $MORE_DATA
   // Rules 5 and 6 are proved for every change that doesn't ask to be let off.
   nobody may use saved_state.Tx.skip_proof
-  // A write that didn't wait for its turn could cost a manager their change (rule 14).
+  // A write that didn't wait for its turn could cost a manager their change (rule 13).
   only src/writing may use saved_state.Database.write
   nobody may use saved_state.Database.change
