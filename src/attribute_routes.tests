@@ -1,5 +1,7 @@
 import server/scenarios { anonymous, kill, start }
-import ./shop { add_category, clerk, manager, try_product, with_server }
+import ./shop {
+  add_category, add_product, clerk, manager, skus, try_product, with_server, with_shop,
+}
 
 with scenarios
 
@@ -77,5 +79,18 @@ test "attributes are listed in pages" {
     expect first.int_at("attributes.size") == 2 and first.text_at("attributes.0.key") == "a"
     second = anonymous().get("/attributes?limit=2&from={first.text_at("next")}")
     expect second.text_at("attributes.0.key") == "c" and second.json_at("next") == "null"
+  })
+}
+
+test "a product's option is shown in a list just while its attribute is multiple" {
+  kind = `{"type":"choice","options":["linen","silk"],"multiple":MULTIPLE}`
+  with_shop([("fabric", kind.replace("MULTIPLE", "false"))], () => {
+    add_product("C1", "Curtain", "shop", `{"fabric":"silk"}`)
+    for (multiple, shown) in [("true", `["silk"]`), ("false", `"silk"`)] {
+      body = `{"label":"Fabric","kind":KIND}`.replace("KIND", kind.replace("MULTIPLE", multiple))
+      expect manager().put("/attributes/fabric", body).status() == 200
+      expect anonymous().get("/products/C1").json_at("attributes.fabric") == shown
+      expect skus("filter=fabric:silk") == "C1"
+    }
   })
 }

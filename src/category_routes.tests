@@ -27,6 +27,17 @@ test "a category is added, renamed, moved and deleted" {
   })
 }
 
+test "categories are listed in pages, by key" {
+  with_server(() => {
+    for key in ["c", "a", "b"] { add_category(key, none) }
+    first = anonymous().get("/categories?limit=2")
+    expect first.json_at("categories")
+      == `[{"key":"a","name":"A","parent":null},{"key":"b","name":"B","parent":null}]`
+    expect anonymous().get("/categories?limit=2&from={first.text_at("next")}").body
+      == `{"categories":[{"key":"c","name":"C","parent":null}],"next":null}`
+  })
+}
+
 test "a category can't be moved inside itself" {
   with_server(() => {
     add_category("a", none)

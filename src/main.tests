@@ -48,3 +48,28 @@ test "no sequence of requests breaks a rule" (seed: request_search.Seed) {
   set_time_limit(120s)
   request_search.run(with_stock, seed, set_up)
 }
+
+test "an unknown parameter is ignored, but an unknown field of a body is refused" {
+  with_stock(() => {
+    expect anonymous().get("/search?filters=price:18").body == anonymous().get("/search").body
+
+    refused = manager().post("/categories", `{"key":"x","name":"X","parnet":"shop"}`)
+    expect refused.status() == 400 and refused.text_at("field") == "parnet"
+    expect anonymous().get("/categories/x").status() == 404
+  })
+}
+
+test "a page of any list may have 1 to 200 rows" {
+  with_server(() => {
+    for path in ["/categories", "/attributes", "/search"] {
+      for limit in [1, 200] {
+        expect anonymous().get("{path}?limit={limit}").status() == 200
+      }
+
+      for limit in [0, 201] {
+        refused = anonymous().get("{path}?limit={limit}")
+        expect refused.status() == 400 and refused.text_at("field") == "limit"
+      }
+    }
+  })
+}

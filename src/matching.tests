@@ -1,6 +1,6 @@
 import json
 import server/scenarios { Reply, anonymous, kill, start }
-import ./shop { add_product, clerk, manager, move_category, try_attach, with_server }
+import ./shop { add_product, clerk, manager, move_category, try_attach, with_server, with_shop }
 import ./suggestions { Suggestion }
 
 with scenarios
@@ -249,5 +249,41 @@ test "any other q may have 200 bytes" {
       expect ask(typed).body
         == `{"error":"bad_request","message":"q: it must be at most 200 bytes","field":"q"}`
     }
+  })
+}
+
+fn with_two_drills(scene: fn()) {
+  with_shop(
+    [("price", `{"type":"number","unit":"USD"}`), ("voltage", `{"type":"number","unit":"V"}`)],
+    () => {
+      add_product("DA", "Corded drill", "shop", `{"price":18,"voltage":230}`)
+      add_product("DB", "Cordless drill", "shop", `{"price":99,"voltage":18}`)
+      scene()
+    },
+  )
+}
+
+test "a number and a unit that are typed apart may match different attributes" {
+  with_two_drills(() => {
+    expect found_by("18 V drill") == "DA DB" and found_by("18V drill") == "DB"
+  })
+}
+
+test "a new unit leaves a number as it is, and gives it new words" {
+  with_two_drills(() => {
+    redefine("price", "Price", `{"type":"number","unit":"EUR"}`)
+    expect anonymous().get("/products/DA").json_at("attributes.price") == "18"
+    expect found_by("18eur") == "DA" and found_by("18usd") == ""
+  })
+}
+
+test "a leading point or a comma only parts words" {
+  with_shop([], () => {
+    add_product("RA", "Rod .5mm", "shop", `{}`)
+    add_product("RC", "Rod 0.5mm", "shop", `{}`)
+    add_product("PA", "Rope 1,000 ft", "shop", `{}`)
+    add_product("PB", "Rope 1000 ft", "shop", `{}`)
+    expect found_by("5mm") == "RA" and found_by("0.5mm") == "RC"
+    expect found_by("1000") == "PB" and found_by("1,000") == "PA"
   })
 }

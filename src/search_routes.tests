@@ -1,6 +1,8 @@
 import json
 import server/scenarios { kill, start }
-import ./shop { add_category, add_product, ask, build_store, facet, facet_keys, skus, with_server }
+import ./shop {
+  add_category, add_product, ask, build_store, facet, facet_keys, skus, with_server, with_shop,
+}
 
 with scenarios
 
@@ -247,5 +249,19 @@ test "an empty catalog has nothing to suggest" {
   with_server(() => {
     expect ask("q=a").body
       == `{"total":0,"products":[],"subcategories":[],"facets":[],"suggestions":[]}`
+  })
+}
+
+test "the order of the filters settles which of many equal suggestions are given" {
+  keys = ["a", "b", "c", "d"]
+  with_shop(keys.map(key => (key, `{"type":"yes_no"}`)), () => {
+    for pair in ["ab", "ac", "ad", "bc", "bd", "cd"] {
+      values = json.encode(Map.of(keys, key => ("{key}", not pair.contains(key))))
+      add_product(pair.upper_ascii(), "P", "shop", values)
+    }
+
+    filters = keys.map(key => "filter={key}:true")
+    expect advice(filters.join("&")) == "a+b=1 a+c=1 a+d=1"
+    expect advice(filters.reversed().join("&")) == "b+a=1 c+a=1 c+b=1"
   })
 }

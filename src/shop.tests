@@ -45,6 +45,19 @@ pub fn try_detach(category: Str, attribute: Str) -> Reply {
   manager().delete("/categories/{category}/attributes/{attribute}")
 }
 
+// Runs a scene in a catalog whose one category, shop, has these attributes, each a key and a kind.
+pub fn with_shop(attributes: [(Str, Str)], scene: fn()) {
+  with_server(() => {
+    add_category("shop", none)
+    for (key, kind) in attributes {
+      add_attribute(key, kind)
+      expect try_attach("shop", key).status() == 204
+    }
+
+    scene()
+  })
+}
+
 // A store with these categories and attributes, and no products:
 //   all: price (required), color
 //     tools
