@@ -3,12 +3,13 @@ import error
 import json { Json }
 import server/http { Anyone, Created, Reply, Request, Response }
 import server/verbs { Verbs }
-import ./attributes { Attribute, Kind, Label, Slug }
+import ./attributes { Attribute, Kind, Slug }
 import ./fitting
 import ./paging { PageWanted }
 import ./soundness { is_sound }
 import ./staff { Manager }
 import ./state { database, State }
+import ./texts { SavedText }
 import ./tree
 import ./writing
 
@@ -32,7 +33,7 @@ fn add_writes(edit router: http.Router<Text>) {
   })
 }
 
-data AttributeView is Json { key: Text, label: Label, kind: Kind }
+data AttributeView is Json { key: Text, label: SavedText, kind: Kind }
 
 fn view(key: Str, attribute: Attribute) -> AttributeView {
   AttributeView { key, label: attribute.label, kind: attribute.kind }
@@ -54,7 +55,7 @@ fn show(_: Anyone, key: Str) -> AttributeView {
 
 fn check_definition(attribute: Attribute, was: Kind?) {
   if attribute.flaw(was) is some(flaw) {
-    fail error.with_field(error.bad_request("{flaw.reason}"), flaw.field)
+    fail error.with_field(error.bad_request(flaw.reason), flaw.field)
   }
 }
 
@@ -89,7 +90,7 @@ fn remove(edit state: State, key: Str) {
   state.attributes.remove(key)
 }
 
-data NewAttribute is Json { key: Slug, label: Label, kind: Kind }
+data NewAttribute is Json { key: Slug, label: SavedText, kind: Kind }
 
 fn create(manager: Manager, request: Request, new: NewAttribute) -> Response {
   writing.by_manager(request, manager, (state, _) => {
@@ -99,7 +100,7 @@ fn create(manager: Manager, request: Request, new: NewAttribute) -> Response {
   })
 }
 
-data Definition is Json { label: Label, kind: Kind }
+data Definition is Json { label: SavedText, kind: Kind }
 
 fn redefine(manager: Manager, request: Request, key: Str, sent: Definition) -> Response {
   writing.by_manager(request, manager, (state, _) => {

@@ -3,7 +3,7 @@ import error
 import json { Json }
 import server/http { Anyone, Created, Reply, Request, Response }
 import server/verbs { Verbs }
-import ./attributes { Kind, Label, NewLabel, Slug }
+import ./attributes { Kind, Slug }
 import ./fitting
 import ./lookups
 import ./paging { PageWanted }
@@ -11,6 +11,7 @@ import ./required
 import ./soundness { is_sound }
 import ./staff { Manager }
 import ./state { database, State }
+import ./texts { NewText, SavedText }
 import ./tree { Category }
 import ./writing
 
@@ -36,7 +37,7 @@ fn add_writes(edit router: http.Router<Text>) {
   })
 }
 
-data Summary { key: Text, name: Label, parent: Text? }
+data Summary { key: Text, name: SavedText, parent: Text? }
 Summary is Json { writes_null = true }
 
 data CategoryPage { categories: List<Summary>, next: Text? }
@@ -52,11 +53,11 @@ fn list(_: Anyone, request: Request, wanted: PageWanted) -> CategoryPage {
   })
 }
 
-data AttributeView { key: Text, label: Label, kind: Kind, required: Bool, inherited: Bool }
+data AttributeView { key: Text, label: SavedText, kind: Kind, required: Bool, inherited: Bool }
 
 data CategoryView {
   key: Text,
-  name: Label,
+  name: SavedText,
   parent: Text?,
   path: List<Text>,
   children: List<Text>,
@@ -148,7 +149,7 @@ fn remove(edit state: State, key: Str) {
   }
 }
 
-data NewCategory is Json { key: Slug, name: NewLabel, parent: Slug? }
+data NewCategory is Json { key: Slug, name: NewText, parent: Slug? }
 
 fn create(manager: Manager, request: Request, new: NewCategory) -> Response {
   writing.by_manager(request, manager, (state, _) => {
@@ -162,7 +163,7 @@ fn create(manager: Manager, request: Request, new: NewCategory) -> Response {
 }
 
 // A field that's left out stays as it is, and a null parent makes the category a root.
-data Changes is Json { name: NewLabel?, parent: Slug?? }
+data Changes is Json { name: NewText?, parent: Slug?? }
 
 fn change(manager: Manager, request: Request, key: Str, changes: Changes) -> Response {
   writing.by_manager(request, manager, (state, _) => {

@@ -1,10 +1,11 @@
 import tasks
 import server/saved_state
 import server/scenarios { Reply, anonymous }
-import ./attributes { Attribute, ChoiceKind, Kind, Label, NumberKind }
+import ./attributes { Attribute, ChoiceKind, Kind, NumberKind }
 import ./plain { Catalog, Change, Place, Shape, Shelf, Stocked }
 import ./products { Product }
 import ./staff
+import ./texts { SavedText }
 import ./tree { Category }
 import ./shop {
   add_product, build_store, manager, move_category, try_attach, try_detach, try_product,
@@ -78,7 +79,7 @@ table kind_of(shape: Shape) -> Kind {
   :some_of(_) => :choice(ChoiceKind { options: options_of(shape), multiple: true })
 }
 
-fn options_of(shape: Shape) -> List<Label> { shape.terms().map<Label>(term => term) }
+fn options_of(shape: Shape) -> List<SavedText> { shape.terms().map<SavedText>(term => term) }
 
 fn product_of(stocked: Stocked) -> Product {
   var product = Product { name: "P", category: stocked.place.name, values: Map() }

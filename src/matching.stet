@@ -1,10 +1,11 @@
 // Which products one word of a search matches. A product's index has only its name and SKU, and the
 // rest is looked up for each search, so a manager's change leaves nothing out of date.
-import ./attributes { Attribute, Label }
+import ./attributes { Attribute }
 import ./filters { Range }
 import ./numbers
 import ./products { Product }
 import ./state { State }
+import ./texts { SavedText }
 import ./tree
 import ./values { Value }
 
@@ -81,7 +82,7 @@ fn SomeOptions.has(self, term: Str) -> Bool {
   @positions.get(@positions.partition_point(at => all[at] < term)) is some(at) and all[at] == term
 }
 
-fn options_of(attribute: Attribute) -> [Label] {
+fn options_of(attribute: Attribute) -> [SavedText] {
   :choice(choice) = attribute.kind else panic("only a choice is indexed by its options")
   choice.options
 }

@@ -3,11 +3,12 @@ import error
 import json { Json }
 import server/http { Anyone, Created, Reply, Request, Response }
 import server/verbs { Verbs }
-import ./attributes { Label, NewLabel, Slug }
+import ./attributes { Slug }
 import ./products { Fault, Product, Sku }
 import ./soundness
 import ./staff { Clerk }
 import ./state { database, State }
+import ./texts { NewText, SavedText }
 import ./values { Value }
 import ./writing
 
@@ -26,7 +27,13 @@ fn add_writes(edit router: http.Router<Text>) {
   })
 }
 
-pub data ProductView { sku: Text, name: Label, category: Text, attributes: Map<Text, json.Tree> }
+pub data ProductView {
+  sku: Text,
+  name: SavedText,
+  category: Text,
+  attributes: Map<Text, json.Tree>,
+}
+
 pub ProductView is Json
 
 pub fn view(state: State, sku: Str, product: Product) -> ProductView {
@@ -45,7 +52,7 @@ fn show(_: Anyone, request: Request, sku: Str) -> ProductView {
 type SentValues = Map<Text, json.RawJson>
   where it.size <= products.max_values, "must have at most 100 attributes"
 
-data Description is Json { name: NewLabel, category: Slug, attributes: SentValues = Map() }
+data Description is Json { name: NewText, category: Slug, attributes: SentValues = Map() }
 
 fn bad_value(key: Str, reason: Literal) -> error.Error {
   error.with_field(error.bad_request("{reason}"), "attributes.{key}")
@@ -71,7 +78,7 @@ fn read_product(state: State, sent: Description) -> Product {
   product
 }
 
-data NewProduct is Json { sku: Sku, name: NewLabel, category: Slug, attributes: SentValues = Map() }
+data NewProduct is Json { sku: Sku, name: NewText, category: Slug, attributes: SentValues = Map() }
 
 fn create(clerk: Clerk, request: Request, new: NewProduct) -> Response {
   sent = Description { name: new.name, category: new.category, attributes: new.attributes }

@@ -1,6 +1,7 @@
 // A product, and what it takes to fit its category.
 import server/store
-import ./attributes { Attribute, Label }
+import ./attributes { Attribute }
+import ./texts { SavedText }
 import ./tree { Need }
 import ./values { Value }
 import ./words
@@ -14,7 +15,7 @@ pub type Sku = Text
 pub const max_values = 100
 
 // `values` is by the attribute's key.
-pub data Product { name: Label, category: Text, values: Map<Text, Value> }
+pub data Product { name: SavedText, category: Text, values: Map<Text, Value> }
 
 pub type Products = store.Table<Text, Frozen<Product>, store.InMemory, ProductIndexes>  // by SKU
 

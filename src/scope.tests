@@ -1,6 +1,7 @@
 // The proofs stop at the index of words, so this compares it with reading every name.
 import unicode
-import ./attributes { Attribute, ChoiceKind, Label }
+import ./attributes { Attribute, ChoiceKind }
+import ./texts { SavedText }
 import ./tree { Category }
 import ./words
 
@@ -103,7 +104,7 @@ test "every name of three pieces is found by just the right selections of them" 
 
 // Each text is that of a category, an option and a label, each of which one product has. No
 // piece spells the products' own name or SKUs.
-fn described_by(texts: [Label]) -> State {
+fn described_by(texts: [SavedText]) -> State {
   var state = State {}
   options = Attribute { label: "Z", kind: :choice(ChoiceKind { options: copy texts }) }
   state.attributes.put("options", Frozen.of(options))
@@ -134,7 +135,7 @@ test "a category's name, an option and a label are split as a name is" (
     }
   }
 
-  state = described_by(names.map<Label>(name => text_of(name)))
+  state = described_by(names.map<SavedText>(name => text_of(name)))
   for from in 0..query.size {
     var expected = List<Text>()
     for at, name in names {

@@ -6,7 +6,6 @@ import json { Json }
 import system
 import server/http { Anyone, Request }
 import server/verbs { Verbs }
-import ./attributes { Label }
 import ./facets { Facet }
 import ./filters { Choice, Filters, passes_all }
 import ./matching
@@ -18,6 +17,7 @@ import ./scope { Item, Scope }
 import ./soundness { is_sound }
 import ./state { database, State }
 import ./suggestions { Suggestion }
+import ./texts { SavedText }
 import ./tree
 import ./words
 
@@ -47,8 +47,8 @@ data Wanted is http.Query {
 
 // To choose a value, a client adds `filter=ATTRIBUTE:VALUE` to its query.
 data EntryView { value: Text, count: Int, selected: Bool }
-data FacetView { attribute: Text, label: Label, unit: Label?, values: List<EntryView> }
-data SubcategoryView { key: Text, name: Label, count: Int }
+data FacetView { attribute: Text, label: SavedText, unit: SavedText?, values: List<EntryView> }
+data SubcategoryView { key: Text, name: SavedText, count: Int }
 
 data Results is Json {
   total: Int,

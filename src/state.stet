@@ -1,12 +1,13 @@
 // The stored data, and the rules that it follows.
 import server/saved_state { Tx }
 import server/store
-import ./attributes { Attribute, Attributes, is_legible }
+import ./attributes { Attribute, Attributes }
 import ./fitting
 import ./products { Field, Form, Products }
 import ./required
 import ./soundness { is_sound }
 import ./staff
+import ./texts { may_be_sent }
 import ./tree { Categories }
 
 const max_attributes = 2_000
@@ -94,8 +95,8 @@ pub State is saved_state.Stored {
     }
 
     // These leave alone what an older release saved, until it's changed.
-    are_names_legible = categories.all_new_values(before.categories, it => it.name, is_legible)
-      and products.all_new_values(before.products, it => it.name, is_legible)
+    are_names_legible = categories.all_new_values(before.categories, it => it.name, may_be_sent)
+      and products.all_new_values(before.products, it => it.name, may_be_sent)
     tx.guard_rule("no new name is blank or has a control character", are_names_legible)
 
     are_flawless = attributes.all_changes(before.attributes, (_, was, attribute) => {

@@ -1,6 +1,7 @@
 // Each test breaks a rule in `State.rules` on purpose, as a faulty route might.
-import ./attributes { ChoiceKind, Kind, Label, NumberKind }
+import ./attributes { ChoiceKind, Kind, NumberKind }
 import ./products { Product }
+import ./texts { SavedText }
 import ./tree { Category, Need }
 
 fn small_catalog() -> State {
@@ -104,7 +105,7 @@ test "every attached attribute is defined" {
 }
 
 test "no new name is blank or has a control character" {
-  name: Label = each("ab", "a\u{7f}b", "\u{200b}")
+  name: SavedText = each("ab", "a\u{7f}b", "\u{200b}")
   category = Category { name, parent: none }
   product = Product { name, category: "tools", values: Map() }
   expect is_allowed(state => state.categories.put("saws", category)) == (name == "ab")
@@ -112,7 +113,7 @@ test "no new name is blank or has a control character" {
 }
 
 test "no new definition has a blank text, a control character or look-alike options" {
-  other: Label = each("blue", "bl\u{7f}ue", "red\u{200b}", "\u{200b}")
+  other: SavedText = each("blue", "bl\u{7f}ue", "red\u{200b}", "\u{200b}")
   kind: Kind = :choice(ChoiceKind { options: ["red", other] })
   expect is_allowed(state => state.define("color", kind)) == (other == "blue")
 }

@@ -2,7 +2,7 @@
 part proofs/tree
 
 import server/store
-import ./attributes { Label }
+import ./texts { SavedText }
 import ./words
 
 pub const max_depth = 20
@@ -13,7 +13,7 @@ pub type Need = optional | required
 pub type Schema = Map<Text, Need>
 
 // `attached` leaves out what's inherited.
-pub data Category { name: Label, parent: Text?, attached: Schema = Map() }
+pub data Category { name: SavedText, parent: Text?, attached: Schema = Map() }
 
 pub type Categories = store.Table<Text, Category, store.InMemory, CategoryIndexes>
 

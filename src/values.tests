@@ -1,4 +1,5 @@
-import ./attributes { ChoiceKind, NumberKind, Options }
+import ./attributes { ChoiceKind, NumberKind }
+import ./texts { SavedOptions }
 
 const number: Kind = :number(NumberKind { unit: none })
 const one: Kind = :choice(ChoiceKind { options: ["a", "b"] })
@@ -29,7 +30,7 @@ test "a value that its attribute doesn't allow is refused" {
 }
 
 test "half a surrogate pair isn't taken for an option" {
-  options: Options = ["\u{fffd}"]
+  options: SavedOptions = ["\u{fffd}"]
   expect read_back(:choice(ChoiceKind { options }), `"\ud800"`) is none
   expect read_back(:choice(ChoiceKind { options, multiple: true }), `["\ud800"]`) is none
 }

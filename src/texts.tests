@@ -1,4 +1,5 @@
 // What staff may send as a name, a label, a unit or an option, on every route that takes one.
+import json
 import server/scenarios { Reply }
 import ./shop { add_attribute, add_category, add_product, clerk, manager, with_server }
 
@@ -214,4 +215,20 @@ test "a text with nothing to see is refused, and changes nothing" {
 
 fn listings() -> List<Text> {
   ["/attributes", "/categories", "/search"].map(path => manager().get(path).body)
+}
+
+test "a refusal says which rule a text breaks, and a control character outranks a blank" {
+  with_places(() => {
+    for (text, reason) in [
+      ("a\u{7f}b", "must have no control characters"),
+      ("\u{200b}\u{85}\u{200b}", "must have no control characters"),
+      ("\u{200b}", "must have a visible character"),
+    ] {
+      for (method, path, field, body) in places {
+        reply =
+          manager().call(method, path, body.replace("ID", "1").replace("TEXT", json.quote(text)))
+        expect reply.text_at("message") == "{field}: {reason}"
+      }
+    }
+  })
 }
