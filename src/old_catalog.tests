@@ -160,3 +160,14 @@ test "staff can keep, use and mend its blank texts" {
     expect define_color(["red", "\u{200b}", "clear"]) == 400
   })
 }
+
+// The server wrote this at commit e00a1f8. It has the category hats, with the number size and the
+// products H1 and H2.
+const saved_with_bands = embed "../test/banded_catalog/"
+
+test "a catalog with a manager's bands opens with those same bands" {
+  with_data(saved_with_bands, () => {
+    expect get("/attributes/size").json_at("kind.bands") == `["..-2.5","18","20..50.000001","60.."]`
+    expect facet("", "size") == "18=1 20..50.000001=1"
+  })
+}

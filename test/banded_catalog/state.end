@@ -1,0 +1,2 @@
+
+2640618396 2123 10 2 1698
