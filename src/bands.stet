@@ -1,7 +1,7 @@
 // Groups a facet's numbers into bands.
 import ./cuts
-import ./filters { Edge, Range }
 import ./numbers { Number }
+import ./ranges { Edge, Range }
 
 pub spec fn ascend_apart(bands: [Range]) -> Bool {
   every i in 0..bands.size, j in 0..i { bands[j].below <= bands[i].from }

@@ -1,7 +1,7 @@
 // Proposes where to cut a list of numbers into bands. This is a matter of taste, and bands.stet
 // keeps its rules whatever is proposed here.
-import ./filters { Edge }
 import ./numbers { Number }
+import ./ranges { Edge }
 
 // Up to this many different numbers get a band each, as 12, 18 and 20 volts would.
 const max_singles = 8

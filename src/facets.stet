@@ -3,8 +3,9 @@ part proofs/facets
 
 import ./attributes { Kind }
 import ./bands { Bands }
-import ./filters { Choice, Filters, Range, can_choose, passes_others }
+import ./filters { Choice, Filters, can_choose, passes_others }
 import ./numbers { Number }
+import ./ranges { Range }
 import ./scope { Item }
 import ./state { State }
 import ./tally { Column, Columns, count_in, true_count }

@@ -1,27 +1,9 @@
 // What a shopper has chosen, and which products pass it.
 import ./attributes { Kind }
-import ./numbers { Number }
+import ./numbers
 import ./products { Product }
+import ./ranges { Range }
 import ./values { Value }
-
-// The end of a range. The two limits lie beyond every number, so they stand for an open end.
-pub type Edge = Int where -numbers.limit <= it <= numbers.limit
-
-// It includes `from` and not `below`, so neighbors share an edge and no number.
-pub data Range { from: Edge, below: Edge }
-
-// JSON has it as a filter does.
-pub Range is Shown, FromText {
-  misfit = "must be a number or a range, as in a filter"
-  fn text(self) -> Text { Choice.range(self).text() }
-  fn read(text: Str) -> Range? { read_range(text) }
-}
-
-// It's saved as its edges, so that what's saved doesn't depend on how filters are written.
-pub Range is StandIn {
-  fn stand_in(self) -> (Edge, Edge) { (@from, @below) }
-  fn from_stand_in(take edges: (Edge, Edge)) -> Range? { Range { from: edges.0, below: edges.1 } }
-}
 
 pub type Choice = term(Text) | range(Range)
 
@@ -56,10 +38,6 @@ pub spec fn passes_others(product: Product, filters: Filters, own_key: Text) -> 
 pub spec fn passes_without(product: Product, filters: Filters, dropped: [Text]) -> Bool {
   every key, choices in filters { dropped.has(key) or passes_facet(product, key, choices) }
 }
-
-pub fn Range.holds(self, number: Int) -> Bool { @from <= number < @below }
-
-pub fn Range.includes(self, other: Range) -> Bool { @from <= other.from and other.below <= @below }
 
 pub fn Choice.includes(self, other: Choice) -> Bool {
   if self is :range(outer) and other is :range(inner) {
@@ -144,9 +122,6 @@ pub fn choose(edit filters: Filters, key: Text, choice: Choice) {
   filters.get_or_insert(key, []).push_unique(choice)
 }
 
-// The range that holds just this number.
-pub fn exactly(number: Number) -> Range { Range { from: number, below: number + 1 } }
-
 // Whether an attribute of this kind can be filtered by the choice.
 pub spec fn can_choose(kind: Kind, choice: Choice) -> Bool {
   match choice {
@@ -160,40 +135,21 @@ pub proof fn choice_reads_back(kind: Kind, choice: Choice) {
   require choice is :term(_) or numbers.all_read_back()
   claim read_choice(choice.text(), kind) == choice
 
-  if choice is :range(range) { range_reads_back(range) }
+  if choice is :range(range) { ranges.reads_back(range) }
 }
 
-proof fn range_reads_back(range: Range) {
-  require range.from < range.below and numbers.all_read_back()
-  claim read_range(Choice.range(range).text()) == range
-
-  if Number.of(range.from) is some(from) { prove numbers.reads_back(from) }
-  if Number.of(range.below) is some(below) { prove numbers.reads_back(below) }
-}
-
-// Reads an option, true or false, or for a number "18", "10..20", "..20" or "10..".
+// Reads an option, true or false, or for a number a range.
 pub fn read_choice(text: Str, kind: Kind) -> Choice? {
   claim if result is some(choice) { can_choose(kind, choice) }
 
-  if kind is :number(_) { return :range(try read_range(text)) }
+  if kind is :number(_) { return :range(try ranges.read(text)) }
   if values.is_term_of(kind, text) { :term(text) } else { none }
-}
-
-fn read_range(text: Str) -> Range? {
-  (low, rest) = text.cut_text("..")
-  high = rest else return exactly(try numbers.read(low))
-  from = if low.is_empty() { -numbers.limit } else { try numbers.read(low) }
-  below = if high.is_empty() { numbers.limit } else { try numbers.read(high) }
-  if from < below { Range { from, below } } else { none }
 }
 
 // Writes a choice as read_choice reads it.
 pub fn Choice.text(self) -> Text {
   match self {
     :term(term) => term
-    :range(range) => match (Number.of(range.from), Number.of(range.below)) {
-      (some(from), _) if range == exactly(from) => numbers.text(from)
-      (from, below) => "{from.map(numbers.text) else ""}..{below.map(numbers.text) else ""}"
-    }
+    :range(range) => ranges.write(range)
   }
 }

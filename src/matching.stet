@@ -1,9 +1,9 @@
 // Which products one word of a search matches. A product's index has only its name and SKU, and the
 // rest is looked up for each search, so a manager's change leaves nothing out of date.
 import ./attributes { Attribute }
-import ./filters { Range }
 import ./numbers
 import ./products { Product }
+import ./ranges { Range }
 import ./state { State }
 import ./texts { SavedText }
 import ./tree
@@ -41,8 +41,8 @@ pub fn Matcher.new(state: State, word: Str) -> Matcher {
   }
 
   for row in state.attributes.all_by(it => it.unit_word) {
-    ranges = numbers_called(word, row.walk_key())
-    if not ranges.is_empty() { values[row.key()] = :numbers(ranges) }
+    meant = numbers_called(word, row.walk_key())
+    if not meant.is_empty() { values[row.key()] = :numbers(meant) }
   }
 
   Matcher { skus: skus_named(state, word), categories: categories_called(state, word), values }
@@ -73,7 +73,7 @@ fn Values.has(self, value: Value) -> Bool {
   match self {
     :options(options) => value is :terms(terms) and terms.any(term => options.has(term))
     :yes => value is :terms(terms) and terms.has("true")
-    :numbers(ranges) => value is :number(number) and ranges.any(range => range.holds(number))
+    :numbers(meant) => value is :number(number) and meant.any(range => range.holds(number))
   }
 }
 
@@ -120,6 +120,6 @@ fn numbers_called(word: Str, unit: Str) -> List<Range> {
   if word == unit { return [Range { from: 0, below: numbers.limit }] }
   [word, word.trim_suffix(unit)].filter_map(written => {
     number = try numbers.read(written)  // It isn't negative, since no word has a minus sign.
-    if numbers.text(number) == written { filters.exactly(number) } else { none }
+    if numbers.text(number) == written { ranges.exactly(number) } else { none }
   })
 }

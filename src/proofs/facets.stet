@@ -15,7 +15,7 @@ proof fn columns_are_there(columns: Columns, items: [Item], chosen: Filters, ite
     if passes_others(item.product, chosen, key) { columns.has(key) }
   } by {
     spec own = match value {
-      :number(number) => Choice.range(filters.exactly(number))
+      :number(number) => Choice.range(ranges.exactly(number))
       :terms(terms) => Choice.term(terms[0])
     }
 
@@ -39,7 +39,7 @@ proof fn number_is_kept(column: Column, items: [Item], chosen: Filters, key: Tex
 
   if passes_others(item.product, chosen, key)
       and item.product.values.get(key) is some(:number(number)) {
-    spec only = Choice.range(filters.exactly(number))
+    spec only = Choice.range(ranges.exactly(number))
     prove true_count(items, chosen, key, only) > 0
   }
 }
