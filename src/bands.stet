@@ -41,17 +41,15 @@ pub spec fn is_inside_or_outside(band: Range, range: Range) -> Bool {
   range.includes(band) or band.below <= range.from or range.below <= band.from
 }
 
-// The shopper chose nothing that overlaps the band, unless it's the band itself.
-pub spec fn is_left_whole(band: Range, selected: [Range]) -> Bool {
-  every range in selected {
-    range == band or band.below <= range.from < range.below or range.from < range.below <= band.from
-  }
+// The shopper's range doesn't overlap the band, unless it's the band itself.
+pub spec fn leaves_whole(range: Range, band: Range) -> Bool {
+  range == band or band.below <= range.from < range.below or range.from < range.below <= band.from
 }
 
-// Cuts at the edges of the manager's `fixed` bands, if there are any, so a gap between those is a
-// band too. The shopper's own ranges stay as bands, however the other filters change the numbers.
-// If two of them overlap, they're split where either ends.
-pub fn of(found: [Number], selected: [Range], fixed: Bands?) -> List<Range> {
+// Cuts at the edges of the manager's bands, if there are any, so a gap between those is a band too.
+// The ranges that the shopper has `selected` stay as bands, however the other filters change the
+// numbers. If two of them overlap, they're split where either ends.
+pub fn of(found: [Number], selected: [Range], manager_bands: Bands?) -> List<Range> {
   claim ascend_apart(result)
   claim every number in found {
     any band in result { band.from <= number < band.below }
@@ -69,23 +67,25 @@ pub fn of(found: [Number], selected: [Range], fixed: Bands?) -> List<Range> {
   }
 
   // Each of the manager's bands that has a number is there, just as they wrote it.
-  claim if fixed is some(own) {
-    every band in own.ranges, number in found {
-      if band.holds(number) and is_left_whole(band, selected) { result.has(band) }
+  claim if manager_bands is some(bands) {
+    every band in bands.ranges, number in found {
+      if band.holds(number) and selected.all(range => leaves_whole(range, band)) {
+        result.has(band)
+      }
     }
   }
 
-  between(edges_for(found, selected, fixed)).filter(band => {
+  between(edges_for(found, selected, manager_bands)).filter(band => {
     selected.any(range => range.includes(band)) or found.any(number => band.holds(number))
   })
 }
 
-fn edges_for(found: [Number], selected: [Range], fixed: Bands?) -> List<Edge> {
+fn edges_for(found: [Number], selected: [Range], manager_bands: Bands?) -> List<Edge> {
   claim result.is_sorted()
   claim every range in selected { result.has(range.from) and result.has(range.below) }
-  claim if fixed is some(own) {
-    every band in own.ranges {
-      if is_left_whole(band, selected) {
+  claim if manager_bands is some(bands) {
+    every band in bands.ranges {
+      if selected.all(range => leaves_whole(range, band)) {
         result.has(band.from)
           and result.has(band.below)
           and every edge in result { edge <= band.from or band.below <= edge }
@@ -93,8 +93,8 @@ fn edges_for(found: [Number], selected: [Range], fixed: Bands?) -> List<Edge> {
     }
   }
 
-  proposed = match fixed {
-    some(own) => own.edges()
+  proposed = match manager_bands {
+    some(bands) => bands.edges()
     none => cuts.propose(found)
   }
 

@@ -89,12 +89,17 @@ pub spec fn is_accurate(facet: Facet, items: [Item], chosen: Filters) -> Bool {
 
 // Each of the manager's bands that has a product is listed, unless the shopper chose another range
 // that overlaps it.
-pub spec fn lists_fixed_bands(facet: Facet, state: State, items: [Item], chosen: Filters) -> Bool {
+pub spec fn lists_manager_bands(
+  facet: Facet,
+  state: State,
+  items: [Item],
+  chosen: Filters,
+) -> Bool {
   opaque
   attribute = state.attributes.row(facet.key) else return true
   :number(number) = attribute.kind else return true
-  own = number.bands else return true
-  every band in own.ranges {
+  manager_bands = number.bands else return true
+  every band in manager_bands.ranges {
     if true_count(items, chosen, facet.key, :range(band)) > 0
         and is_left_whole(band, chosen.get(facet.key) else []) {
       lists_band(facet.entries, band)
@@ -102,13 +107,24 @@ pub spec fn lists_fixed_bands(facet: Facet, state: State, items: [Item], chosen:
   }
 }
 
+// The same, going by a column's counts.
+spec fn lists_counted_bands(
+  entries: [Entry],
+  column: Column,
+  selected: [Choice],
+  manager_bands: Bands?,
+) -> Bool {
+  wanted = manager_bands else return true
+  every band in wanted.ranges {
+    if column.count(:range(band)) > 0 and is_left_whole(band, selected) {
+      lists_band(entries, band)
+    }
+  }
+}
+
 spec fn is_left_whole(band: Range, selected: [Choice]) -> Bool {
   every choice in selected {
-    if choice is :range(range) {
-      range == band
-        or band.below <= range.from < range.below
-        or range.from < range.below <= band.from
-    }
+    if choice is :range(range) { bands.leaves_whole(range, band) }
   }
 }
 
@@ -122,7 +138,7 @@ pub spec fn keys_differ(facets: [Facet]) -> Bool {
 pub fn all_of(state: State, items: [Item], chosen: Filters) -> List<Facet> {
   claim every facet in result { is_accurate(facet, items, chosen) }
   claim keys_differ(result)
-  claim every facet in result { lists_fixed_bands(facet, state, items, chosen) }
+  claim every facet in result { lists_manager_bands(facet, state, items, chosen) }
 
   // There's one for each filter in use, and for each attribute of a product that it would count.
   claim every key, _ in chosen { has_facet(result, key) }
@@ -163,7 +179,7 @@ fn facet_of(state: State, key: Text, column: Column, chosen: Filters, items: [It
   }
 
   claim result.key == key and is_accurate(result, items, chosen)
-  claim lists_fixed_bands(result, state, items, chosen)
+  claim lists_manager_bands(result, state, items, chosen)
 
   prove every item in items {
     if passes_others(item.product, chosen, key)
@@ -174,26 +190,20 @@ fn facet_of(state: State, key: Text, column: Column, chosen: Filters, items: [It
     number_is_kept(column, items, chosen, key, item)
   }
 
-  fixed = state.attribute(key).kind.bands()
-  Facet { key, entries: entries_of(column, chosen.get(key) else [], fixed) }
+  manager_bands = state.attribute(key).kind.bands()
+  Facet { key, entries: entries_of(column, chosen.get(key) else [], manager_bands) }
 }
 
-fn entries_of(column: Column, selected: [Choice], fixed: Bands?) -> List<Entry> {
+fn entries_of(column: Column, selected: [Choice], manager_bands: Bands?) -> List<Entry> {
   claim every entry in result { entry.count == column.count(entry.choice) }
   claim bands_are_apart(result) and lists_each_once(result)
   claim shows_selection(result, selected)
   claim every term: Text { column.count(:term(term)) == 0 or lists_term(result, term) }
 
   claim every number in column.numbers { has_band_for(result, number) }
-  claim if fixed is some(own) {
-    every band in own.ranges {
-      if column.count(:range(band)) > 0 and is_left_whole(band, selected) {
-        lists_band(result, band)
-      }
-    }
-  }
+  claim lists_counted_bands(result, column, selected, manager_bands)
 
-  term_entries(column, selected) + band_entries(column, selected, fixed)
+  term_entries(column, selected) + band_entries(column, selected, manager_bands)
 }
 
 // Terms are listed with the commonest first.
@@ -213,7 +223,7 @@ fn term_entries(column: Column, selected: [Choice]) -> List<Entry> {
 }
 
 // Bands are listed with the lowest first.
-fn band_entries(column: Column, selected: [Choice], fixed: Bands?) -> List<Entry> {
+fn band_entries(column: Column, selected: [Choice], manager_bands: Bands?) -> List<Entry> {
   claim every entry in result {
     entry.choice is :range(_)
       and entry.count == column.count(entry.choice)
@@ -228,15 +238,9 @@ fn band_entries(column: Column, selected: [Choice], fixed: Bands?) -> List<Entry
     }
   }
 
-  claim if fixed is some(own) {
-    every band in own.ranges {
-      if column.count(:range(band)) > 0 and is_left_whole(band, selected) {
-        lists_band(result, band)
-      }
-    }
-  }
+  claim lists_counted_bands(result, column, selected, manager_bands)
 
-  bands.of(column.numbers, ranges_in(selected), fixed)
+  bands.of(column.numbers, ranges_in(selected), manager_bands)
     .map(band => entry_for(:range(band), column, selected))
 }
 

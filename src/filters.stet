@@ -94,8 +94,8 @@ pub fn standing(product: Product, filters: Filters) -> Standing {
     invariant found is not :misses_several
     invariant if found is :misses_only(first) {
       not _rest.has(first)
-        and filters.get(first) is some(own)
-        and not passes_facet(product, first, own)
+        and filters.get(first) is some(its_choices)
+        and not passes_facet(product, first, its_choices)
     }
 
     if passes_one(product, key, choices) { continue }

@@ -145,17 +145,22 @@ fn ends_of(value: Str) -> List<Int> {
 }
 
 // Returns the edges of the manager's bands, if there are any.
-fn fixed_edges(catalog: Catalog, attribute: Str) -> List<Int>? {
+fn edges_set_by_manager(catalog: Catalog, attribute: Str) -> List<Int>? {
   (try catalog.bands.get(attribute)).flat_map(span => ends_of(span.text()))
 }
 
 // Each band runs from one edge to the next, lowest first. Inside what the shopper chose, only their
 // own edges count.
-fn check_fixed_bands(values: [Listed], fixed: [Int], own: [Filter]) {
-  chosen = own.flat_map(filter => ends_of(filter.value))
+fn check_manager_bands(values: [Listed], manager_edges: [Int], selected: [Filter]) {
+  chosen = selected.flat_map(filter => ends_of(filter.value))
   expect values.flat_map(entry => ends_of(entry.value)).is_sorted()
   for entry in values {
-    edges = if entry.selected { copy chosen } else { chosen + fixed + [-open_end, open_end] }
+    edges = if entry.selected {
+      copy chosen
+    } else {
+      chosen + manager_edges + [-open_end, open_end]
+    }
+
     ends = ends_of(entry.value)
     expect ends.all(end => edges.has(end)) and not edges.any(edge => ends[0] < edge < ends[1])
   }
@@ -164,21 +169,21 @@ fn check_fixed_bands(values: [Listed], fixed: [Int], own: [Filter]) {
 fn check_facet(catalog: Catalog, search: Search, facet: Facet, clicked: Size) {
   others = search.without([facet.attribute])
   counted = others.results(catalog).map(sku => catalog.stock[sku])
-  own = search.filters.filter(it => it.attribute == facet.attribute)
+  selected = search.filters.filter(it => it.attribute == facet.attribute)
   listed = facet.values.map(it => Filter { attribute: facet.attribute, value: it.value })
   expect Set.of(listed.map(it => copy it.value)).size == listed.size
   for at, entry in facet.values {
     having = counted.filter(product => product.has(listed[at]))
     expect entry.count == having.size and (entry.count > 0 or entry.selected)
     if catalog.shapes[facet.attribute] is :number {
-      expect having.all(product => own.any(it => product.has(it)) == entry.selected)
+      expect having.all(product => selected.any(it => product.has(it)) == entry.selected)
     } else {
-      expect own.has(listed[at]) == entry.selected
+      expect selected.has(listed[at]) == entry.selected
     }
   }
 
-  if fixed_edges(catalog, facet.attribute) is some(fixed) {
-    check_fixed_bands(facet.values, fixed, own)
+  if edges_set_by_manager(catalog, facet.attribute) is some(edges) {
+    check_manager_bands(facet.values, edges, selected)
   }
 
   // Each product is in exactly one band, and each of its other values is listed once.
@@ -208,7 +213,7 @@ fn check_facets(catalog: Catalog, search: Search, facets: [Facet], clicked: Size
     is_in_use = search.filters.any(it => it.attribute == feature.name)
     held = matches.map(product => match product.values.get(feature.name) {
       some(:terms(terms)) => terms.sorted()
-      some(:number(text)) if fixed_edges(catalog, feature.name) is some(edges) => [
+      some(:number(text)) if edges_set_by_manager(catalog, feature.name) is some(edges) => [
         "above {edges.count(edge => edge <= ends_of(text)[0])} edges",
       ]
       some(:number(text)) => [text]

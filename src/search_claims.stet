@@ -69,7 +69,7 @@ spec fn is_true_facet(view: FacetView, state: State, items: [Item], chosen: Filt
   any facet: Facet {
     facets.is_accurate(facet, items, chosen)
       and writes_out(view, facet)
-      and facets.lists_fixed_bands(facet, state, items, chosen)
+      and facets.lists_manager_bands(facet, state, items, chosen)
       and every entry in facet.entries { is_valid_filter(state, facet.key, entry.choice) }
   }
 }
@@ -122,7 +122,7 @@ fn filter_text(key: Text, choice: Choice) -> Text { "{key}:{choice.text()}" }
 proof fn view_is_true(view: FacetView, facet: Facet, state: State, items: [Item], chosen: Filters) {
   require is_sound(state) and scope.are_stored(items, state) and are_valid_filters(state, chosen)
   require facets.is_accurate(facet, items, chosen) and writes_out(view, facet)
-  require facets.lists_fixed_bands(facet, state, items, chosen)
+  require facets.lists_manager_bands(facet, state, items, chosen)
   require state.attributes.row(facet.key) is not none
   claim is_true_facet(view, state, items, chosen)
 

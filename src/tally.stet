@@ -20,7 +20,7 @@ pub proof fn count_comes_true(
   choice: Choice,
   next: Filters,
 ) {
-  require next.get(key) is some(own) and own == [choice]
+  require next.get(key) is some(choices) and choices == [choice]
   require every other: Text { other == key or next.get(other) == chosen.get(other) }
   claim items.count(item => filters.passes_all(item.product, next))
     == true_count(items, chosen, key, choice)

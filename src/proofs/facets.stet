@@ -14,13 +14,15 @@ proof fn columns_are_there(columns: Columns, items: [Item], chosen: Filters, ite
   prove every key, value in item.product.values {
     if passes_others(item.product, chosen, key) { columns.has(key) }
   } by {
-    spec own = match value {
+    spec counted_as = match value {
       :number(number) => Choice.range(ranges.exactly(number))
       :terms(terms) => Choice.term(terms[0])
     }
 
-    prove filters.has_choice(item.product, key, own)
-    prove if passes_others(item.product, chosen, key) { true_count(items, chosen, key, own) > 0 }
+    prove filters.has_choice(item.product, key, counted_as)
+    prove if passes_others(item.product, chosen, key) {
+      true_count(items, chosen, key, counted_as) > 0
+    }
   }
 }
 
