@@ -139,26 +139,40 @@ pub spec fn keeps_its_word(
     }
 }
 
-// What a round of advice gives up. `words` is those that it may drop, which is all of them or none.
-data Leeway { drop_category: Bool, words: List<Text> }
+// What may be dropped besides filters. The shopper would sooner lose what's in an earlier row.
+table Leeway         | drops_category: Bool | may_drop_words: Bool {
+  only_filters       | false                | false
+  category           | true                 | false
+  words              | false                | true
+  category_and_words | true                 | true
+}
 
-// The items are those that the search finds with all of that given up.
+fn Leeway.words_at_risk(self, searched: Scope) -> List<Text> {
+  if @may_drop_words { copy searched.words } else { [] }
+}
+
+// Returns what's left of the search once all of that is dropped.
+fn Leeway.widen(self, searched: Scope) -> Scope {
+  searched.without(@drops_category, @words_at_risk(searched))
+}
+
+// The items are those that the search finds with all of that dropped.
 spec fn are_within(items: [Item], state: State, searched: Scope, leeway: Leeway) -> Bool {
-  top = if leeway.drop_category { none } else { searched.category }
+  top = if leeway.drops_category { none } else { searched.category }
   scope.is_known(state, top)
-    and if leeway.words.is_empty() {
-      are_found_by(items, state, top, searched.words)
+    and if leeway.may_drop_words {
+      are_found_by(items, state, top, [])
     } else {
-      leeway.words == searched.words and are_found_by(items, state, top, [])
+      are_found_by(items, state, top, searched.words)
     }
 }
 
 fn suggest(way: Way, searched: Scope, leeway: Leeway, total: Int) -> Suggestion {
-  dropped = way.dropped_words(leeway.words)
-  left = searched.without(leeway.drop_category, dropped).words
+  dropped = way.dropped_words(leeway.words_at_risk(searched))
+  left = searched.without(leeway.drops_category, dropped).words
   Suggestion {
     drop_filters: way.dropped_filters,
-    drop_category: leeway.drop_category,
+    drop_category: leeway.drops_category,
     drop_q: not dropped.is_empty() and left.is_empty(),
     drop_words: if dropped.is_empty() { none } else { dropped },
     q: if dropped.is_empty() { none } else { as_query(left) },
@@ -176,49 +190,22 @@ fn relax(
 ) -> List<Suggestion> {
   claim result.is_empty() == items.is_empty()
   claim every suggestion in result {
-    suggestion.drop_category == leeway.drop_category
-      and (suggestion.drop_words is none or not leeway.words.is_empty())
+    suggestion.drop_category == leeway.drops_category
+      and (suggestion.drop_words is none or not leeway.words_at_risk(searched).is_empty())
   }
 
   claim if are_within(items, state, searched, leeway) {
     every suggestion in result { keeps_its_word(suggestion, state, searched, chosen) }
   }
 
-  candidates = candidates_of(state, items, leeway.words)
-  var given = List<Suggestion>()
-  for at, way in best_ways(candidates, leeway.words, chosen) {
-    invariant given.size == at
-    invariant every it in given {
-      it.drop_category == leeway.drop_category
-        and (it.drop_words is none or not leeway.words.is_empty())
-    }
-
-    invariant if are_within(items, state, searched, leeway) {
-      every it in given { keeps_its_word(it, state, searched, chosen) }
-    }
-
+  at_risk = leeway.words_at_risk(searched)
+  candidates = candidates_of(state, items, at_risk)
+  best_ways(candidates, at_risk, chosen).map(way => {
     total = candidates.count(candidate => way.finds(candidate, chosen))
-    prove total > 0 by { some_are_found(way, candidates, chosen) }
     suggestion = suggest(way, searched, leeway, total)
-    prove if are_within(items, state, searched, leeway) {
-      keeps_its_word(suggestion, state, searched, chosen)
-    } by {
-      next = searched.without(leeway.drop_category, suggestion.drop_words else [])
-      prove every found: List<Item> {
-        if are_found_by(found, state, next.category, next.words) {
-          total == found.count(item => passes_without(item.product, chosen, way.dropped_filters))
-        }
-      } by {
-        if are_found_by(found, state, next.category, next.words) {
-          total_is_true(way, candidates, items, found, state, searched, next, leeway, chosen)
-        }
-      }
-    }
-
-    given.push(suggestion)
-  }
-
-  given
+    proof suggestion_is_true(suggestion, way, candidates, items, state, searched, leeway, chosen)
+    suggestion
+  })
 }
 
 // The category and the words say what the shopper came for, so they're only dropped if they find
@@ -230,6 +217,10 @@ pub fn for_search(
   chosen: Filters,
 ) -> List<Suggestion> {
   proved require identical(items, searched.items(state))
+  proved require if scope.is_known(state, searched.category) {
+    are_found_by(items, state, searched.category, searched.words)
+  }
+
   claim if scope.is_known(state, searched.category) {
     every suggestion in result { keeps_its_word(suggestion, state, searched, chosen) }
   }
@@ -254,27 +245,23 @@ pub fn for_search(
     }
   }
 
-  if not items.is_empty() {
-    return relax(state, searched, chosen, items, Leeway { drop_category: false, words: [] })
+  if not items.is_empty() { return relax(state, searched, chosen, items, :only_filters) }
+  leeways: [Leeway; 3] = [:category, :words, :category_and_words]
+  for at, leeway in leeways {
+    // Each that was tried found nothing, so in the end the catalog is known to be empty.
+    invariant if scope.is_known(state, searched.category) {
+      every i in 0..at { are_within([], state, searched, leeways[i]) }
+    }
+
+    wider = leeway.widen(searched)
+    if wider == searched { continue }  // There's nothing of that kind to drop.
+    found = wider.items(state)
+    prove if scope.is_known(state, searched.category) and found.size > 0 {
+      state.products.row(found[0].sku) is not none
+    }
+
+    if not found.is_empty() { return relax(state, searched, chosen, found, leeway) }
   }
 
-  elsewhere = if searched.category is none { [] } else { searched.without(true, []).items(state) }
-  if not elsewhere.is_empty() {
-    return relax(state, searched, chosen, elsewhere, Leeway { drop_category: true, words: [] })
-  }
-
-  nearby = searched.without(false, searched.words).items(state)
-  if not nearby.is_empty() {
-    return relax(state, searched, chosen, nearby, Leeway {
-      drop_category: false,
-      words: searched.words,
-    })
-  }
-
-  everything = searched.without(true, searched.words).items(state)
-  prove if scope.is_known(state, searched.category) and everything.size > 0 {
-    state.products.row(everything[0].sku) is not none
-  }
-
-  relax(state, searched, chosen, everything, Leeway { drop_category: true, words: searched.words })
+  []
 }

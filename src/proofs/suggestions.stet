@@ -1,6 +1,39 @@
 // Why a total that's counted among the candidates is what the next search finds.
 part of suggestions
 
+proof fn suggestion_is_true(
+  suggestion: Suggestion,
+  way: Way,
+  candidates: [Candidate],
+  items: [Item],
+  state: State,
+  searched: Scope,
+  leeway: Leeway,
+  chosen: Filters,
+) {
+  require are_marked(candidates, items, state, leeway.words_at_risk(searched))
+  require candidates.any(it => is_shown_by(way, it, chosen))
+  require suggestion.total == candidates.count(it => lets_in(way, it, chosen))
+  require suggestion == suggest(way, searched, leeway, suggestion.total)
+  claim if are_within(items, state, searched, leeway) {
+    keeps_its_word(suggestion, state, searched, chosen)
+  }
+
+  if not are_within(items, state, searched, leeway) { return }
+  some_are_found(way, candidates, chosen)
+  next = searched.without(leeway.drops_category, suggestion.drop_words else [])
+  prove every found: List<Item> {
+    if are_found_by(found, state, next.category, next.words) {
+      suggestion.total
+        == found.count(item => passes_without(item.product, chosen, way.dropped_filters))
+    }
+  } by {
+    if are_found_by(found, state, next.category, next.words) {
+      total_is_true(way, candidates, items, found, state, searched, next, leeway, chosen)
+    }
+  }
+}
+
 proof fn total_is_true(
   way: Way,
   candidates: [Candidate],
@@ -13,11 +46,12 @@ proof fn total_is_true(
   chosen: Filters,
 ) {
   require are_within(items, state, searched, leeway)
-    and are_marked(candidates, items, state, leeway.words)
+    and are_marked(candidates, items, state, leeway.words_at_risk(searched))
   require candidates.any(it => is_shown_by(way, it, chosen))
-  require next.category == if leeway.drop_category { none } else { searched.category }
+  require next.category == if leeway.drops_category { none } else { searched.category }
   require every word: Text {
-    next.words.has(word) == (searched.words.has(word) and not is_dropped(way, leeway.words, word))
+    next.words.has(word)
+      == (searched.words.has(word) and not is_dropped(way, leeway.words_at_risk(searched), word))
   }
 
   require are_found_by(found, state, next.category, next.words)
@@ -37,7 +71,7 @@ proof fn total_is_true(
         state,
         searched,
         next,
-        leeway.words,
+        leeway.words_at_risk(searched),
       )
     }
   }
