@@ -96,29 +96,6 @@ spec fn are_true_suggestions(
   }) and given.is_empty() == (total > 0 or every sku: Text { state.products.row(sku) is none })
 }
 
-spec fn is_valid_filter(state: State, key: Text, choice: Choice) -> Bool {
-  state.attributes.row(key) is some(attribute) and filters.can_choose(attribute.kind, choice)
-}
-
-spec fn are_valid_filters(state: State, chosen: Filters) -> Bool {
-  every key, choices in chosen {
-    every choice in choices { is_valid_filter(state, key, choice) }
-  }
-}
-
-// A listed value, sent back as a filter, is the choice that was counted.
-pub proof fn filter_reads_back(state: State, key: Text, choice: Choice, at: Int) {
-  require is_sound(state) and is_valid_filter(state, key, choice)
-  require choice is :term(_) or numbers.all_read_back()
-  claim read_filter(state, at, filter_text(key, choice)) == (key, choice)
-
-  if state.attributes.row(key) is some(attribute) {
-    filters.choice_reads_back(attribute.kind, choice)
-  }
-}
-
-fn filter_text(key: Text, choice: Choice) -> Text { "{key}:{choice.text()}" }
-
 proof fn view_is_true(view: FacetView, facet: Facet, state: State, items: [Item], chosen: Filters) {
   require is_sound(state) and scope.are_stored(items, state) and are_valid_filters(state, chosen)
   require facets.is_accurate(facet, items, chosen) and writes_out(view, facet)

@@ -1,19 +1,17 @@
 // The route by which shoppers search.
 part search_claims
 
-import error
 import json { Json }
 import system
 import server/http { Anyone, Request }
 import server/verbs { Verbs }
 import ./facets { Facet }
-import ./filters { Choice, Filters, passes_all }
+import ./filters { Filters, passes_all }
 import ./matching
-import ./numbers
-import ./paging { PageSize }
 import ./product_routes { ProductView }
 import ./ranking
 import ./scope { Item, Scope }
+import ./search_query { Wanted, are_valid_filters, is_valid_filter, read_filters, read_scope }
 import ./soundness { is_sound }
 import ./state { database, State }
 import ./suggestions { Suggestion }
@@ -27,22 +25,6 @@ pub fn add_routes(edit router: http.Router<Text>) {
   // for each product that it looks at, so only the server's own limit on memory applies.
   limits = http.Options { cpu: 60s, memory: system.no_limit }
   router.with(limits, group => group.read("GET /search", search))
-}
-
-const max_typed = 200
-
-// Only a suggestion's `q` may be longer than what's typed (see read_scope).
-type Phrase = Text where it.size <= max_typed * words.max_growth, "must be at most 200 bytes"
-type FilterTexts = List<Text> where it.size <= 100, "may be given at most 100 times"
-
-// This reads ?q=hammer&category=drills&filter=color:red&filter=color:blue&filter=price:50..100.
-data Wanted is http.Query {
-  q: Phrase = "",
-  category: Text?,
-  filter: FilterTexts = [],
-  offset: Size = 0,
-  limit: PageSize = 20,
-  facets: Size = 6,  // besides those in use
 }
 
 // To choose a value, a client adds `filter=ATTRIBUTE:VALUE` to its query.
@@ -102,65 +84,6 @@ fn answer(state: State, wanted: Wanted) -> Results {
     },
     products: page_of(state, matches, searched, wanted),
   }
-}
-
-fn read_scope(state: State, wanted: Wanted) -> Scope {
-  if wanted.q.size > max_typed and not could_be_suggested(state, wanted.q) {
-    fail error.with_field(error.bad_request("it must be at most 200 bytes"), "q")
-  }
-
-  if wanted.category is some(key) and not state.categories.has(key) {
-    fail error.with_field(error.bad_request("isn't a category"), "category")
-  }
-
-  Scope { category: wanted.category, words: words.of_query(wanted.q).keys() }
-}
-
-// A suggestion spells its words out, which can make them longer, and it has to be possible to
-// follow.
-fn could_be_suggested(state: State, q: Str) -> Bool {
-  everywhere = Scope { category: none, words: words.of_query(q).keys() }
-  words.as_query(everywhere.words) == q and not everywhere.items(state).is_empty()
-}
-
-fn read_filters(state: State, texts: [Text]) -> Filters {
-  claim if succeeds { are_valid_filters(state, result) }
-
-  // It has each filter that was sent, and no others.
-  claim if succeeds {
-    every key: Text, choice: Choice {
-      (result.get(key) is some(choices) and choices.has(choice)) == any at in 0..texts.size {
-        read_filter(state, at, texts[at]) returns sent and sent == (key, choice)
-      }
-    }
-  }
-
-  claim if succeeds {
-    every _, choices in result { not choices.is_empty() }
-  }
-
-  var chosen = Filters()
-  for at, text in texts {
-    (key, choice) = read_filter(state, at, text)
-    filters.choose(edit chosen, key, choice)
-  }
-
-  chosen
-}
-
-fn read_filter(state: State, at: Int, text: Str) -> (Text, Choice) {
-  claim if succeeds { is_valid_filter(state, result.0, result.1) }
-
-  (key, rest) = text.cut(':')
-  value = rest else fail bad_filter(at, "must be ATTRIBUTE:VALUE")
-  attribute = state.attributes.get(key) else fail bad_filter(at, "doesn't name an attribute")
-  choice = filters.read_choice(value, attribute.kind)
-    else fail bad_filter(at, "isn't a value or a range that the attribute can have")
-  (key, choice)
-}
-
-fn bad_filter(at: Int, reason: Literal) -> error.Error {
-  error.with_field(error.bad_request("{reason}"), "filter[{at}]")
 }
 
 fn page_of(
