@@ -139,6 +139,18 @@ pub spec fn keeps_its_word(
     }
 }
 
+// There are some exactly if nothing matches and the catalog has a product.
+pub spec fn are_true_suggestions(
+  given: [Suggestion],
+  state: State,
+  searched: Scope,
+  chosen: Filters,
+  total: Int,
+) -> Bool {
+  (every suggestion in given { keeps_its_word(suggestion, state, searched, chosen) })
+    and given.is_empty() == (total > 0 or every sku: Text { state.products.row(sku) is none })
+}
+
 // What may be dropped besides filters. The shopper would sooner lose what's in an earlier row.
 table Leeway         | drops_category: Bool | may_drop_words: Bool {
   only_filters       | false                | false
