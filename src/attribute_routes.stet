@@ -6,6 +6,7 @@ import server/verbs { Verbs }
 import ./attributes { Attribute, Kind, Slug }
 import ./fitting
 import ./paging { PageWanted }
+import ./route_limits
 import ./soundness { is_sound }
 import ./staff { Manager }
 import ./state { database, State }
@@ -16,21 +17,9 @@ import ./writing
 pub fn add_routes(edit router: http.Router<Text>) {
   router.read("GET /attributes", list)
   router.read("GET /attributes/:key", show)
-  router.with(writing.route_limits, group => add_writes(edit group))
-}
-
-fn add_writes(edit router: http.Router<Text>) {
-  // Each word of each option is indexed, and there may be 100,000 of them.
-  indexing = http.Options { cpu: 5s }
-  router.with(indexing, group => group.write("DELETE /attributes/:key", delete))
-
-  // There's room for 1,000 options of 200 bytes, even if JSON writes each byte as six.
-  router.with(http.Options { ..indexing, max_body: 2 << 20 }, large => {
-    large.write("POST /attributes", create)
-
-    // This looks at a product for every option.
-    large.with(fitting.route_limits, group => group.write("PUT /attributes/:key", redefine))
-  })
+  router.with(route_limits.delete_attribute, it => it.write("DELETE /attributes/:key", delete))
+  router.with(route_limits.create_attribute, it => it.write("POST /attributes", create))
+  router.with(route_limits.redefine_attribute, it => it.write("PUT /attributes/:key", redefine))
 }
 
 data AttributeView is Json { key: Text, label: SavedText, kind: Kind }

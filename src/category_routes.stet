@@ -8,6 +8,7 @@ import ./fitting
 import ./lookups
 import ./paging { PageWanted }
 import ./required
+import ./route_limits
 import ./soundness { is_sound }
 import ./staff { Manager }
 import ./state { database, State }
@@ -15,25 +16,15 @@ import ./texts { NewText, SavedText }
 import ./tree { Category }
 import ./writing
 
-// For the routes that reply with a category, and so with every option that it inherits. A reply of
-// 120 MB can take half a second to make, and over twice its size in memory.
-const reply_limits = http.Options { cpu: 60s, memory: 1 << 30 }
-
 pub fn add_routes(edit router: http.Router<Text>) {
   router.read("GET /categories", list)
-  router.with(reply_limits, group => group.read("GET /categories/:key", show))
-  router.with(writing.route_limits, group => add_writes(edit group))
-}
-
-fn add_writes(edit router: http.Router<Text>) {
-  router.with(reply_limits, group => group.write("POST /categories", create))
-  router.write("DELETE /categories/:key", delete)
-
-  // These look at every category below the one that changes.
-  router.with(fitting.route_limits, group => {
-    group.with(reply_limits, large => large.write("PATCH /categories/:key", change))
-    group.write("PUT /categories/:key/attributes/:attribute", attach)
-    group.write("DELETE /categories/:key/attributes/:attribute", detach)
+  router.with(route_limits.show_category, it => it.read("GET /categories/:key", show))
+  router.with(route_limits.save_category, it => it.write("POST /categories", create))
+  router.with(route_limits.small_write, it => it.write("DELETE /categories/:key", delete))
+  router.with(route_limits.save_category, it => it.write("PATCH /categories/:key", change))
+  router.with(route_limits.change_attachment, it => {
+    it.write("PUT /categories/:key/attributes/:attribute", attach)
+    it.write("DELETE /categories/:key/attributes/:attribute", detach)
   })
 }
 

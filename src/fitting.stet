@@ -3,7 +3,6 @@
 part proofs/fitting
 
 import error
-import server/http
 import ./attributes { Kind }
 import ./lookups
 import ./products { Misfit, Product, has_shape }
@@ -11,9 +10,6 @@ import ./state { State }
 import ./soundness
 import ./tree { Categories, Schema }
 import ./values { Value, is_allowed }
-
-// For the routes that make these checks, which can take many seconds at the quotas.
-pub const route_limits = http.Options { cpu: 60s }
 
 pub data Unfit { sku: Text, misfit: Misfit }
 

@@ -10,6 +10,7 @@ import server/saved_state
 import ./attribute_routes
 import ./category_routes
 import ./product_routes
+import ./route_limits
 import ./search_routes
 import ./staff
 import ./state { database }
@@ -31,7 +32,7 @@ pub fn main() {
   port = settings.port("PORT") else 8080
   tokens = staff.read_tokens()
   http_config = http.Config {
-    max_body: 256 << 10,         // Routes that need more ask for it.
+    max_body: route_limits.default_body,
     max_kept_response: 4 << 20,  // for a write that's repeated
   }
 

@@ -5,6 +5,7 @@ import server/http { Anyone, Created, Reply, Request, Response }
 import server/verbs { Verbs }
 import ./attributes { Slug }
 import ./products { Fault, Product, Sku }
+import ./route_limits
 import ./soundness
 import ./staff { Clerk }
 import ./state { database, State }
@@ -14,16 +15,10 @@ import ./writing
 
 pub fn add_routes(edit router: http.Router<Text>) {
   router.read("GET /products/:sku", show)
-  router.with(writing.route_limits, group => add_writes(edit group))
-}
-
-fn add_writes(edit router: http.Router<Text>) {
-  router.write("DELETE /products/:sku", delete)
-
-  // There's room and time for 5,000 options of 200 bytes, even if JSON writes each byte as six.
-  router.with(http.Options { max_body: 8 << 20, cpu: 2s }, large => {
-    large.write("POST /products", create)
-    large.write("PUT /products/:sku", revise)
+  router.with(route_limits.small_write, it => it.write("DELETE /products/:sku", delete))
+  router.with(route_limits.save_product, it => {
+    it.write("POST /products", create)
+    it.write("PUT /products/:sku", revise)
   })
 }
 

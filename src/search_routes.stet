@@ -1,6 +1,5 @@
 // The route by which shoppers search, which puts the parts of a reply together.
 import json { Json }
-import system
 import server/http { Anyone, Request }
 import server/verbs { Verbs }
 import ./facet_views { FacetView, are_true_facets, fills_its_room }
@@ -8,6 +7,7 @@ import ./facets
 import ./filters { passes_all }
 import ./listing { is_cut_from, is_page_of }
 import ./product_routes { ProductView }
+import ./route_limits
 import ./scope
 import ./search_query { Wanted, read_filters, read_scope }
 import ./soundness { is_sound }
@@ -17,11 +17,7 @@ import ./suggestions { Suggestion, are_true_suggestions }
 import ./words
 
 pub fn add_routes(edit router: http.Router<Text>) {
-  // A search that ends just at its CPU limit can get a 500, so that's beyond the 30 s that a
-  // request may last. `database.read` lets other requests go on meanwhile. A search takes memory
-  // for each product that it looks at, so only the server's own limit on memory applies.
-  limits = http.Options { cpu: 60s, memory: system.no_limit }
-  router.with(limits, group => group.read("GET /search", search))
+  router.with(route_limits.search, it => it.read("GET /search", search))
 }
 
 data Results is Json {

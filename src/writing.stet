@@ -7,10 +7,6 @@ import server/slots
 import ./staff { Clerk, Manager }
 import ./state { database, State }
 
-// For every route that writes, since its time includes the wait. A day is the most that a request
-// may have. With a time limit of their own, writes also leave shoppers their slots and their cores.
-pub const route_limits = http.Options { time_limit: 24h }
-
 // A manager's change runs by itself.
 pub inline fn by_manager(
   request: Request,
