@@ -1,6 +1,7 @@
 import server/scenarios { anonymous, kill, start }
 import ./shop {
-  add_category, add_product, clerk, manager, skus, try_product, with_server, with_shop,
+  add_category, add_product, choice_of, clerk, manager, skus, try_attribute, try_product,
+  with_server, with_shop,
 }
 
 with scenarios
@@ -38,18 +39,13 @@ test "a bad definition is refused, by the field that's wrong" {
   })
 }
 
-fn try_choice(options: Str) -> scenarios.Reply {
-  body = `{"key":"a","label":"A","kind":{"type":"choice","options":OPTIONS}}`
-  manager().post("/attributes", body.replace("OPTIONS", options))
-}
-
 test "options that look the same are refused, as are control characters" {
   with_server(() => {
-    expect try_choice(`["red","red\u200b"]`).status() == 400
-    expect try_choice(`["off white","off\u00a0white"]`).status() == 400
-    expect try_choice(`["off white","off \u0020white"]`).status() == 400
-    expect try_choice(`["a\u007fb"]`).status() == 400
-    expect try_choice(`["rose","rosé","off white","offwhite"]`).status() == 201
+    expect try_attribute("a", choice_of(["red", "red\u{200b}"])).status() == 400
+    expect try_attribute("a", choice_of(["off white", "off\u{a0}white"])).status() == 400
+    expect try_attribute("a", choice_of(["off white", "off  white"])).status() == 400
+    expect try_attribute("a", choice_of(["a\u{7f}b"])).status() == 400
+    expect try_attribute("a", choice_of(["rose", "rosé", "off white", "offwhite"])).status() == 201
 
     add_category("c", none)
     expect try_product("H1", "Men\u{92}s hat", "c", `{}`).status() == 400
@@ -83,12 +79,10 @@ test "attributes are listed in pages" {
 }
 
 test "a product's option is shown in a list just while its attribute is multiple" {
-  kind = `{"type":"choice","options":["linen","silk"],"multiple":MULTIPLE}`
-  with_shop([("fabric", kind.replace("MULTIPLE", "false"))], () => {
+  with_shop([("fabric", choice_of(["linen", "silk"]))], () => {
     add_product("C1", "Curtain", "shop", `{"fabric":"silk"}`)
-    for (multiple, shown) in [("true", `["silk"]`), ("false", `"silk"`)] {
-      body = `{"label":"Fabric","kind":KIND}`.replace("KIND", kind.replace("MULTIPLE", multiple))
-      expect manager().put("/attributes/fabric", body).status() == 200
+    for (multiple, shown) in [(true, `["silk"]`), (false, `"silk"`)] {
+      shop.redefine("fabric", choice_of(["linen", "silk"], multiple))
       expect anonymous().get("/products/C1").json_at("attributes.fabric") == shown
       expect skus("filter=fabric:silk") == "C1"
     }

@@ -1,9 +1,10 @@
 // The bands that a manager chooses.
 import json
 import tasks
-import server/scenarios { Reply, anonymous, kill, start }
+import server/scenarios { anonymous, kill, start }
 import ./shop {
-  add_category, add_product, ask, facet, facet_keys, manager, skus, try_attach, with_server,
+  add_attribute, add_category, add_product, ask, facet, facet_keys, redefine, skus, try_attach,
+  try_attribute, try_redefine, with_server,
 }
 
 with scenarios
@@ -15,25 +16,15 @@ fn price_kind(bands: Str) -> Text {
 const plain_price = `{"type":"number","unit":"USD"}`
 const brand_kind = `{"type":"choice","options":["Makita","Bosch"]}`
 
-fn try_create(key: Str, label: Str, kind: Str) -> Reply {
-  manager().post("/attributes", "\{\"key\":\"{key}\",\"label\":\"{label}\",\"kind\":{kind}}")
-}
-
-fn try_redefine(key: Str, kind: Str) -> Reply {
-  manager().put("/attributes/{key}", "\{\"label\":\"Label\",\"kind\":{kind}}")
-}
-
-fn set_bands(bands: Str) {
-  expect try_redefine("price", price_kind(bands)).status() == 200
-}
+fn set_bands(bands: Str) { redefine("price", price_kind(bands)) }
 
 fn saved_price() -> Text { anonymous().get("/attributes/price").json_at("kind") }
 
 fn with_tools(scene: fn()) {
   with_server(() => {
-    expect try_create("brand", "Brand", brand_kind).status() == 201
+    add_attribute("brand", brand_kind)
     kind = price_kind(`["50..100","..25","100..","25.0..50.00"]`)
-    expect try_create("price", "Price", kind).status() == 201
+    add_attribute("price", kind)
     add_category("tools", none)
     for key in ["brand", "price"] { expect try_attach("tools", key).status() == 204 }
     add_product("P1", "Bit set", "tools", `{"brand":"Makita","price":9.99}`)
@@ -55,7 +46,7 @@ test "every reply shows the bands lowest first, and written as a facet would" {
 
     sent = price_kind(`["1e2..","18..18.000001","-0..9.50","-10..-2"]`)
     shown = price_kind(`["-10..-2","0..9.5","18","100.."]`)
-    expect try_create("cost", "Cost", sent).json_at("kind") == shown
+    expect try_attribute("cost", sent).json_at("kind") == shown
     expect try_redefine("price", sent).json_at("kind") == shown
     kill()
     start([])
@@ -82,7 +73,7 @@ fn steps(count: Size) -> Text {
 fn expect_refusal(bands: Str, field: Str) {
   before = saved_price()
   kind = price_kind(bands)
-  for reply in [try_create("cost", "Cost", kind), try_redefine("price", kind)] {
+  for reply in [try_attribute("cost", kind), try_redefine("price", kind)] {
     expect reply.status() == 400 and reply.text_at("field") == field
   }
 
@@ -135,7 +126,7 @@ test "only a number has bands" {
   )
 
   with_tools(() => {
-    expect try_create("other", "Other", kind).status() == 400
+    expect try_attribute("other", kind).status() == 400
     expect try_redefine("brand", kind).status() == 400
   })
 }
@@ -186,7 +177,7 @@ test "a facet is ranked, or left out, by the bands that it lists" {
 
 test "a number that's redefined without bands is cut by the service again" {
   with_tools(() => {
-    expect try_redefine("price", plain_price).status() == 200
+    redefine("price", plain_price)
     expect prices("") == "9.99=1 25=1 49.99=1 100=1 240=1"
   })
 }

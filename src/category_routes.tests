@@ -1,8 +1,8 @@
 import tasks
 import server/scenarios { anonymous }
 import ./shop {
-  add_attribute, add_category, try_attach, build_store, try_detach, manager, move_category,
-  try_category, with_server,
+  add_attribute, add_category, build_store, choice_of, manager, move_category, try_attach,
+  try_category, try_detach, with_server,
 }
 
 with scenarios
@@ -124,9 +124,9 @@ test "an attribute has to exist while it's attached" {
 test "a repeat gets the first reply, though that's over 1 MiB" {
   with_server(() => {
     add_category("root", none)
-    options = json.encode(List.filled_by(1_000, i => i.zero_pad(20)))
+    kind = choice_of(List.filled_by(1_000, i => i.zero_pad(20)))
     for i in 0..50 {
-      add_attribute("a{i}", "\{\"type\":\"choice\",\"options\":{options}}")
+      add_attribute("a{i}", kind)
       expect try_attach("root", "a{i}").status() == 204
     }
 

@@ -8,8 +8,8 @@ import ./staff
 import ./texts { SavedText }
 import ./tree { Category }
 import ./shop {
-  add_product, build_store, manager, move_category, try_attach, try_detach, try_product,
-  with_server,
+  add_product, build_store, manager, move_category, redefine, try_attach, try_detach, try_product,
+  try_redefine, with_server,
 }
 
 with scenarios
@@ -23,10 +23,6 @@ fn with_products(scene: fn()) {
   })
 }
 
-fn redefine(key: Str, kind: Str) -> Reply {
-  manager().put("/attributes/{key}", `{"label":"Label","kind":KIND}`.replace("KIND", kind))
-}
-
 fn blocker(reply: Reply) -> Text {
   expect reply.status() == 409 and reply.text_at("error") == "products_unfit"
   reply.text_at("field")
@@ -37,12 +33,12 @@ test "a change that would leave a product unfit is refused, and the product is n
     expect blocker(try_detach("all", "color")) == "products.D1.attributes.color"
     expect blocker(try_attach("all", "color", required: true)) == "products.C1.attributes.color"
     expect blocker(move_category("tools", none)) == "products.D1.attributes.color"
-    expect blocker(redefine("price", `{"type":"yes_no"}`)) == "products.C1.attributes.price"
+    expect blocker(try_redefine("price", `{"type":"yes_no"}`)) == "products.C1.attributes.price"
 
     without_red = `{"type":"choice","options":["blue"]}`
-    expect blocker(redefine("color", without_red)) == "products.D1.attributes.color"
+    expect blocker(try_redefine("color", without_red)) == "products.D1.attributes.color"
     single = `{"type":"choice","options":["silk","linen"]}`
-    expect blocker(redefine("fabric", single)) == "products.C1.attributes.fabric"
+    expect blocker(try_redefine("fabric", single)) == "products.C1.attributes.fabric"
 
     expect manager().delete("/categories/drills").text_at("error") == "in_use"
     expect anonymous().get("/products/D1").json_at("attributes") == `{"price":90,"color":"red"}`
@@ -51,7 +47,7 @@ test "a change that would leave a product unfit is refused, and the product is n
 
 test "a change that every product survives is made" {
   with_products(() => {
-    expect redefine("color", `{"type":"choice","options":["red","pink"]}`).status() == 200
+    redefine("color", `{"type":"choice","options":["red","pink"]}`)
     expect try_detach("drills", "voltage").status() == 204
     expect move_category("tools", "curtains").status() == 200
 

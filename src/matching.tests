@@ -1,28 +1,24 @@
 import json
 import server/scenarios { Reply, anonymous, kill, start }
-import ./shop { add_product, clerk, manager, move_category, try_attach, with_server, with_shop }
+import ./shop {
+  add_attribute, add_category, add_product, choice_of, clerk, manager, move_category, redefine,
+  try_attach, with_server, with_shop,
+}
 import ./suggestions { Suggestion }
 
 with scenarios
 
-fn create(path: Str, body: Str) { expect manager().post(path, body).status() == 201 }
-
 fn with_tools_and_curtains(scene: fn()) {
   with_server(() => {
-    for body in [
-      `{"key":"brand","label":"Brand","kind":{"type":"choice","options":["Makita","Bosch","Black+Decker"]}}`,
-      `{"key":"color","label":"Color","kind":{"type":"choice","options":["navy","off white","grey"],"multiple":true}}`,
-      `{"key":"cordless","label":"Cordless","kind":{"type":"yes_no"}}`,
-      `{"key":"voltage","label":"Voltage","kind":{"type":"number","unit":"V"}}`,
-    ] {
-      create("/attributes", body)
-    }
-
-    create("/categories", `{"key":"tools","name":"Power tools"}`)
-    create("/categories", `{"key":"drills","name":"Drills","parent":"tools"}`)
-    create("/categories", `{"key":"saws","name":"Saws","parent":"tools"}`)
-    create("/categories", `{"key":"home","name":"Home"}`)
-    create("/categories", `{"key":"curtains","name":"Curtains","parent":"home"}`)
+    add_attribute("brand", choice_of(["Makita", "Bosch", "Black+Decker"]))
+    add_attribute("color", choice_of(["navy", "off white", "grey"], multiple: true))
+    add_attribute("cordless", `{"type":"yes_no"}`, label: "Cordless")
+    add_attribute("voltage", `{"type":"number","unit":"V"}`)
+    add_category("tools", none, name: "Power tools")
+    add_category("drills", "tools", name: "Drills")
+    add_category("saws", "tools", name: "Saws")
+    add_category("home", none, name: "Home")
+    add_category("curtains", "home", name: "Curtains")
     for key in ["brand", "cordless", "voltage"] { expect try_attach("tools", key).status() == 204 }
     expect try_attach("home", "color").status() == 204
 
@@ -75,7 +71,7 @@ test "a category's name finds all below it, after the products whose own names m
 test "words follow a category that's renamed or moved" {
   with_tools_and_curtains(() => {
     expect manager().patch("/categories/drills", `{"name":"Drivers"}`).status() == 200
-    create("/categories", `{"key":"garden","name":"Gardener's shed"}`)
+    add_category("garden", none, name: "Gardener's shed")
     expect move_category("tools", "garden").status() == 200
     maybe_restart()
     expect found_by("drills") == "" and found_by("drivers") == "D1 D2 D3"
@@ -108,19 +104,10 @@ test "facets and subcategories are about the products that words find, and none 
   })
 }
 
-fn redefine(key: Str, label: Str, kind: Str) {
-  body = `{"label":"LABEL","kind":KIND}`.replace("LABEL", label).replace("KIND", kind)
-  expect manager().put("/attributes/{key}", body).status() == 200
-}
-
 test "words follow a new label, a new order of options and a revised product" {
   with_tools_and_curtains(() => {
-    redefine("cordless", "Battery run", `{"type":"yes_no"}`)
-    redefine(
-      "brand",
-      "Brand",
-      `{"type":"choice","options":["Ryobi","Black+Decker","Makita","Bosch"]}`,
-    )
+    redefine("cordless", `{"type":"yes_no"}`, label: "Battery run")
+    redefine("brand", `{"type":"choice","options":["Ryobi","Black+Decker","Makita","Bosch"]}`)
     grey = `{"name":"Velvet drape","category":"curtains","attributes":{"color":["grey"]}}`
     expect clerk().put("/products/C1", grey).status() == 200
     maybe_restart()
@@ -133,11 +120,11 @@ test "words follow a new label, a new order of options and a revised product" {
 // Products keep the same terms through this change.
 test "true is a word only while it's an option, and the label only while it's a yes" {
   with_tools_and_curtains(() => {
-    redefine("cordless", "Cordless", `{"type":"choice","options":["true","false"]}`)
+    redefine("cordless", `{"type":"choice","options":["true","false"]}`, label: "Cordless")
     expect found_by("true") == "S1 D1 D3" and found_by("false") == "D2"
     expect found_by("cordless") == ""
 
-    redefine("cordless", "Cordless", `{"type":"yes_no"}`)
+    redefine("cordless", `{"type":"yes_no"}`, label: "Cordless")
     expect found_by("true") == "" and found_by("cordless") == "S1 D1 D3"
   })
 }
@@ -168,18 +155,18 @@ test "zero and the extremes give words, and a negative number gives none" {
 
 test "words follow a new unit, and there are none unless it's one word" {
   with_tools_and_curtains(() => {
-    redefine("voltage", "Voltage", `{"type":"number","unit":"volt"}`)
+    redefine("voltage", `{"type":"number","unit":"volt"}`)
     maybe_restart()
     expect found_by("18volt") == "S1 D1" and found_by("volt") == "S1 D1 D2 D3"
     for typed in ["18v", "18vol", "vol"] { expect found_by(typed) == "" }
 
     for unit in ["null", `"%"`, `"volt AC"`, `"volt/volt"`] {
-      redefine("voltage", "Voltage", `{"type":"number","unit":UNIT}`.replace("UNIT", unit))
+      redefine("voltage", `{"type":"number","unit":UNIT}`.replace("UNIT", unit))
       for typed in ["18", "volt", "18volt"] { expect found_by(typed) == "" }
     }
 
     // Then 230 is both one number, and another with its unit.
-    redefine("voltage", "Voltage", `{"type":"number","unit":"0"}`)
+    redefine("voltage", `{"type":"number","unit":"0"}`)
     add_product("X1", "X", "tools", `{"voltage":23}`)
     expect found_by("230") == "D2 X1"
   })
@@ -217,7 +204,7 @@ test "a word outweighs any filters, and the category is kept if it has a product
       == `[{"drop_filters":[],"drop_category":false,"drop_q":false,"drop_words":["navy"],"q":"makita","total":2}]`
     expect blamed("navy drill", "filter=color:navy") == "drill=1"
 
-    create("/categories", `{"key":"empty","name":"Empty"}`)
+    add_category("empty", none, name: "Empty")
     expect advice("navy drll", "category=empty")
       == `[{"drop_filters":[],"drop_category":true,"drop_q":false,"drop_words":["drll"],"q":"navy","total":1}]`
   })
@@ -271,7 +258,7 @@ test "a number and a unit that are typed apart may match different attributes" {
 
 test "a new unit leaves a number as it is, and gives it new words" {
   with_two_drills(() => {
-    redefine("price", "Price", `{"type":"number","unit":"EUR"}`)
+    redefine("price", `{"type":"number","unit":"EUR"}`)
     expect anonymous().get("/products/DA").json_at("attributes.price") == "18"
     expect found_by("18eur") == "DA" and found_by("18usd") == ""
   })

@@ -6,8 +6,8 @@
 import json
 import server/scenarios { Reply, anonymous, kill, start }
 import ./shop {
-  add_category, add_product, clerk, facet, manager, move_category, try_attach, try_product,
-  with_server,
+  add_product, choice_of, clerk, facet, manager, move_category, redefine, try_attach, try_product,
+  try_redefine, with_server,
 }
 
 with scenarios
@@ -59,11 +59,6 @@ test "its products are found by the new rules for words" {
   })
 }
 
-fn define_color(options: [Str]) -> Int {
-  body = `{"label":"Color","kind":{"type":"choice","options":OPTIONS}}`
-  manager().put("/attributes/color", body.replace("OPTIONS", json.encode(options))).status()
-}
-
 fn revise_hat(sku: Str, name: Str, color: Str) -> Int {
   body = json.object().put("name", name).put("category", "hats")
   clerk()
@@ -76,19 +71,18 @@ test "staff can mend its names and options, one at a time" {
     expect move_category("hats", none).text_at("name") == "Men\u{92}s hats"
     expect try_attach("hats", "size").status() == 204
     expect manager().patch("/categories/hats", `{"name":"Hats"}`).status() == 200
-    in_cm = `{"label":"Size","kind":{"type":"number","unit":"cm"}}`
-    expect manager().put("/attributes/size", in_cm).status() == 200
+    redefine("size", `{"type":"number","unit":"cm"}`)
     expect revise_hat("H2", "Kid\u{92}s cap", "bl\u{81}ue") == 400
     expect revise_hat("H2", "Kid's cap", "bl\u{81}ue") == 200
 
-    expect define_color(["red", "red\u{200b}", "bl\u{81}ue"]) == 400
-    expect define_color(["red", "bl\u{81}ue"]) == 409
+    expect try_redefine("color", choice_of(["red", "red\u{200b}", "bl\u{81}ue"])).status() == 400
+    expect try_redefine("color", choice_of(["red", "bl\u{81}ue"])).status() == 409
     expect revise_hat("AB-123", "Hat", "red") == 200
-    expect define_color(["red", "bl\u{81}ue", "gr\u{81}een"]) == 400
-    expect define_color(["red", "bl\u{81}ue", "blue"]) == 200
+    expect try_redefine("color", choice_of(["red", "bl\u{81}ue", "gr\u{81}een"])).status() == 400
+    redefine("color", choice_of(["red", "bl\u{81}ue", "blue"]))
     expect revise_hat("H2", "Kid's cap", "blue") == 200
-    expect define_color(["red", "blue"]) == 200
-    expect define_color(["red", "bl\u{81}ue", "blue"]) == 400
+    redefine("color", choice_of(["red", "blue"]))
+    expect try_redefine("color", choice_of(["red", "bl\u{81}ue", "blue"])).status() == 400
 
     kill()
     start([])
@@ -116,8 +110,7 @@ test "its number is cut by the service until a manager gives it bands" {
     expect not get("/attributes/size").contains("bands")
     expect facet("", "size") == "..20=2 20..30=2 30..50=3 50..60=1 60..=2"
 
-    banded = `{"label":"Size","kind":{"type":"number","bands":["..25","25.."]}}`
-    expect manager().put("/attributes/size", banded).status() == 200
+    redefine("size", `{"type":"number","bands":["..25","25.."]}`)
     kill()
     start([])
     expect facet("", "size") == "..25=3 25..=7"
@@ -147,17 +140,16 @@ test "staff can keep, use and mend its blank texts" {
     expect try_product("H2", "Cap", "hats", `{"color":"\u200b","size":7}`).status() == 201
     expect manager().patch("/categories/hats", `{"name":"\u3164"}`).status() == 400
     expect manager().patch("/categories/hats", `{"name":"Hats"}`).status() == 200
-    in_cm = `{"label":"Size","kind":{"type":"number","unit":"cm"}}`
-    expect manager().put("/attributes/size", in_cm).status() == 200
+    redefine("size", `{"type":"number","unit":"cm"}`)
     expect revise_hat("H1", "\u{200b}", "\u{200b}") == 400
     expect revise_hat("H1", "Hat", "\u{200b}") == 200
 
-    expect define_color(["red", "\u{200c}"]) == 400
-    expect define_color(["red"]) == 409
-    expect define_color(["red", "\u{200b}", "clear"]) == 200
+    expect try_redefine("color", choice_of(["red", "\u{200c}"])).status() == 400
+    expect try_redefine("color", choice_of(["red"])).status() == 409
+    redefine("color", choice_of(["red", "\u{200b}", "clear"]))
     for sku in ["H1", "H2"] { expect revise_hat(sku, "Hat", "clear") == 200 }
-    expect define_color(["red", "clear"]) == 200
-    expect define_color(["red", "\u{200b}", "clear"]) == 400
+    redefine("color", choice_of(["red", "clear"]))
+    expect try_redefine("color", choice_of(["red", "\u{200b}", "clear"])).status() == 400
   })
 }
 

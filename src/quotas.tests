@@ -3,27 +3,24 @@ import json
 import tasks
 import server/scenarios { Reply, anonymous }
 import ./shop {
-  add_attribute, add_category, manager, move_category, try_attach, try_product, with_server,
+  add_attribute, add_category, choice_of, move_category, try_attach, try_product, try_redefine,
+  with_server,
 }
 
 with scenarios
 
-fn options(count: Size) -> Text { json.encode(List.filled_by(count, i => "o{i}")) }
-
-fn choice_of(count: Size) -> Text {
-  `{"type":"choice","multiple":true,"options":OPTIONS}`.replace("OPTIONS", options(count))
-}
+fn options(count: Size) -> List<Text> { List.filled_by(count, i => "o{i}") }
 
 test "an attribute may have 1,000 options, and a product 50 of them" {
   with_server(() => {
     add_category("all", none)
-    add_attribute("tags", choice_of(1_000))
-    too_many = `{"label":"Tags","kind":KIND}`.replace("KIND", choice_of(1_001))
-    expect manager().put("/attributes/tags", too_many).text_at("field") == "kind.options"
+    add_attribute("tags", choice_of(options(1_000), multiple: true))
+    too_many = choice_of(options(1_001), multiple: true)
+    expect try_redefine("tags", too_many).text_at("field") == "kind.options"
 
     expect try_attach("all", "tags").status() == 204
-    expect try_product("A", "A", "all", "\{\"tags\":{options(50)}}").status() == 201
-    refused = try_product("B", "B", "all", "\{\"tags\":{options(51)}}")
+    expect try_product("A", "A", "all", "\{\"tags\":{json.encode(options(50))}}").status() == 201
+    refused = try_product("B", "B", "all", "\{\"tags\":{json.encode(options(51))}}")
     expect refused.status() == 400 and refused.text_at("field") == "attributes.tags"
   })
 }

@@ -16,24 +16,45 @@ pub fn clerk() -> TestClient {
   as_user("cal").with_header("authorization", "Bearer [REDACTED]")
 }
 
-pub fn try_category(key: Str, parent: Str?) -> Reply {
-  body = json.object().put("key", key).put("name", key.upper_ascii()).put("parent", parent)
+// A helper that begins with try_ returns the reply, and the others expect their write to be saved.
+// A name or a label that isn't given is the key in capitals.
+pub fn try_category(key: Str, parent: Str?, name: Str? = none) -> Reply {
+  body =
+    json.object().put("key", key).put("name", name else key.upper_ascii()).put("parent", parent)
   manager().post("/categories", body.finish())
 }
 
-pub fn add_category(key: Str, parent: Str?) { expect try_category(key, parent).status() == 201 }
+pub fn add_category(key: Str, parent: Str?, name: Str? = none) {
+  expect try_category(key, parent, name).status() == 201
+}
 
 pub fn move_category(key: Str, parent: Str?) -> Reply {
   manager().patch("/categories/{key}", json.object().put("parent", parent).finish())
 }
 
-pub fn add_attribute(key: Str, kind: Str) {
-  body = `{"key":"KEY","label":"LABEL","kind":KIND}`
-    .replace("KEY", key)
-    .replace("LABEL", key.upper_ascii())
-    .replace("KIND", kind)
+pub fn choice_of(options: [Text], multiple: Bool = false) -> Text {
+  json.object().put("type", "choice").put("options", options).put("multiple", multiple).finish()
+}
 
-  expect manager().post("/attributes", body).status() == 201
+// `kind` is JSON, and is sent just as it's written.
+fn definition(key: Str, kind: Str, label: Str?) -> Text {
+  "\"label\":{json.quote(label else key.upper_ascii())},\"kind\":{kind}"
+}
+
+pub fn try_attribute(key: Str, kind: Str, label: Str? = none) -> Reply {
+  manager().post("/attributes", "\{\"key\":\"{key}\",{definition(key, kind, label)}}")
+}
+
+pub fn add_attribute(key: Str, kind: Str, label: Str? = none) {
+  expect try_attribute(key, kind, label).status() == 201
+}
+
+pub fn try_redefine(key: Str, kind: Str, label: Str? = none) -> Reply {
+  manager().put("/attributes/{key}", "\{{definition(key, kind, label)}}")
+}
+
+pub fn redefine(key: Str, kind: Str, label: Str? = none) {
+  expect try_redefine(key, kind, label).status() == 200
 }
 
 pub fn try_attach(category: Str, attribute: Str, required: Bool = false) -> Reply {

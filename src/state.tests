@@ -8,7 +8,7 @@ fn small_catalog() -> State {
   var state = State {}
   state.categories.insert("tools", Category { name: "Tools", parent: none })
   state.categories.insert("drills", Category { name: "Drills", parent: "tools" })
-  state.define("voltage", :number(NumberKind { unit: "V" }))
+  state.put_attribute("voltage", :number(NumberKind { unit: "V" }))
   state.attach("tools", "voltage", :optional)
   state.put_drill("drills", "voltage")
   state
@@ -20,7 +20,7 @@ fn State.put_drill(edit self, category: Str, attribute: Str) {
   @products.put("D1", Frozen.of(drill))
 }
 
-fn State.define(edit self, key: Str, kind: Kind) {
+fn State.put_attribute(edit self, key: Str, kind: Kind) {
   @attributes.put(key, Frozen.of(Attribute { label: "Label", kind }))
 }
 
@@ -42,7 +42,7 @@ fn State.move(edit self, key: Str, parent: Str?) {
 
 test "only managers change the tree and the attributes" {
   role = each(0..=2)
-  expect is_allowed(state => state.define("torque", :yes_no), role) == (role == 2)
+  expect is_allowed(state => state.put_attribute("torque", :yes_no), role) == (role == 2)
   expect is_allowed(state => state.attach("drills", "voltage", :optional), role) == (role == 2)
 }
 
@@ -66,7 +66,7 @@ test "every category is under a root" {
 test "the catalog is within its quotas" {
   for total in [2_000, 2_001] {
     is_kept = is_allowed(state => {
-      for i in state.attributes.size()..total { state.define("a{i}", :yes_no) }
+      for i in state.attributes.size()..total { state.put_attribute("a{i}", :yes_no) }
     })
 
     expect is_kept == (total == 2_000)
@@ -89,7 +89,7 @@ test "a category is within its quota" {
   for total in [100, 101] {
     is_kept = is_allowed(state => {
       for i in 0..total {
-        state.define("a{i}", :yes_no)
+        state.put_attribute("a{i}", :yes_no)
         state.attach("drills", "a{i}", :optional)
       }
     })
@@ -115,7 +115,7 @@ test "no new name is blank or has a control character" {
 test "no new definition has a blank text, a control character or look-alike options" {
   other: SavedText = each("blue", "bl\u{7f}ue", "red\u{200b}", "\u{200b}")
   kind: Kind = :choice(ChoiceKind { options: ["red", other] })
-  expect is_allowed(state => state.define("color", kind)) == (other == "blue")
+  expect is_allowed(state => state.put_attribute("color", kind)) == (other == "blue")
 }
 
 test "every product fits its category" {
@@ -124,9 +124,9 @@ test "every product fits its category" {
   expect not is_allowed(state => state.put_drill("drills", "torque"))
   expect not is_allowed(state => state.move("drills", none))
   expect not is_allowed(state => state.categories.remove("drills"))
-  expect not is_allowed(state => state.define("voltage", :yes_no))
+  expect not is_allowed(state => state.put_attribute("voltage", :yes_no))
   expect not is_allowed(state => {
-    state.define("cordless", :yes_no)
+    state.put_attribute("cordless", :yes_no)
     state.attach("tools", "cordless", :required)
   })
 }

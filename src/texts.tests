@@ -1,7 +1,9 @@
 // What staff may send as a name, a label, a unit or an option, on every route that takes one.
 import json
 import server/scenarios { Reply }
-import ./shop { add_attribute, add_category, add_product, clerk, manager, with_server }
+import ./shop {
+  add_attribute, add_category, add_product, choice_of, manager, try_redefine, with_server,
+}
 
 with scenarios
 
@@ -30,16 +32,8 @@ fn option_of(pieces: [Piece]) -> Text {
   "\u{2060}{pieces.map(piece => piece.text).join("")}\u{2060}"
 }
 
-fn choice_of(options: [Text]) -> Text {
-  "\{\"type\":\"choice\",\"options\":{json.encode(options)}}"
-}
-
-fn define(kind: Str) -> Reply {
-  manager().put("/attributes/a", `{"label":"A","kind":KIND}`.replace("KIND", kind))
-}
-
 fn expect_judged_by_sight(one: [Piece], other: [Piece]) {
-  reply = define(choice_of([option_of(one), "x", option_of(other)]))
+  reply = try_redefine("a", choice_of([option_of(one), "x", option_of(other)]))
   if seen(one) == "" and seen(other) == "" {
     // They're both blank and alike, and either fault may be named.
     expect reply.status() == 400 and reply.text_at("field") is "kind.options" | "kind.options[0]"
