@@ -32,7 +32,7 @@ test "only managers change the catalog, and only staff change products" {
   })
 }
 
-fn with_stock(scene: fn()) {
+fn with_a_drill(scene: fn()) {
   with_server(() => {
     build_store()
     add_product("D1", "Drill", "drills", `{"price":90,"color":"red","voltage":18}`)
@@ -46,11 +46,11 @@ fn set_up(_name: Str) -> Customer { Customer { people: [manager(), clerk()] } }
 // a 500.
 test "no sequence of requests breaks a rule" (seed: request_search.Seed) {
   set_time_limit(120s)
-  request_search.run(with_stock, seed, set_up)
+  request_search.run(with_a_drill, seed, set_up)
 }
 
 test "an unknown parameter is ignored, but an unknown field of a body is refused" {
-  with_stock(() => {
+  with_a_drill(() => {
     expect anonymous().get("/search?filters=price:18").body == anonymous().get("/search").body
 
     refused = manager().post("/categories", `{"key":"x","name":"X","parnet":"shop"}`)

@@ -1,55 +1,11 @@
-import json
-import server/scenarios { Reply, anonymous, kill, start }
+import server/scenarios { anonymous, kill, start }
 import ./shop {
-  add_attribute, add_category, add_product, choice_of, clerk, manager, move_category, redefine,
-  try_attach, with_server, with_shop,
+  add_category, add_product, ask, clerk, found_by, manager, move_category, redefine, typing,
+  with_shop,
 }
-import ./suggestions { Suggestion }
+import ./stocks { with_tools_and_curtains }
 
 with scenarios
-
-fn with_tools_and_curtains(scene: fn()) {
-  with_server(() => {
-    add_attribute("brand", choice_of(["Makita", "Bosch", "Black+Decker"]))
-    add_attribute("color", choice_of(["navy", "off white", "grey"], multiple: true))
-    add_attribute("cordless", `{"type":"yes_no"}`, label: "Cordless")
-    add_attribute("voltage", `{"type":"number","unit":"V"}`)
-    add_category("tools", none, name: "Power tools")
-    add_category("drills", "tools", name: "Drills")
-    add_category("saws", "tools", name: "Saws")
-    add_category("home", none, name: "Home")
-    add_category("curtains", "home", name: "Curtains")
-    for key in ["brand", "cordless", "voltage"] { expect try_attach("tools", key).status() == 204 }
-    expect try_attach("home", "color").status() == 204
-
-    add_product("D1", "Compact driver", "drills", `{"brand":"Makita","cordless":true,"voltage":18}`)
-    add_product("D2", "Hammer drill", "drills", `{"brand":"Bosch","cordless":false,"voltage":230}`)
-    add_product(
-      "D3",
-      "Makita combi drill",
-      "drills",
-      `{"brand":"Makita","cordless":true,"voltage":10.8}`,
-    )
-    add_product(
-      "S1",
-      "Circular saw",
-      "saws",
-      `{"brand":"Black+Decker","cordless":true,"voltage":18}`,
-    )
-    add_product("C1", "Velvet drape", "curtains", `{"color":["navy","off white"]}`)
-    add_product("C2", "Linen curtain", "curtains", `{"color":["grey"]}`)
-    scene()
-  })
-}
-
-fn ask(typed: Str, rest: Str = "") -> Reply {
-  anonymous().get("/search?q={typed.percent_encode()}&{rest}")
-}
-
-fn found_by(typed: Str, rest: Str = "") -> Text {
-  reply = ask(typed, rest)
-  List.filled_by(reply.int_at("products.size"), i => reply.text_at("products.{i}.sku")).join(" ")
-}
 
 fn maybe_restart() {
   if each(false, true) {
@@ -63,7 +19,7 @@ test "a category's name finds all below it, after the products whose own names m
     expect found_by("drill") == "D2 D3 D1" and found_by("drills") == "D1 D2 D3"
     expect found_by("power") == "S1 D1 D2 D3" and found_by("power", "category=saws") == "S1"
     expect found_by("power drill co") == "D3 D1" and found_by("ower") == ""
-    expect ask("drill", "offset=2&limit=1").int_at("total") == 3
+    expect ask(typing("drill", "offset=2&limit=1")).int_at("total") == 3
     expect found_by("drill", "offset=2&limit=1") == "D1"
   })
 }
@@ -96,11 +52,11 @@ test "a product is found by the options that it has, and by the label of what's 
 test "facets and subcategories are about the products that words find, and none is selected" {
   with_tools_and_curtains(() => {
     expect found_by("cordless", "filter=brand:Makita") == "D1 D3"
-    reply = ask("cordless", "filter=brand:Makita")
+    reply = ask(typing("cordless", "filter=brand:Makita"))
     expect reply.json_at("facets.0.values")
       == `[{"value":"Makita","count":2,"selected":true},{"value":"Black+Decker","count":1,"selected":false}]`
     expect reply.json_at("subcategories") == `[{"key":"tools","name":"Power tools","count":2}]`
-    expect not ask("b").contains(`"selected":true`)
+    expect not ask(typing("b")).contains(`"selected":true`)
   })
 }
 
@@ -169,73 +125,6 @@ test "words follow a new unit, and there are none unless it's one word" {
     redefine("voltage", `{"type":"number","unit":"0"}`)
     add_product("X1", "X", "tools", `{"voltage":23}`)
     expect found_by("230") == "D2 X1"
-  })
-}
-
-fn advice(typed: Str, rest: Str = "") -> Text { ask(typed, rest).json_at("suggestions") }
-
-// Lists each suggestion as the words and the filters to drop, and then how many results that gives.
-fn blamed(typed: Str, rest: Str = "") -> Text {
-  suggestions = json.decode<List<Suggestion>>(advice(typed, rest))
-  suggestions
-    .map(it => "{((it.drop_words else []) + it.drop_filters).join("+")}={it.total}")
-    .join(" ")
-}
-
-test "only the words that are to blame are dropped" {
-  with_tools_and_curtains(() => {
-    expect advice("Makita drll")
-      == `[{"drop_filters":[],"drop_category":false,"drop_q":false,"drop_words":["drll"],"q":"makita","total":2}]`
-    expect advice("xyzzy")
-      == `[{"drop_filters":[],"drop_category":false,"drop_q":true,"drop_words":["xyzzy"],"q":"","total":6}]`
-    expect advice("Zéd POWER drll zed Makita power")
-      == `[{"drop_filters":[],"drop_category":false,"drop_q":false,"drop_words":["zed","drll"],"q":"power makita","total":2}]`
-    expect blamed("navy drill") == "navy=3 drill=1"
-  })
-}
-
-test "a word outweighs any filters, and the category is kept if it has a product" {
-  with_tools_and_curtains(() => {
-    expect advice("bosch drll", "filter=cordless:true")
-      == `[{"drop_filters":["cordless"],"drop_category":false,"drop_q":false,"drop_words":["drll"],"q":"bosch","total":1}]`
-    expect advice("navy", "category=drills")
-      == `[{"drop_filters":[],"drop_category":true,"drop_q":false,"total":1}]`
-    expect advice("navy makita", "category=drills")
-      == `[{"drop_filters":[],"drop_category":false,"drop_q":false,"drop_words":["navy"],"q":"makita","total":2}]`
-    expect blamed("navy drill", "filter=color:navy") == "drill=1"
-
-    add_category("empty", none, name: "Empty")
-    expect advice("navy drll", "category=empty")
-      == `[{"drop_filters":[],"drop_category":true,"drop_q":false,"drop_words":["drll"],"q":"navy","total":1}]`
-  })
-}
-
-test "of suggestions that tie, the first three go by their sorted words and then their filters" {
-  with_tools_and_curtains(() => {
-    expect blamed("velvet saw linen hammer")
-      == "saw+linen+hammer=1 velvet+linen+hammer=1 velvet+saw+hammer=1"
-    expect blamed("drll", "filter=voltage:10.8&filter=brand:Bosch") == "drll+brand=1 drll+voltage=1"
-  })
-}
-
-// The first two are over 200 bytes once they're spelled out, and the last has marks out of order.
-test "a suggestion's q can be sent back, however it's spelled" {
-  name = each("한글".repeat(20), "Ⅷ".repeat(60), "ל\u{5b7}\u{200d}\u{5b4}ם")
-  with_tools_and_curtains(() => {
-    add_product("X1", name, "tools", `{}`)
-    reply = ask("{name} drll")
-    expect reply.int_at("suggestions.0.total") == 1
-    expect found_by(reply.text_at("suggestions.0.q")) == "X1"
-  })
-}
-
-test "any other q may have 200 bytes" {
-  with_tools_and_curtains(() => {
-    expect ask("a".repeat(200)).status() == 200
-    for typed in ["a".repeat(201), "drill ".repeat(34), "a".repeat(2201)] {
-      expect ask(typed).body
-        == `{"error":"bad_request","message":"q: it must be at most 200 bytes","field":"q"}`
-    }
   })
 }
 

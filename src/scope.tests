@@ -61,7 +61,7 @@ fn State.enter(edit self, sku: Str, name: Str) {
   @products.put(sku, Frozen.of(Product { name, category: "c", values: Map() }))
 }
 
-fn State.found_by(self, typed: Str) -> List<Text> {
+fn State.skus_matching(self, typed: Str) -> List<Text> {
   Scope { category: none, words: words.of_query(typed).keys() }.items(self)
     .map(item => copy item.sku)
 }
@@ -82,7 +82,7 @@ test "words find just the products that have them" (edits: List<(Serial, Pieces?
   // The shopper searches after each letter that they type.
   for size in 0..=query.size {
     expected = names.keys().filter(sku => should_find(query[..size], names[sku], sku))
-    expect state.found_by(text_of(query[..size])).sorted() == expected.sorted()
+    expect state.skus_matching(text_of(query[..size])).sorted() == expected.sorted()
   }
 }
 
@@ -95,7 +95,7 @@ test "every name of three pieces is found by just the right selections of them" 
         state.enter("P", text_of([a, b, c]))
         queries: List<List<Piece>> = [[a, b, c], [c, b, a], [a, b], [a, c], [b, c]]
         for query in queries {
-          expect state.found_by(text_of(query)).has("P") == should_find(query, [a, b, c], "P")
+          expect state.skus_matching(text_of(query)).has("P") == should_find(query, [a, b, c], "P")
         }
       }
     }
@@ -142,7 +142,7 @@ test "a category's name, an option and a label are split as a name is" (
       if should_find(query[from..], name, "Z") { expected += ["Z0X{at}", "Z1X{at}", "Z2X{at}"] }
     }
 
-    expect state.found_by(text_of(query[from..])).sorted() == expected.sorted()
+    expect state.skus_matching(text_of(query[from..])).sorted() == expected.sorted()
   }
 }
 
@@ -159,8 +159,8 @@ test "a product is found by its own SKU, with or without its - and _" (pieces: S
   sku = pieces.map(piece => piece.text).join("")
   var state = State {}
   state.enter(sku, "Name")
-  expect state.found_by(sku) == [sku]
-  expect state.found_by(sku.replace("-", "").replace("_", "")) == [sku]
+  expect state.skus_matching(sku) == [sku]
+  expect state.skus_matching(sku.replace("-", "").replace("_", "")) == [sku]
 }
 
 test "a product is found by its own name, whatever character is beside an apostrophe or a point" {
@@ -170,6 +170,6 @@ test "a product is found by its own name, whatever character is beside an apostr
     char = Char.of(u32(code)) else continue
     name = "a{char}'{char}b 1{char}.{char}2"
     state.enter("P", name)
-    expect state.found_by(name) == ["P"]
+    expect state.skus_matching(name) == ["P"]
   }
 }

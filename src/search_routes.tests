@@ -1,48 +1,10 @@
-import json
 import server/scenarios { kill, start }
 import ./shop {
-  add_category, add_product, ask, build_store, facet, facet_keys, skus, with_server, with_shop,
+  add_category, add_product, advice, ask, facet, facet_keys, found_by, skus, with_server,
 }
+import ./stocks { with_stock }
 
 with scenarios
-
-fn with_stock(scene: fn()) {
-  with_server(() => {
-    build_store()
-    add_product(
-      "D1",
-      "Compact drill",
-      "drills",
-      `{"price":49,"color":"red","voltage":12,"cordless":true}`,
-    )
-    add_product(
-      "D2",
-      "Hammer drill",
-      "drills",
-      `{"price":100,"color":"blue","voltage":18,"cordless":true}`,
-    )
-    add_product(
-      "D3",
-      "Drill press",
-      "drills",
-      `{"price":240,"color":"red","voltage":230,"cordless":false}`,
-    )
-    add_product("T1", "Claw hammer", "tools", `{"price":15}`)
-    add_product(
-      "C1",
-      "Café curtain",
-      "curtains",
-      `{"price":20,"color":"red","fabric":["cotton","linen"]}`,
-    )
-    add_product(
-      "C2",
-      "blackout curtain",
-      "curtains",
-      `{"price":65,"color":"green","fabric":["linen"]}`,
-    )
-    scene()
-  })
-}
 
 test "a category includes those below it, and results are in pages by name" {
   with_stock(() => {
@@ -84,11 +46,9 @@ test "a product is found by its name as a shopper would type it" {
   with_server(() => {
     add_category("all", none)
     add_product("P", name, "all", `{}`)
-    expect skus("q={typed.percent_encode()}") == "P"
+    expect found_by(typed) == "P"
   })
 }
-
-fn found_by(typed: Str) -> Text { skus("q={typed.percent_encode()}") }
 
 test "an apostrophe, a decimal point or a SKU's hyphen hides no product, and finds no wrong one" {
   with_server(() => {
@@ -114,7 +74,7 @@ test "an apostrophe, a decimal point or a SKU's hyphen hides no product, and fin
     }
 
     for typed in ["ab123", "AB12", "ab-123", "123"] { expect found_by(typed) == "AB-123" }
-    expect ask("q=b123").int_at("total") == 0 and advice("q=b123") == "q=8"
+    expect ask("q=b123").int_at("total") == 0 and advice("q=b123") == "b123+q=8"
   })
 }
 
@@ -203,65 +163,5 @@ test "the facets that are shown follow the results" {
     expect facet_keys("q=drill") == "price voltage color cordless"
     expect facet_keys("category=drills&filter=cordless:true") == "cordless color price voltage"
     expect facet_keys("filter=color:green") == "color"
-  })
-}
-
-// Lists each suggestion as what to drop, and then how many results that gives.
-fn advice(query: Str) -> Text {
-  reply = json.parse(ask(query).body)
-  reply.at("suggestions").decode<List<Suggestion>>()
-    .map(suggestion => {
-      var dropped = copy suggestion.drop_filters
-      if suggestion.drop_category { dropped.push("category") }
-      if suggestion.drop_q { dropped.push("q") }
-      "{dropped.join("+")}={suggestion.total}"
-    })
-    .join(" ")
-}
-
-test "when nothing matches, the filter whose loss gives the most results is suggested first" {
-  with_stock(() => {
-    expect advice("filter=color:green") == ""
-    expect advice("filter=color:green&filter=cordless:true") == "color=2 cordless=1"
-    expect advice("category=drills&filter=fabric:linen&filter=color:red") == "fabric=2"
-  })
-}
-
-test "if no one filter is enough to drop, the fewest that are enough are suggested" {
-  with_stock(() => {
-    expect advice("filter=fabric:silk&filter=voltage:9&filter=color:red") == "fabric+voltage=3"
-  })
-}
-
-test "the category and the words are dropped only if no filter is to blame" {
-  with_stock(() => {
-    expect advice("q=curtain&filter=cordless:true") == "cordless=2"
-    expect advice("q=curtain&category=drills") == "category=2"
-    expect advice("q=zzz&category=drills&filter=color:green") == "color+q=3"
-
-    add_category("saws", "tools")
-    expect advice("category=saws") == "category=6"
-    expect advice("q=zzz&category=saws") == "category+q=6"
-  })
-}
-
-test "an empty catalog has nothing to suggest" {
-  with_server(() => {
-    expect ask("q=a").body
-      == `{"total":0,"products":[],"subcategories":[],"facets":[],"suggestions":[]}`
-  })
-}
-
-test "the order of the filters settles which of many equal suggestions are given" {
-  keys = ["a", "b", "c", "d"]
-  with_shop(keys.map(key => (key, `{"type":"yes_no"}`)), () => {
-    for pair in ["ab", "ac", "ad", "bc", "bd", "cd"] {
-      values = json.encode(Map.of(keys, key => ("{key}", not pair.contains(key))))
-      add_product(pair.upper_ascii(), "P", "shop", values)
-    }
-
-    filters = keys.map(key => "filter={key}:true")
-    expect advice(filters.join("&")) == "a+b=1 a+c=1 a+d=1"
-    expect advice(filters.reversed().join("&")) == "b+a=1 c+a=1 c+b=1"
   })
 }

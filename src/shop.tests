@@ -2,6 +2,7 @@
 import json
 import server/scenarios { Reply, TestClient, anonymous, as_user }
 import ./main
+import ./suggestions { Suggestion }
 
 pub fn with_server(files: [(Str, [u8])] = [], scene: fn()) {
   tokens = ["MANAGER_TOKENS=mia:[REDACTED]", "CLERK_TOKENS=cal:[REDACTED]"]
@@ -123,6 +124,23 @@ pub fn ask(query: Str) -> Reply { anonymous().get("/search?{query}") }
 pub fn skus(query: Str) -> Text {
   reply = ask(query)
   List.filled_by(reply.int_at("products.size"), i => reply.text_at("products.{i}.sku")).join(" ")
+}
+
+// Makes a query of what a shopper typed, and any other parameters.
+pub fn typing(typed: Str, rest: Str = "") -> Text { "q={typed.percent_encode()}&{rest}" }
+
+pub fn found_by(typed: Str, rest: Str = "") -> Text { skus(typing(typed, rest)) }
+
+// Lists each suggestion as all that it drops, and then how many results that gives.
+pub fn advice(query: Str) -> Text {
+  json.decode<List<Suggestion>>(ask(query).json_at("suggestions"))
+    .map(suggestion => {
+      var dropped = (suggestion.drop_words else []) + suggestion.drop_filters
+      if suggestion.drop_category { dropped.push("category") }
+      if suggestion.drop_q { dropped.push("q") }
+      "{dropped.join("+")}={suggestion.total}"
+    })
+    .join(" ")
 }
 
 // Lists a facet's values as VALUE=COUNT, with * after one that's selected.
