@@ -54,7 +54,7 @@ test "every reply shows the bands lowest first, and written as a facet would" {
   })
 }
 
-test "a kind without bands has no such field" {
+test "a number without bands is shown with no field for them" {
   with_tools(() => {
     expect try_redefine("price", each("{plain_price}", price_kind("null"))).json_at("kind")
       == plain_price

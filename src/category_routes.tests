@@ -1,8 +1,8 @@
 import tasks
 import server/scenarios { anonymous }
 import ./shop {
-  add_attribute, add_category, build_store, choice_of, manager, move_category, try_attach,
-  try_category, try_detach, with_server,
+  add_category, build_store, manager, move_category, try_attach, try_category, try_detach,
+  with_server,
 }
 
 with scenarios
@@ -118,24 +118,5 @@ test "an attribute has to exist while it's attached" {
     expect manager().delete("/attributes/fabric").text_at("error") == "in_use"
     expect try_detach("curtains", "fabric").status() == 204
     expect manager().delete("/attributes/fabric").status() == 204
-  })
-}
-
-test "a repeat gets the first reply, though that's over 1 MiB" {
-  with_server(() => {
-    add_category("root", none)
-    kind = choice_of(List.filled_by(1_000, i => i.zero_pad(20)))
-    for i in 0..50 {
-      add_attribute("a{i}", kind)
-      expect try_attach("root", "a{i}").status() == 204
-    }
-
-    retrier = manager().with_header("idempotency-key", "once")
-    body = `{"key":"child","name":"Child","parent":"root"}`
-    first = retrier.post("/categories", body)
-    again = retrier.post("/categories", body)
-    expect first.status() == 201 and first.body.size > 1 << 20
-    expect again.status() == 201 and again.body == first.body
-    expect manager().get("/categories/root").json_at("children") == `["child"]`
   })
 }

@@ -136,7 +136,9 @@ fn check_batches(batches: [Batch]) {
 
 type Batch = List<Change> where 1 <= it.size <= 3
 
-test "asking the indexes gives the same answer as reading every product" (changes: List<Change>) {
+test "the rules, which ask the indexes, judge an edit as reading every product does" (
+  changes: List<Change>,
+) {
   check_batches(changes.map<Batch>(change => [change]))
 }
 

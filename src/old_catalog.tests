@@ -40,7 +40,7 @@ test "an old catalog opens with nothing lost or altered" {
   })
 }
 
-test "its products are found by the new rules for words" {
+test "an old catalog's products are found by the new rules for words" {
   with_old_catalog(() => {
     for (typed, skus) in [
       ("mens", "AB-123"),
@@ -66,7 +66,7 @@ fn revise_hat(sku: Str, name: Str, color: Str) -> Int {
     .status()
 }
 
-test "staff can mend its names and options, one at a time" {
+test "staff can mend an old catalog's names and options, one at a time" {
   with_old_catalog(() => {
     expect move_category("hats", none).text_at("name") == "Men\u{92}s hats"
     expect try_attach("hats", "size").status() == 204
@@ -90,7 +90,7 @@ test "staff can mend its names and options, one at a time" {
   })
 }
 
-test "a manager can mend its category that requires 102 attributes, one at a time" {
+test "a manager can mend an old category that requires 102 attributes, one at a time" {
   with_old_catalog(() => {
     expect try_attach("top", "size", required: true).status() == 409
     expect manager().patch("/categories/mid", `{"name":"Middle"}`).status() == 200
@@ -103,7 +103,7 @@ test "a manager can mend its category that requires 102 attributes, one at a tim
   })
 }
 
-test "its number is cut by the service until a manager gives it bands" {
+test "an old catalog's number is cut by the service until a manager gives it bands" {
   with_old_catalog(() => {
     expect try_attach("hats", "size").status() == 204
     for i in 1..=10 { add_product("S{i}", "Hat", "hats", "\{\"size\":{i * 7}}") }
@@ -133,7 +133,7 @@ test "a catalog with blank texts opens with nothing lost or altered" {
   })
 }
 
-test "staff can keep, use and mend its blank texts" {
+test "staff can keep, use and mend an old catalog's blank texts" {
   with_data(saved_with_blanks, () => {
     expect move_category("hats", none).text_at("name") == "\u{3164}"
     expect try_attach("hats", "size").status() == 204

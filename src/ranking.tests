@@ -21,7 +21,7 @@ test "a few large groups beat a value for each product" {
   expect order([facet("serial", List.filled(100, 1)), facet("size", [60, 40])]) == "size serial"
 }
 
-test "having several values each doesn't lift a facet" {
+test "a facet doesn't rank higher because its products have several values each" {
   expect order([facet("tags", List.filled(10, 90)), facet("size", [60, 40])]) == "size tags"
 }
 

@@ -58,8 +58,8 @@ test "two options are refused exactly if they look the same or one is blank" (
   })
 }
 
-// Drawn options are seldom this close.
-test "so are two that differ by one piece, in the middle or at either end" {
+// The test above seldom draws options that are this close.
+test "options that differ by one piece are refused exactly if they look the same or one is blank" {
   with_server(() => {
     add_attribute("a", `{"type":"yes_no"}`)
     for a in Piece.all {
@@ -166,7 +166,7 @@ const blank_ranges: List<(u32, u32)> = [
   (0xe0000, 0xe0fff),
 ]
 
-test "that goes for each range of spaces and invisible characters, and for none beside them" {
+test "each range of spaces and invisible characters counts as blank, and no character just past one does" {
   with_places(() => {
     codes = blank_ranges.flat_map<u32>(((low, high)) => [low, high, high + 1])
     for code in Set.of(codes) {

@@ -69,7 +69,9 @@ test "a query's words are written so that they read back, whatever its character
 const awkward =
   "a1.' Σ½ŉ한\u{ad}\u{34f}\u{200b}\u{301}\u{345}\u{5b4}\u{5b7}\u{93e}\u{ff9e}".char_list()
 
-test "so are those with marks, signs and invisible characters side by side" (drawn: List<u8>) {
+test "a query's words read back, even with marks, signs and invisible characters side by side" (
+  drawn: List<u8>,
+) {
   var typed = ""
   for at in drawn { typed.push_char(awkward[Int(at) % awkward.size]) }
   expect reads_back(typed)

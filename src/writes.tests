@@ -57,32 +57,53 @@ fn check_under_faults(change: Change, first: Change? = none) {
   })
 }
 
-test "faults: creating an attribute" {
+test "creating an attribute is all or nothing under faults" {
   check_under_faults(:define(:fabric, :yes_no), first: :delete_attribute(:fabric))
 }
 
-test "faults: redefining an attribute" { check_under_faults(:define(:color, :some_of(:odd))) }
+test "redefining an attribute is all or nothing under faults" {
+  check_under_faults(:define(:color, :some_of(:odd)))
+}
 
 const two_bands = Banding { cuts: [8], gaps: [], stray: none }
 
-test "faults: setting bands" { check_under_faults(:set_bands(:price, two_bands)) }
-test "faults: deleting an attribute" { check_under_faults(:delete_attribute(:fabric)) }
+test "setting bands is all or nothing under faults" {
+  check_under_faults(:set_bands(:price, two_bands))
+}
 
-test "faults: creating a category" {
+test "deleting an attribute is all or nothing under faults" {
+  check_under_faults(:delete_attribute(:fabric))
+}
+
+test "creating a category is all or nothing under faults" {
   check_under_faults(:place(:saws, :shop), first: :delete_category(:saws))
 }
 
-test "faults: moving a category" { check_under_faults(:place(:tools, :curtains)) }
-test "faults: deleting a category" { check_under_faults(:delete_category(:saws)) }
-test "faults: attaching an attribute" { check_under_faults(:attach(:shop, :price, true)) }
+test "moving a category is all or nothing under faults" {
+  check_under_faults(:place(:tools, :curtains))
+}
 
-test "faults: detaching an attribute" {
+test "deleting a category is all or nothing under faults" {
+  check_under_faults(:delete_category(:saws))
+}
+
+test "attaching an attribute is all or nothing under faults" {
+  check_under_faults(:attach(:shop, :price, true))
+}
+
+test "detaching an attribute is all or nothing under faults" {
   check_under_faults(:detach(:tools, :fabric), first: :attach(:tools, :fabric, false))
 }
 
-test "faults: creating a product" { check_under_faults(:enter(1, full_draft(:vise, :tools))) }
-test "faults: revising a product" { check_under_faults(:enter(0, full_draft(:vise, :saws))) }
-test "faults: deleting a product" { check_under_faults(:delete_product(0)) }
+test "creating a product is all or nothing under faults" {
+  check_under_faults(:enter(1, full_draft(:vise, :tools)))
+}
+
+test "revising a product is all or nothing under faults" {
+  check_under_faults(:enter(0, full_draft(:vise, :saws)))
+}
+
+test "deleting a product is all or nothing under faults" { check_under_faults(:delete_product(0)) }
 
 // Each pair's changes are fair alone, but not together.
 const rivals: List<(Change, Change)> = [
