@@ -13,7 +13,7 @@ from pathlib import Path
 
 sys.path.append(str(Path(__file__).resolve().parent.parent / "test"))
 from deep_tree import CHAIN, REQUIRED, build_tree
-from harness import call, freeze, send, start, timed
+from harness import Server, call, send, timed
 
 CROWD = 600  # This is more than the 512 requests that a server runs at once.
 SLOWED = 40  # These seconds are more than the 30 that a request usually has.
@@ -75,19 +75,15 @@ def amid_a_crowd(change, alone):
         deadline = time.monotonic() + SLOWED
         while not own.done() and time.monotonic() < deadline:
             time.sleep(0.002)
-            freeze(server, 0.002 * SLOWED / alone)
+            server.freeze(0.002 * SLOWED / alone)
     outcome = (own.result(), Counter(other.result() for other in others))
     print(*change[:2], *outcome, flush=True)
     return outcome == ("saved", {"saved": CROWD})
 
 
-server = start()
-try:
+with Server() as server:
     timed("build", lambda: build_tree([f"shelf-{i}" for i in range(9_000)]))
     call("POST", "/categories", {"key": "other", "name": "Other"}, 201)
     call("DELETE", "/categories/level-1/attributes/level-1-0", status=204)  # to make room
     times = [seconds_alone(change) for change in CHANGES]
     assert all([amid_a_crowd(change, alone) for change, alone in zip(CHANGES, times)])
-finally:
-    server.kill()
-    server.wait()

@@ -10,7 +10,7 @@ from pathlib import Path
 
 sys.path.append(str(Path(__file__).resolve().parent.parent / "test"))
 from deep_tree import CHAIN, REQUIRED, build_tree
-from harness import call, freeze, send, start, timed
+from harness import Server, call, send, timed
 
 
 def begin_move(staff):
@@ -23,7 +23,7 @@ def begin_move(staff):
 def end_move(move):
     """It takes 6 to 16 s by itself, and this makes sure that it's long on any machine."""
     time.sleep(0.5)
-    freeze(server, 11)
+    server.freeze(11)
     return move.result()[0]
 
 
@@ -55,20 +55,14 @@ def move_against_a_clerk():
     assert statuses in [(200, 400), (409, 201)], statuses
 
 
-server = start()
-try:
+with Server() as server:
     timed("build", lambda: build_tree([f"shelf-{i}" for i in range(9_970)]))
     call("POST", "/categories", {"key": "other", "name": "Other"}, 201)
     posted = timed("move among clerks", move_among_clerks)
 
-    server.kill()
-    server.wait()
-    server = start()
+    server.restart()
     department = call("GET", "/categories/department")
     assert department["parent"] is None and len(department["attributes"]) == 100
     assert call("GET", "/search?category=other")["total"] == posted >= 4
 
     timed("move against a clerk", move_against_a_clerk)
-finally:
-    server.kill()
-    server.wait()

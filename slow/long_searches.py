@@ -9,7 +9,7 @@ import time
 from pathlib import Path
 
 sys.path.append(str(Path(__file__).resolve().parent.parent / "test"))
-from harness import call, create_all, start
+from harness import Server, call, create_all
 
 LETTERS = string.ascii_lowercase + string.digits
 NAME = " ".join(letter * 2 for letter in LETTERS)
@@ -25,13 +25,9 @@ def search_for_about(seconds):
         count = max(1, count + (1 if time.monotonic() - began < seconds else -1))
 
 
-server = start()
-try:
+with Server():
     call("POST", "/categories", {"key": "all", "name": "All"}, 201)
     product = {"name": NAME, "category": "all"}
     create_all("/products", [dict(product, sku=f"P{i}") for i in range(150_000)])
     for seconds in [0.25, 2]:
         search_for_about(seconds)
-finally:
-    server.kill()
-    server.wait()

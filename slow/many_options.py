@@ -9,7 +9,7 @@ from pathlib import Path
 from urllib.parse import urlencode
 
 sys.path.append(str(Path(__file__).resolve().parent.parent / "test"))
-from harness import call, create_all, start, timed
+from harness import Server, call, create_all, timed
 
 SHELVES, EACH, OPTIONS = 200, 10, 1000
 
@@ -55,13 +55,7 @@ def check(products):
 
 rng = random.Random(1)
 products = [make_product(i, rng) for i in range(100_000)]
-server = start()
-try:
+with Server() as server:
     timed("build", lambda: build(products))
-    server.kill()
-    server.wait()
-    server = timed("restart", start)
+    timed("restart", server.restart)
     check(products)
-finally:
-    server.kill()
-    server.wait()

@@ -8,7 +8,7 @@ from pathlib import Path
 from urllib.parse import urlencode
 
 sys.path.append(str(Path(__file__).resolve().parent.parent / "test"))
-from harness import call, create_all, start, timed
+from harness import Server, call, create_all, timed
 
 PRODUCTS, AISLES = 1_000_000, 50
 COLORS = ["red", "blue", "green"]
@@ -75,12 +75,8 @@ def check_every_kind():
         assert advice["drop_filters"] == ["size-0"] and advice["total"] == search(words)["total"]
 
 
-server = start()
-try:
+with Server():
     timed("build", build)
     check_typo(WORDS[:2], PRODUCTS)
     check_typo(WORDS, PRODUCTS)
     check_every_kind()
-finally:
-    server.kill()
-    server.wait()

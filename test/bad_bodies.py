@@ -1,7 +1,7 @@
 #!/usr/bin/env python3
 """Fills the longest body that each route takes with small values, which cost the most to read.
 None fits a quota, so each has to get 400 and change nothing."""
-from harness import call, start
+from harness import Server, call
 
 KINDS = {
     "flag": {"type": "yes_no"},
@@ -68,9 +68,5 @@ def send_all():
     assert stored() == before
 
 
-server = start()
-try:
+with Server():
     send_all()
-finally:
-    server.kill()
-    server.wait()

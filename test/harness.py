@@ -49,21 +49,39 @@ def timed(name, action):
     return result
 
 
-def freeze(server, seconds):
-    """Makes whatever the server is doing take that much longer, however fast the machine is."""
-    server.send_signal(signal.SIGSTOP)
-    time.sleep(seconds)
-    server.send_signal(signal.SIGCONT)
+class Server:
+    """Runs the server for the length of a `with` block, on the data folder in this one."""
 
+    def __enter__(self):
+        self.start()
+        return self
 
-def start():
-    server = subprocess.Popen([os.environ["PROGRAM"]], env=ENV, stderr=open("log", "a"))
-    for _ in range(1200):
-        assert server.poll() is None, open("log").read()[-2000:]
-        try:
-            call("GET", "/healthz")
-            return server
-        except OSError:
-            time.sleep(0.05)
-    server.kill()
-    raise AssertionError("the server didn't start")
+    def __exit__(self, *_):
+        self.kill()
+
+    def start(self):
+        self.process = subprocess.Popen([os.environ["PROGRAM"]], env=ENV, stderr=open("log", "a"))
+        for _ in range(1200):
+            assert self.process.poll() is None, open("log").read()[-2000:]
+            try:
+                call("GET", "/healthz")
+                return
+            except OSError:
+                time.sleep(0.05)
+        self.kill()
+        raise AssertionError("the server didn't start")
+
+    def kill(self):
+        self.process.kill()
+        self.process.wait()
+
+    def restart(self):
+        """Kills it as a crash would, and starts it on the same data."""
+        self.kill()
+        self.start()
+
+    def freeze(self, seconds):
+        """Makes whatever it's doing take that much longer, however fast the machine is."""
+        self.process.send_signal(signal.SIGSTOP)
+        time.sleep(seconds)
+        self.process.send_signal(signal.SIGCONT)

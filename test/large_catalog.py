@@ -9,7 +9,7 @@ import string
 import subprocess
 from urllib.parse import urlencode
 
-from harness import ENV, TOKEN, call, create_all, start, timed
+from harness import ENV, TOKEN, Server, call, create_all, timed
 
 PRODUCTS = int(os.environ.get("PRODUCTS", 20_000))
 CATEGORIES = min(PRODUCTS // 10, 9_998)  # With two roots, that's the most there may be.
@@ -158,23 +158,17 @@ def main():
 
     rng = random.Random(1)
     products = [make_product(i, rng) for i in range(PRODUCTS)]
-    server = start()
-    try:
+    with Server() as server:
         build_tree()
         timed("enter", lambda: create_all("/products", products))
         check_counts(products)
         exercise(products)
-        server.kill()
-        server.wait()
-        server = timed("restart", start)
+        timed("restart", server.restart)
         check_counts(products)
         check_words(products)
         change_words(products)
         set_most_bands(products)
         enter_largest_product()
-    finally:
-        server.kill()
-        server.wait()
 
 
 main()

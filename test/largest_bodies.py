@@ -5,7 +5,7 @@ import json
 import re
 import string
 
-from harness import call, start, timed
+from harness import Server, call, timed
 
 NAME = "n" * 200
 OPTIONS = [f"{i:0200}" for i in range(1000)]
@@ -62,11 +62,7 @@ def send_longest_bands():
     assert created["kind"]["bands"] == [f"{i}..{i + 1}" for i in range(20)]
 
 
-server = start()
-try:
+with Server():
     send_all()
     send_most_words()
     send_longest_bands()
-finally:
-    server.kill()
-    server.wait()

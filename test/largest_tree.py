@@ -4,7 +4,7 @@ import time
 from concurrent.futures import ThreadPoolExecutor
 
 from deep_tree import CHAIN, REQUIRED, build_tree
-from harness import call, freeze, start, timed
+from harness import Server, call, timed
 
 SHELVES = [f"shelf-{i}" for i in range(10_000 - len(CHAIN) - 1)]
 
@@ -49,16 +49,12 @@ def move_while_a_clerk_waits():
         time.sleep(0.5)
         post = staff.submit(call, "POST", "/products", product, 201)
         time.sleep(0.5)
-        freeze(server, 11)
+        server.freeze(11)
     assert move.result()["path"] == ["department"] and len(move.result()["attributes"]) == 100
     assert post.result() == product
 
 
-server = start()
-try:
+with Server() as server:
     timed("build", lambda: build_tree(SHELVES))
     change_tree()
     move_while_a_clerk_waits()
-finally:
-    server.kill()
-    server.wait()

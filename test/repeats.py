@@ -1,7 +1,7 @@
 #!/usr/bin/env python3
 """A write that's repeated under its idempotency key is done once, and gets the first reply if that's
 up to 4 MiB. This tries each route with a large reply, up to the byte, and across a restart."""
-from harness import call, send, start
+from harness import Server, call, send
 
 LIMIT = 4 << 20
 OPTIONS = [f"{i:03}" + '"' * 197 for i in range(1000)]  # JSON writes each " as two bytes.
@@ -59,22 +59,16 @@ def write_the_rest():
     write("PUT", "/products/P", product)
 
 
-server = start()
-try:
+with Server() as server:
     write_categories()
     write_the_rest()
 
     # No repeat may undo these.
     call("PATCH", "/categories/d2", {"name": "Later"})
     call("DELETE", "/products/P", status=204)
-    server.kill()
-    server.wait()
-    server = start()
+    server.restart()
     for each in done:
         check_repeat(*each)
     assert call("GET", "/categories/d2")["name"] == "Later"
     call("GET", "/products/P", status=404)
     assert len(call("GET", "/categories/root")["children"]) == 13
-finally:
-    server.kill()
-    server.wait()

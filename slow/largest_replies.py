@@ -11,7 +11,7 @@ from pathlib import Path
 
 sys.path.append(str(Path(__file__).resolve().parent.parent / "test"))
 from deep_tree import build_chain
-from harness import call, send, start
+from harness import Server, call, send
 
 # Each has a number of levels and an option's text, and makes a reply of 115 to 120 MB.
 SHAPES = {
@@ -47,16 +47,12 @@ def outcome(request):
 
 def check(name, levels, option):
     shutil.rmtree("data", ignore_errors=True)
-    server = start()
-    try:
+    with Server():
         requests = build(levels, [option(i) for i in range(1000)])
         with ThreadPoolExecutor(8) as callers:
             outcomes = Counter(callers.map(outcome, requests))
         print(name, dict(outcomes), flush=True)
         return outcomes.keys() == {"answered"}
-    finally:
-        server.kill()
-        server.wait()
 
 
 assert all([check(name, *shape) for name, shape in SHAPES.items()])

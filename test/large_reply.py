@@ -3,10 +3,9 @@
 from concurrent.futures import ThreadPoolExecutor
 
 from deep_tree import build_chain
-from harness import call, send, start, timed
+from harness import Server, call, send, timed
 
-server = start()
-try:
+with Server():
     choice = {"type": "choice", "options": [f"{i:0200}" for i in range(1000)]}
     lowest = "/categories/" + timed("build", lambda: build_chain(5, choice))
     assert len(call("GET", lowest)["attributes"]) == 500
@@ -16,6 +15,3 @@ try:
     # These take more of the processor's time when there are several at once.
     with ThreadPoolExecutor(4) as clerks:
         assert all(clerks.map(lambda _: send("GET", lowest) == first, range(20)))
-finally:
-    server.kill()
-    server.wait()
