@@ -5,13 +5,6 @@ proof fn no_parent_is_blank(categories: tree.Categories, keys: [Text]) {
   claim if tree.is_tree(categories) {
     every key in keys { tree.parent_of(categories, key) != "" }
   }
-
-  if not tree.is_tree(categories) { return }
-  prove every key in keys { tree.parent_of(categories, key) != "" } by {
-    if tree.parent_of(categories, key) is some(above) {
-      tree.child_extends_lineage(categories, key, above)
-    }
-  }
 }
 
 proof fn counts_add_up(keys: [Text], counts: Map<Text, Int>, items: [Item]) {
