@@ -59,14 +59,16 @@
   rule out, and one that can't narrow the results is left out. Options are listed by count.
 - Where a manager has set no bands, up to 8 different numbers get a band each. More are cut at round
   numbers into up to 5 bands of similar counts, and the first and last are open-ended.
-- A manager's bands are texts, so the JSON number 18 gets 400 where "18" is a band. The same band
-  twice is an overlap. `"bands":null` on a number is the same as leaving it out.
-- Ranges that the shopper chose are split where either ends, if they overlap each other.
+- A manager's bands are written as in a filter, in any order, and replies show them lowest first.
+  They're texts, so the JSON number 18 gets 400 where "18" is a band. An empty list gets 400, as
+  does an overlap, such as the same band twice. `"bands":null` is the same as leaving it out.
+- A range that the shopper chose stays as a band, and a manager's bands keep only what's outside it.
+  Chosen ranges that overlap each other are split where either ends.
 
 ### Suggestions
 - Up to 3 are given, each of which drops the fewest words that it can, and then the fewest whole
-  facets. The most results come first. Ties go by the dropped words as a sorted list, and then by the
-  dropped facets, which are listed in the order in which their filters were sent.
+  facets. The most results come first. Ties go by the dropped words as a sorted list, and then by
+  the dropped facets, which are listed in the order in which their filters were sent.
 - When words are dropped, the category is kept if it has any product.
 - A suggestion's `q` can be over 200 bytes, since its words are spelled out (a Korean syllable takes
   up to 9 bytes). So a longer `q` is accepted, up to 2,200 bytes, if it's written as a suggestion
@@ -75,15 +77,13 @@
 ### Words
 - Keys, options that a product doesn't have, and labels other than those of its true yes/no
   attributes never match a word. Words don't select any facet value.
-- A unit's words are counted as they're split, so m/m and o'clock aren't one word and % is none,
-  while °C is the word "c". Zero isn't negative, so it gives words.
+- A number gives no words if it's negative, or if its unit is missing or isn't one word. A unit's
+  words are counted as they're split, so m/m and o'clock aren't one word and % is none, while °C is
+  the word "c". Zero isn't negative.
+- An apostrophe between two letters is ignored, so Men's is the word "mens". In a name, a label or
+  an option, the pieces count too, so `neill` finds O'Neill.
+- Besides its pieces, a whole SKU without its - and _ is a word, so `ab123` finds AB-123.
 - Words match without regard to case, accents (even those of ø and ł) or invisible characters.
   Symbols such as ™ part words as punctuation does, so a `q` of nothing else matches everything.
-- Only ' and ’ are apostrophes, so ‘ and ʼ part words. The full-width ． counts as a point. A fraction
-  or a power, such as ½ or ², isn't a digit.
-- Chinese and Japanese aren't split into words.
-
-### Limits
-- A number has at most 9 digits before the point and 6 after. One with more is refused, not rounded.
-- Quotas: 2,000 attributes with 1,000 options each; 10,000 categories, 20 levels deep, with 100
-  attributes of their own; 100 attributes on a product, with 50 options each; 200 bytes for a name.
+- Only ' and ’ are apostrophes, so ‘ and ʼ part words. The full-width ． counts as a point. A
+  fraction or a power, such as ½ or ², isn't a digit.

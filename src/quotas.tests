@@ -1,4 +1,4 @@
-// Each quota in NOTES.md, at its limit and one past it. state.tests has the whole catalog's.
+// Each quota in README.md, at its limit and one past it. state.tests has the whole catalog's.
 import json
 import tasks
 import server/scenarios { Reply, anonymous }
