@@ -61,15 +61,22 @@ fn answer(state: State, wanted: Wanted) -> Results {
   chosen = read_filters(state, wanted.filter)
   items = searched.items(state)
   matches = items.filter(item => filters.passes(item.product, chosen))
+  advice = if matches.is_empty() {
+    suggestions.for_search(state, searched, items, chosen)
+  } else {
+    []
+  }
+
+  // This step saves the prover a long search.
+  prove if is_sound(state) {
+    are_true_suggestions(advice, state, searched, chosen, matches.size)
+  }
+
   Results {
     total: matches.size,
     subcategories: subcategories.of(state, searched.category, matches),
     facets: facet_views.of(state, items, chosen, matches.size, wanted.facets),
-    suggestions: if matches.is_empty() {
-      suggestions.for_search(state, searched, items, chosen)
-    } else {
-      []
-    },
+    suggestions: advice,
     products: listing.page_of(state, matches, searched, wanted),
   }
 }
